@@ -1,0 +1,79 @@
+// A call, and who can hear it.
+import ./frog { Frog }
+import ./point { Point }
+import ./voice { Note, Voice }
+
+// A clump of reeds takes this much off the reach of a call that passes within its radius.
+pub const reed_radius = 42
+const reed_muffling = 330
+
+// `caller` is the male's number in the chorus, and `start` is a beat of the night. The call fades
+// to nothing over `reach` of open water.
+pub data Call {
+  caller: Int,
+  from: Point,
+  start: Int,
+  voice: Voice,
+  note: Note,
+  reach: Int,
+  is_puffed: Bool = false,
+}
+
+pub fn reach_of(frog: Frog, is_on_stone: Bool, is_puffed: Bool) -> Int {
+  290 + 3 * frog.size + (if is_on_stone { 140 } else { 0 }) + (if is_puffed { 100 } else { 0 })
+}
+
+// The energy that a call takes.
+pub fn cost(voice: Voice, is_puffed: Bool) -> Int {
+  claim result > 0
+
+  voice.beats * (if is_puffed { 24 } else { 8 })
+}
+
+pub fn Call.cost(self) -> Int { cost(@voice, @is_puffed) }
+
+// The first beat after the call.
+pub fn Call.end(self) -> Int { @start + @voice.beats }
+
+// Whether the straight line between two places goes through a clump.
+fn passes_through(from: Point, to: Point, clump: Point) -> Bool {
+  (line_x, line_y) = (to.x - from.x, to.y - from.y)
+  (clump_x, clump_y) = (clump.x - from.x, clump.y - from.y)
+  length_squared = line_x * line_x + line_y * line_y
+  along = line_x * clump_x + line_y * clump_y
+  aside = line_x * clump_y - line_y * clump_x
+  0 < along < length_squared and aside * aside < reed_radius * reed_radius * length_squared
+}
+
+// How much of the call's reach is left when it gets to a place. It's 0 where it can't be heard.
+pub fn Call.loudness(self, place: Point, reeds: [Point]) -> Int {
+  clumps = reeds.count(clump => passes_through(@from, place, clump))
+  max(0, @reach - @from.distance(place) - clumps * reed_muffling)
+}
+
+pub fn Call.is_audible(self, place: Point, reeds: [Point]) -> Bool {
+  claim if result { @from.distance(place) < @reach }
+  claim if reeds.is_empty() { result == (@from.distance(place) < @reach) }
+
+  @loudness(place, reeds) > 0
+}
+
+// Whether two males' calls blur together, for someone who can hear them both.
+pub fn Call.clashes_with(self, other: Call) -> Bool {
+  @caller != other.caller
+    and voice.are_similar(@note, other.note)
+    and @start < other.end()
+    and other.start < @end()
+}
+
+// A call as it sounds from one place.
+pub data Heard { call: Call, loudness: Int, is_clear: Bool }
+
+pub fn heard_from(place: Point, calls: [Call], reeds: [Point]) -> List<Heard> {
+  audible = calls.filter(call => call.is_audible(place, reeds))
+  audible.map(call => Heard {
+    call,
+    loudness: call.loudness(place, reeds),
+    is_clear: not audible.any(other => call.clashes_with(other)),
+  })
+}

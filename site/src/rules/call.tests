@@ -1,0 +1,43 @@
+fn at(x: point.X, y: point.Y = 300) -> Point { Point { x, y } }
+
+const ribbit = Call { caller: 0, from: at(100), start: 8, voice: :ribbit, note: 12, reach: 500 }
+
+test "a call fades with distance, and ends at its reach" {
+  expect ribbit.loudness(at(100), []) == 500
+  expect ribbit.loudness(at(130, y: 340), []) == 450
+  expect ribbit.is_audible(at(599), []) and not ribbit.is_audible(at(600), [])
+}
+
+test "each clump of reeds in the way muffles a call" {
+  expect ribbit.loudness(at(200), [at(150)]) == 70
+  expect ribbit.loudness(at(200), [at(150, y: 341)]) == 70
+  expect not ribbit.is_audible(at(200), [at(130), at(170)])
+}
+
+test "reeds beside, behind or beyond its path don't" {
+  expect ribbit.loudness(at(200), [at(150, y: 342), at(90), at(210)]) == 400
+}
+
+test "calls clash only if they overlap in both time and pitch" {
+  rival = Call { ..ribbit, caller: 1 }
+  expect ribbit.clashes_with(Call { ..rival, start: each(7, 8, 9), note: each(10, 14) })
+  expect not ribbit.clashes_with(Call { ..rival, start: each(6, 10) })
+  expect not ribbit.clashes_with(Call { ..rival, note: each(9, 15) })
+  expect not ribbit.clashes_with(ribbit)
+}
+
+test "a call is clear wherever its rival can't be heard" {
+  calls = [ribbit, Call { ..ribbit, caller: 1, from: at(800) }]
+  expect heard_from(at(200), calls, []) == [Heard { call: ribbit, loudness: 400, is_clear: true }]
+  expect heard_from(at(450), calls, []).map(heard => heard.is_clear) == [false, false]
+  expect heard_from(at(450), calls, [at(600)]).map(heard => heard.is_clear) == [true]
+}
+
+test "size, a stone and puffing up each carry a voice further" {
+  small = Frog { id: 0, name: "Pip", traits: frog.Traits {}, size: 20, emerged_on: 30 }
+  expect reach_of(small, false, false) == 350
+  expect reach_of(Frog { ..small, size: 90 }, false, false) == 560
+  expect reach_of(small, true, false) == 490 and reach_of(small, false, true) == 450
+}
+
+expect cost(:boom, false) == 32 and cost(:boom, true) == 96 and cost(:peep, false) == 8

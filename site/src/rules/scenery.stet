@@ -1,0 +1,87 @@
+// The lily pads, which stay put, and the reeds and stones, which the player moves.
+import ./point { Point }
+import ./pond
+
+pub const pad_count = 13
+pub const stone_count = 3
+pub const reed_count = 5
+
+pub type PadNumber = Int where 0 <= it < pad_count
+pub type StoneNumber = Int where 0 <= it < stone_count
+pub type ReedNumber = Int where 0 <= it < reed_count
+
+pub const pads: [Point; pad_count] = [
+  Point { x: 130, y: 335 },
+  Point { x: 215, y: 205 },
+  Point { x: 250, y: 440 },
+  Point { x: 335, y: 315 },
+  Point { x: 385, y: 150 },
+  Point { x: 410, y: 490 },
+  Point { x: 490, y: 345 },
+  Point { x: 520, y: 215 },
+  Point { x: 600, y: 465 },
+  Point { x: 655, y: 145 },
+  Point { x: 670, y: 310 },
+  Point { x: 745, y: 415 },
+  Point { x: 825, y: 305 },
+]
+
+// A spot that a male can call from.
+pub type Perch = pad(PadNumber) | stone(StoneNumber)
+
+pub const perches: List<Perch> = List.filled_by(pad_count, number => Perch.pad(number))
+  + List.filled_by(stone_count, number => Perch.stone(number))
+
+pub data Scenery {
+  stones: [Point; stone_count] = [
+    Point { x: 300, y: 165 },
+    Point { x: 505, y: 520 },
+    Point { x: 775, y: 205 },
+  ],
+  reeds: [Point; reed_count] = [
+    Point { x: 125, y: 250 },
+    Point { x: 165, y: 425 },
+    Point { x: 480, y: 110 },
+    Point { x: 570, y: 105 },
+    Point { x: 695, y: 510 },
+  ],
+}
+
+pub fn Scenery.place_of(self, perch: Perch) -> Point {
+  match perch {
+    :pad(number) => pads[number]
+    :stone(number) => @stones[number]
+  }
+}
+
+// The room that a stone leaves round another perch, so that one frog can't hide behind another.
+const elbow_room = 64
+
+// Moves a stone, unless that would crowd another perch.
+pub fn Scenery.move_stone(edit self, number: StoneNumber, to: Point) {
+  place = pond.afloat(to)
+  others = perches.filter(perch => perch != :stone(number))
+  if others.all(perch => @place_of(perch).distance(place) >= elbow_room) { @stones[number] = place }
+}
+
+pub fn Scenery.move_reeds(edit self, number: ReedNumber, to: Point) {
+  @reeds[number] = pond.afloat(to)
+}
+
+test "a stone goes to open water, but not onto a lily pad" {
+  var scenery = Scenery {}
+  scenery.move_stone(1, Point { x: 420, y: 260 })
+  scenery.move_stone(1, pads[6])
+  expect scenery.place_of(:stone(1)) == Point { x: 420, y: 260 }
+}
+
+test "the perches stay apart and in the water" (moves: List<(StoneNumber, Point)>) {
+  var scenery = Scenery {}
+  for (number, to) in moves { scenery.move_stone(number, to) }
+
+  places = perches.map(perch => scenery.place_of(perch))
+  for i, place in places {
+    expect pond.is_water(place)
+    expect places[..i].all(other => other.distance(place) >= 64)
+  }
+}
