@@ -1,0 +1,78 @@
+const shallows = Point { x: 100, y: 305 }
+const middle = Point { x: 280, y: 305 }
+
+fn brood_at(homes: [Point]) -> Nursery {
+  var nursery = Nursery(homes.map(_ => Egg { name: "Pip", traits: frog.Traits {} }))
+  for id, home in homes { nursery.carry(id, home) }
+  nursery
+}
+
+// Raises one tadpole for the whole summer. If he's fed, it's whenever he's hungry.
+fn raise(home: Point, is_fed: Bool) -> Frog? {
+  var nursery = brood_at([home]), rng = random.new(1)
+  while not nursery.is_over() {
+    if is_fed and nursery.tadpoles[0].is_hungry() and nursery.food.is_empty() { nursery.feed(home) }
+    _ = nursery.step(edit rng)
+  }
+
+  nursery.frogs().first()
+}
+
+test "the warm shallows make a small, early frog, even with food" {
+  // That's 125 beats of maturing at 80 a beat, and of growing at 0.03 mm.
+  expect raise(shallows, false) is some(Frog { size: 23, emerged_on: 31, .. })
+  expect raise(shallows, true) is some(Frog { size: 30, emerged_on: 28, .. })
+}
+
+test "deep water and patient feeding make a large, late frog" {
+  expect raise(pond.deepest, true) is some(Frog { size: 90, emerged_on: 78, .. })
+}
+
+test "the frost catches a tadpole who's left unfed in the deepest water, as he's warned" {
+  nursery = brood_at([pond.deepest, middle])
+  expect nursery.tadpoles.map(tadpole => nursery.is_late(tadpole)) == [true, false]
+  expect raise(pond.deepest, false) is none and raise(middle, false) is not none
+}
+
+test "a pinch feeds four, and only those who can smell it" {
+  var nursery = brood_at([middle, middle, middle, middle, middle, pond.deepest])
+  var rng = random.new(1), eaters = Set<Int>()
+  nursery.feed(middle.shifted(60, 0))
+  for _ in 0..20 {
+    for eater in nursery.step(edit rng) { expect eaters.add(eater.id) }
+  }
+
+  expect eaters.size == 4 and not eaters.has(5) and nursery.food.is_empty()
+}
+
+test "the pouch runs out and slowly refills, and food that isn't eaten sinks" {
+  var nursery = brood_at([shallows]), rng = random.new(1)
+  expect nursery.feed(Point { x: 5, y: 5 }) fails :dry_land
+  for _ in 0..5 { nursery.feed(pond.deepest) }
+  expect nursery.feed(pond.deepest) fails :empty_pouch
+
+  for _ in 0..35 { _ = nursery.step(edit rng) }
+  expect nursery.pinches == 1 and nursery.food.size == 5
+  _ = nursery.step(edit rng)
+  expect nursery.food.is_empty()
+}
+
+type Id = Int where 0 <= it < 3
+type Care = carry(Id, Point) | feed(Point) | leave(u8)
+
+test "however they're treated, tadpoles stay in the water and never shrink" (care: List<Care>) {
+  var nursery = brood_at([shallows, middle, pond.deepest]), rng = random.new(1)
+  for act in care {
+    sizes = nursery.tadpoles.map(tadpole => tadpole.size())
+    match act {
+      :carry(id, to) => nursery.carry(id, to)
+      :feed(place) => nursery.feed(place) catch _ { continue }
+      :leave(beats) => for _ in 0..beats { _ = nursery.step(edit rng) }
+    }
+
+    for tadpole in nursery.tadpoles {
+      expect tadpole.is_frog() or pond.is_water(tadpole.swimmer.place)
+      expect tadpole.size() >= sizes[tadpole.id]
+    }
+  }
+}

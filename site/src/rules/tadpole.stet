@@ -1,0 +1,80 @@
+// One tadpole's growth. Warmth decides how soon he becomes a frog, and food how big he is by then.
+import ./frog { Day, Frog, Traits }
+import ./point { Point, Swimmer }
+import ./pond { Depth }
+import ./voice { Millimeters }
+
+pub const full_maturity = 10_000
+
+// A bite feeds him for this many beats, and he looks for another shortly before it runs out.
+const beats_per_bite = 40
+const hungry_below = 14
+
+type Maturity = Int where 0 <= it <= full_maturity
+
+// In thousandths of a millimeter, beyond the size of the smallest frog.
+const most_growth = 70_000
+type Growth = Int where 0 <= it <= most_growth
+
+pub data Egg { name: Text, traits: Traits }
+
+// He stays near `home`, which is wherever the player last put him. Once he's `emerged_on` a day,
+// this same record stands for the frog, so there's nowhere for a second frog to come from.
+pub data Tadpole {
+  id: Int,
+  egg: Egg,
+  swimmer: Swimmer,
+  home: Point,
+  growth: Growth = 0,
+  maturity: Maturity = 0,
+  belly: Int = 0,
+  emerged_on: Day? = none,
+}
+
+// The size of frog that he'd make today.
+pub fn Tadpole.size(self) -> Millimeters { 20 + @growth / 1000 }
+
+pub fn Tadpole.is_frog(self) -> Bool { @emerged_on is not none }
+
+pub fn Tadpole.is_hungry(self) -> Bool { @belly < hungry_below }
+
+pub fn Tadpole.percent_mature(self) -> Int { @maturity * 100 / full_maturity }
+
+pub fn Tadpole.frog(self) -> Frog? {
+  Frog { id: @id, name: @egg.name, traits: @egg.traits, size: @size(), emerged_on: try @emerged_on }
+}
+
+fn maturing_rate(depth: Depth, is_fed: Bool) -> Int {
+  80 - 56 * depth / 100 + (if is_fed { 8 } else { 0 })
+}
+
+fn growth_rate(depth: Depth, is_fed: Bool) -> Int {
+  if is_fed { 90 + 3 * depth / 2 } else { 30 + depth / 2 }
+}
+
+pub proof fn what_the_water_and_food_do(shallower: Depth, deeper: Depth, is_fed: Bool) {
+  require shallower <= deeper
+  claim maturing_rate(shallower, is_fed) >= maturing_rate(deeper, is_fed) > 0
+  claim growth_rate(deeper, is_fed) >= growth_rate(shallower, is_fed) > 0
+  claim growth_rate(deeper, true) > growth_rate(deeper, false)
+}
+
+// About how long he'd take to become a frog if he stayed at home and had no more food.
+pub fn Tadpole.beats_to_go(self) -> Int {
+  (full_maturity - @maturity).ceil_div(maturing_rate(pond.depth_at(@home), false))
+}
+
+// One beat of growth in water of this depth.
+pub fn Tadpole.grow(edit self, depth: Depth, today: Day) {
+  claim @id == old @id and @size() >= old @size()
+  claim if old @is_frog() { self == old self }
+
+  if @is_frog() { return }
+  is_fed = @belly > 0
+  @belly = max(0, @belly - 1)
+  @growth = min(most_growth, @growth + growth_rate(depth, is_fed))
+  @maturity = min(full_maturity, @maturity + maturing_rate(depth, is_fed))
+  if @maturity == full_maturity { @emerged_on = today }
+}
+
+pub fn Tadpole.eat(edit self) { @belly += beats_per_bite }
