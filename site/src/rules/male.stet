@@ -1,0 +1,165 @@
+// One male in the chorus: when he calls, what it costs him, and how he answers his rivals.
+import ./call { Call }
+import ./frog { Energy, Frog }
+import ./point { Point }
+import ./scenery { Perch }
+import ./voice { Note, beats_per_bar }
+
+const recovery_per_beat = 6
+const rested_energy = 450
+
+pub type Mood = calling | puffed | resting
+
+type Answer = carry_on | puff_up | shift(cue: Int) | leave
+
+// A roll of the dice, which settles whatever a male might do either way.
+pub type Whim = Int where 0 <= it < 10_000
+
+// He calls on the beat of his period that's numbered `cue`. Everyone begins on the same one.
+// `clashes` counts the calls that he heard a rival sing over.
+pub data Male {
+  key number: Int,
+  frog: Frog,
+  place: Point,
+  energy: Energy,
+  perch: Perch? = none,
+  is_seated: Bool = false,
+  mood: Mood = :calling,
+  cue: Int = 0,
+  last_call: Call? = none,
+  calls_made: Int = 0,
+  clashes: Int = 0,
+}
+
+// By puffing up, he sounds a step bigger than he is.
+pub fn Male.note(self) -> Note {
+  if @mood == :puffed { @frog.note() - 1 } else { @frog.note() }
+}
+
+pub fn Male.call_at(self, start: Int) -> Call {
+  is_puffed = @mood == :puffed
+  reach = call.reach_of(@frog, @perch is some(:stone(_)), is_puffed)
+  Call {
+    caller: @number,
+    from: @place,
+    start,
+    voice: @frog.voice(),
+    note: @note(),
+    reach,
+    is_puffed,
+  }
+}
+
+// Calls, if this is his beat and he has the energy. If he hasn't, he deflates and rests.
+pub fn Male.sing(edit self, now: Int) -> Call? {
+  claim @number == old @number and @frog == old @frog and @place == old @place and @cue == old @cue
+  claim if result is some(made) { made == @call_at(now) and @last_call == made and @is_seated }
+  claim if result is some(made) {
+    @energy == old @energy - made.cost()
+  } else {
+    @energy >= old @energy
+  }
+
+  if @mood == :resting {
+    @energy = min(frog.full_energy, @energy + recovery_per_beat)
+    if @energy >= rested_energy { @mood = :calling }
+    return none
+  }
+
+  if not @is_seated or now % @frog.voice().period != @cue { return none }
+  made = @call_at(now)
+  if made.cost() > @energy {
+    @mood = :resting
+    return none
+  }
+
+  @energy -= made.cost()
+  @calls_made += 1
+  @last_call = made
+  made
+}
+
+// Whether this is the call of another male of about his pitch, and it reaches him.
+pub fn Male.hears_rival(self, other: Call, reeds: [Point]) -> Bool {
+  other.caller != @number
+    and voice.are_similar(@note(), other.note)
+    and other.is_audible(@place, reeds)
+}
+
+// As his call ends, he decides what to do about any rival who sang over it.
+pub fn Male.listen(edit self, now: Int, calls: [Call], reeds: [Point], whim: Whim) {
+  claim @number == old @number
+    and @frog == old @frog
+    and @place == old @place
+    and @energy == old @energy
+  claim self == old self or any other in calls { (old self).hears_rival(other, reeds) }
+
+  own = @last_call else return
+  if own.end() != now { return }
+  rivals = calls.filter(other => @hears_rival(other, reeds))
+  if not rivals.any(other => own.clashes_with(other)) { return }
+
+  @clashes += 1
+  match @answer(now, rivals, whim) {
+    :carry_on => {}
+    :puff_up => @mood = :puffed
+    :shift(cue) => @cue = cue
+    :leave => (@perch, @is_seated) = (none, false)
+  }
+}
+
+// This is only for the proof below, to which it's none if `listen` panics.
+fn after_listening(male: Male, now: Int, calls: [Call], reeds: [Point], whim: Whim) -> Male? {
+  var listener = copy male
+  listener.listen(now, calls, reeds, whim)
+  listener
+}
+
+// He does just what he'd have done if the calls that don't reach him had never been made.
+pub proof fn unheard_calls_change_nothing(
+  male: Male,
+  now: Int,
+  calls: [Call],
+  reeds: [Point],
+  whim: Whim,
+) {
+  spec heard = calls.filter(other => male.hears_rival(other, reeds))
+  spec with_all = after_listening(male, now, calls, reeds, whim)
+  spec with_heard = after_listening(male, now, heard, reeds, whim)
+  claim with_all is none or with_heard is none or with_all == with_heard
+
+  proof filter_all(heard, other => male.hears_rival(other, reeds))
+}
+
+// He often does nothing, or else two rivals would keep dodging into the same gap together.
+fn Male.answer(self, now: Int, rivals: [Call], whim: Whim) -> Answer {
+  (percent, pick) = (whim % 100, whim / 100)
+  if @mood == :puffed or percent >= 55 { return :carry_on }
+  if @frog.traits.is_bold and @energy > rested_energy { return :puff_up }
+
+  last_bar = rivals.filter(other => other.start >= now - beats_per_bar)
+  noise = List.filled_by(@frog.voice().period, cue => @noise_at(cue, last_bar))
+
+  // With no clear gap anywhere in the bar, he may give up this spot and look for another.
+  if not noise.has(0) and percent < 12 { :leave } else { :shift(quietest(noise, pick)) }
+}
+
+// For how many beats he'd be sung over if he took this cue, and his rivals kept theirs.
+fn Male.noise_at(self, cue: Int, rivals: [Call]) -> Int {
+  own = @frog.voice()
+  var beats = 0
+  for other in rivals {
+    for beat in other.start..other.end() {
+      if (beat - cue).floor_mod(own.period) < own.beats { beats += 1 }
+    }
+  }
+
+  beats
+}
+
+// The position of the least noise. `pick` chooses among equals.
+fn quietest(noise: [Int], pick: Int) -> Int {
+  least = noise.min()
+  gaps = List.filled_by(noise.size, cue => cue).filter(cue => noise[cue] == least)
+  gaps[pick % gaps.size]
+}
