@@ -24,13 +24,11 @@ pub fn reach_of(frog: Frog, is_on_stone: Bool, is_puffed: Bool) -> Int {
 }
 
 // The energy that a call takes.
-pub fn cost(voice: Voice, is_puffed: Bool) -> Int {
+pub fn Call.cost(self) -> Int {
   claim result > 0
 
-  voice.beats * (if is_puffed { 24 } else { 8 })
+  @voice.beats * (if @is_puffed { 24 } else { 8 })
 }
-
-pub fn Call.cost(self) -> Int { cost(@voice, @is_puffed) }
 
 // The first beat after the call.
 pub fn Call.end(self) -> Int { @start + @voice.beats }

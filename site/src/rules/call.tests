@@ -40,4 +40,4 @@ test "size, a stone and puffing up each carry a voice further" {
   expect reach_of(small, true, false) == 490 and reach_of(small, false, true) == 450
 }
 
-expect cost(:boom, false) == 32 and cost(:boom, true) == 96 and cost(:peep, false) == 8
+expect ribbit.cost() == 16 and Call { ..ribbit, voice: :boom, is_puffed: true }.cost() == 96

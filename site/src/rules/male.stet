@@ -3,7 +3,7 @@ import ./call { Call }
 import ./frog { Energy, Frog }
 import ./point { Point }
 import ./scenery { Perch }
-import ./voice { Note, beats_per_bar }
+import ./voice { Note, Voice, beats_per_bar }
 
 const recovery_per_beat = 6
 const rested_energy = 450
@@ -137,24 +137,30 @@ fn Male.answer(self, now: Int, rivals: [Call], whim: Whim) -> Answer {
   if @mood == :puffed or percent >= 55 { return :carry_on }
   if @frog.traits.is_bold and @energy > rested_energy { return :puff_up }
 
-  last_bar = rivals.filter(other => other.start >= now - beats_per_bar)
-  noise = List.filled_by(@frog.voice().period, cue => @noise_at(cue, last_bar))
+  // Only a rival's latest call says which beat he's on, and one who's fallen silent has none.
+  latest = Map
+    .of(rivals.filter(other => other.start >= now - beats_per_bar), other => (other.caller, other))
+    .values()
+  noise = List.filled_by(@frog.voice().period, cue => @noise_at(cue, latest))
 
   // With no clear gap anywhere in the bar, he may give up this spot and look for another.
   if not noise.has(0) and percent < 12 { :leave } else { :shift(quietest(noise, pick)) }
 }
 
-// For how many beats he'd be sung over if he took this cue, and his rivals kept theirs.
+// For how many beats of a bar he'd be sung over if he took this cue, and his rivals kept theirs.
 fn Male.noise_at(self, cue: Int, rivals: [Call]) -> Int {
-  own = @frog.voice()
-  var beats = 0
-  for other in rivals {
-    for beat in other.start..other.end() {
-      if (beat - cue).floor_mod(own.period) < own.beats { beats += 1 }
+  var noise = 0
+  for beat in 0..beats_per_bar {
+    if is_sounding(@frog.voice(), cue, beat) {
+      noise += rivals.count(other => is_sounding(other.voice, other.start, beat))
     }
   }
 
-  beats
+  noise
+}
+
+fn is_sounding(rhythm: Voice, cue: Int, beat: Int) -> Bool {
+  (beat - cue).floor_mod(rhythm.period) < rhythm.beats
 }
 
 // The position of the least noise. `pick` chooses among equals.

@@ -44,8 +44,10 @@ test "he calls once a period, and pays for each call" {
 
 test "if he moves at all, it's to a clear gap" (whim: Whim) {
   // The rivals fill beats 0, 1, 2, 3, 6 and 7, which leaves room only at 4.
-  male =
-    after_meeting([Call { ..rival, start: -6 }, Call { ..rival, start: -2 }, rival], whim: whim)
+  male = after_meeting(
+    [Call { ..rival, caller: 2, start: -6 }, Call { ..rival, caller: 3, start: -2 }, rival],
+    whim: whim,
+  )
   expect male.cue == (if whim % 100 < 55 { 4 } else { 0 })
   expect male.clashes == 1 and male.is_seated
 }
@@ -59,8 +61,13 @@ test "he ignores a male who's too far off, behind reeds or of another pitch" {
 }
 
 test "with no gap at all, he may leave his spot" {
-  male = after_meeting([-6, -4, -2, 0].map(start => Call { ..rival, start }))
+  male = after_meeting([-6, -4, -2, 0].map(start => Call { ..rival, caller: 1 - start, start }))
   expect male.perch is none and not male.is_seated
+}
+
+test "the beats that a rival has given up are free again" {
+  male = after_meeting([-6, -4, -2, 0].map(start => Call { ..rival, start }))
+  expect male.is_seated and male.cue == 2
 }
 
 test "a bold male holds his beat and puffs up until he tires, and then recovers" {
