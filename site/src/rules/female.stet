@@ -1,0 +1,75 @@
+// A female, who comes up the stream and chooses a male by ear alone.
+import ./call { Heard }
+import ./male { Male }
+import ./point { Point, Swimmer }
+import ./pond
+import ./voice { Note, beats_per_bar }
+
+const downstream = Point { x: 960, y: 545 }
+const stroke = 6
+
+// She makes up her mind once she's spent a bar beside the male that she likes best.
+pub type Interest = listening | approaching(male: Int, beats_beside: Int) | chose(male: Int)
+
+pub data Female {
+  key number: Int,
+  favorite: Note,
+  swimmer: Swimmer = Swimmer { place: downstream, heading: 215 },
+  interest: Interest = :listening,
+}
+
+// A slow rhythm counts for as much as a quick one, since each call stands for its whole period.
+fn Female.appeal_of(self, heard: Heard) -> Int {
+  taste = max(2, 12 - (heard.call.note - @favorite).abs())
+  clarity = if heard.is_clear { 4 } else { 1 }
+  effort = if heard.call.is_puffed { 2 } else { 1 }
+  taste * clarity * effort * (250 + heard.loudness) * heard.call.voice.period
+}
+
+// The male who sounds best to her.
+fn Female.pick(self, heard: [Heard]) -> Int? {
+  claim (result is none) == heard.is_empty()
+  claim if result is some(male) {
+    any one in heard { one.call.caller == male }
+  }
+
+  best = try heard.max_by(one => heard.sum(other => if other.call.caller == one.call.caller {
+    @appeal_of(other)
+  } else {
+    0
+  }))
+
+  best.call.caller
+}
+
+// Each female stops on a different side of a male, so that they don't hide one another.
+fn Female.spot_beside(self, male: Male) -> Point {
+  degrees = [20.0, 160.0, 60.0, 120.0, -15.0, 195.0]
+  male.place.along(degrees[@number % degrees.size].to_radians(), 52.0)
+}
+
+// `heard` is the last bar of the chorus, as it sounds from where she is.
+pub fn Female.step(edit self, heard: [Heard], males: [Male]) {
+  claim if old @interest is :chose(_) { self == old self }
+  claim if @interest is :approaching(male, _) | :chose(male) {
+    old @interest == :chose(male) or any one in heard { one.call.caller == male }
+  }
+
+  if @interest is :chose(_) { return }
+  picked = @pick(heard) else {
+    @interest = :listening
+    @swimmer.swim(pond.outlet.along(F64(@number), 28.0), stroke)
+    return
+  }
+
+  goal = @spot_beside(males[picked])
+  @swimmer.swim(goal, stroke)
+  if @swimmer.place != goal {
+    @interest = :approaching(picked, 0)
+    return
+  }
+
+  @swimmer.swim(males[picked].place, 0)
+  beats = if @interest is :approaching(same, so_far) and same == picked { so_far + 1 } else { 1 }
+  @interest = if beats >= beats_per_bar { :chose(picked) } else { :approaching(picked, beats) }
+}

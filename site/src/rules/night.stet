@@ -1,0 +1,80 @@
+// One night at the pond, from dusk to dawn.
+import random { Rng }
+import ./call { Call }
+import ./chorus { Chorus }
+import ./female { Female }
+import ./frog { Frog }
+import ./male { Male }
+import ./scenery { Scenery }
+import ./voice { beats_per_bar }
+
+pub const night_beats = 32 * beats_per_bar
+pub const female_count = 6
+const beats_between_females = 3 * beats_per_bar
+
+// The males take their places at dusk, but don't sing until the player is ready.
+pub type Hour = dusk | dark | dawn
+
+pub type Night {
+  pub readonly chorus: Chorus,
+  pub readonly females: List<Female> = [],
+  pub readonly hour: Hour = :dusk,
+}
+
+pub fn Night.new(frogs: [Frog]) -> Night { Night { chorus: Chorus(frogs) } }
+
+// With no males there's nothing to stay up for.
+pub fn Night.begin(edit self) {
+  if @hour == :dusk {
+    @hour = if @chorus.males.is_empty() { :dawn } else { :dark }
+  }
+}
+
+pub fn Night.ride_stones(edit self, scenery: Scenery) { @chorus.ride_stones(scenery) }
+
+// Lets a beat pass, and returns the calls that begin on it.
+pub fn Night.step(edit self, scenery: Scenery, edit rng: Rng) -> List<Call> {
+  @chorus.take_places(scenery, edit rng)
+  if @hour != :dark { return [] }
+
+  begun = @chorus.step(scenery.reeds, edit rng)
+  if @chorus.now % beats_between_females == 0 and @females.size < female_count {
+    @females.push(arrival(@females.size, edit rng))
+  }
+
+  last_bar = @chorus.last_bar()
+  for edit female in @females {
+    female.step(call.heard_from(female.swimmer.place, last_bar, scenery.reeds), @chorus.males)
+  }
+
+  if @chorus.now >= night_beats { @hour = :dawn }
+  begun
+}
+
+// Her favorite note is the lower of two draws, so most like a deep voice and a few a high one.
+fn arrival(number: Int, edit rng: Rng) -> Female {
+  Female {
+    number,
+    favorite: min(rng.below(voice.highest_note + 1), rng.below(voice.highest_note + 1)),
+  }
+}
+
+pub fn Night.mates_of(self, male: Male) -> Int {
+  @females.count(female => female.interest == :chose(male.number))
+}
+
+// The male that each female chose, for those who did.
+pub fn Night.fathers(self) -> List<Frog> {
+  @females.filter_map(female => if female.interest is :chose(male) {
+    @chorus.males[male].frog
+  } else {
+    none
+  })
+}
+
+// The male whom most females chose. A tie goes to the bigger one.
+pub fn Night.winner(self) -> Male? {
+  @chorus.males
+    .filter(male => @mates_of(male) > 0)
+    .max_by(male => (@mates_of(male), male.frog.size))
+}

@@ -1,0 +1,64 @@
+import ./point { Point }
+import ./samples { frogs_of }
+import ./voice { Millimeters, Note }
+
+fn whole_night(sizes: [Millimeters], seed: u8, scenery: Scenery = Scenery {}) -> Night {
+  var night = Night(frogs_of(sizes)), rng = random.new(seed)
+  night.begin()
+  while night.hour == :dark { _ = night.step(scenery, edit rng) }
+  night
+}
+
+test "nobody sings before the night is begun, or after dawn" {
+  var dusk = Night(frogs_of([24])), dawn = whole_night([24], 1), rng = random.new(1)
+  dawn.begin()
+  for _ in 0..100 {
+    expect dusk.step(Scenery {}, edit rng).is_empty() and dawn.step(Scenery {}, edit rng).is_empty()
+  }
+
+  expect dawn.chorus.males[0].calls_made > 100
+}
+
+test "a lone boomer draws every female" {
+  night = whole_night([90], 1)
+  expect night.fathers() == List.filled(6, night.chorus.males[0].frog)
+}
+
+test "a voice that doesn't carry downstream draws none" {
+  upstream = [Point { x: 120, y: 260 }, Point { x: 170, y: 400 }, Point { x: 220, y: 300 }]
+  night = whole_night([20], 1, scenery: Scenery { stones: upstream })
+  expect night.chorus.males[0].perch is some(:stone(_))
+  expect night.females.size == 6 and night.fathers().is_empty() and night.winner() is none
+}
+
+test "the winner has the most mates, and size only breaks a tie" {
+  var night = Night(frogs_of([30, 60, 45, 90]))
+  for male in [0, 0, 1, 1, 2, 2, 3] {
+    night.females.push(Female { number: night.females.size, favorite: 0, interest: :chose(male) })
+  }
+
+  expect night.winner()?.number == 1
+}
+
+test "an empty pond goes straight to dawn" { expect whole_night([], 1).chorus.now == 0 }
+
+type Brood = List<Millimeters> where it.size <= 12
+
+test "in any chorus, no male sings over himself or shares a perch" (
+  sizes: Brood,
+  is_bold: Bool,
+  seed: u8,
+) {
+  var night = Night(frogs_of(sizes, is_bold: is_bold)), rng = random.new(seed)
+  var quiet_from = List.filled(sizes.size, 0)
+  night.begin()
+  while night.hour == :dark {
+    for made in night.step(Scenery {}, edit rng) {
+      expect made.start >= quiet_from[made.caller]
+      quiet_from[made.caller] = made.end()
+    }
+
+    taken = night.chorus.males.filter_map(male => male.perch)
+    expect Set.of(taken).size == taken.size
+  }
+}
