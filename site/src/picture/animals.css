@@ -1,0 +1,29 @@
+.frog { --back: hsl(var(--skin) 52% 54%); --limb: hsl(var(--skin) 48% 41%); }
+.frog.resting { --back: hsl(var(--skin) 24% 46%); --limb: hsl(var(--skin) 22% 36%); }
+.shadow { fill: #0004; }
+.skin { fill: var(--back); }
+.belly { fill: hsl(var(--skin) 48% 80%); }
+.blaze { fill: #f2703f; }
+.iris { fill: #ffe59a; }
+.pupil { fill: #14201a; }
+.line { fill: none; stroke: #14201acc; stroke-width: 1.3; stroke-linecap: round; }
+.hind ellipse { fill: var(--limb); }
+.hind path, .arm { fill: none; stroke: var(--limb); stroke-width: 3; stroke-linecap: round; stroke-linejoin: round; }
+
+.trunk { transition: transform 0.5s cubic-bezier(0.3, 1.8, 0.6, 1); }
+.puffed .trunk { transform: scale(1.42, 1.2); }
+.resting .trunk { transform: scale(1.05, 0.8); }
+
+.throat {
+  fill: #fff3c4;
+  stroke: #fff9;
+  transform: scale(0);
+  transform-origin: 0 -16px;
+  animation: swell ease-out;
+}
+.puffed .throat { fill: #ffc08a; }
+
+@keyframes swell {
+  25% { transform: scale(1.05); }
+  70% { transform: scale(1.2); }
+}

@@ -1,0 +1,54 @@
+// The animals, each drawn at the origin.
+import ../rules/call { Call }
+import ../rules/frog { Frog }
+import ../rules/male { Mood }
+import ../rules/voice { beat_ms }
+
+// How much a frog's drawing is enlarged.
+pub fn scale_of(frog: Frog) -> F64 { 0.4 + F64(frog.size) / 80.0 }
+
+// A male, sitting and facing us. His throat swells once for each new `song`.
+pub view SittingFrog(frog: Frog, mood: Mood = :calling, song: Call? = none) {
+  <g class="frog {mood.name}" transform="scale({scale_of(frog)})" style.--skin={frog.traits.hue}>
+    <ellipse class="shadow" cy="6" rx="25" ry="6"/>
+    for side in [-1, 1] {
+      <g class="hind" transform="scale({side} 1)">
+        <ellipse transform="translate(17 -4) rotate(24)" rx="7.5" ry="12"/>
+        <path d="M 16 6 l 12 -2 M 16 6 l 13 2 M 16 6 l 9 5"/>
+      </g>
+    }
+    <g class="trunk">
+      <path class="skin" d="M -17 -20 Q -17 -31 0 -31 Q 17 -31 17 -20 Q 20 7 0 7 Q -20 7 -17 -20"/>
+      <ellipse class="belly" cy="-4" rx="10.5" ry="10"/>
+      if frog.traits.is_bold { <path class="blaze" d="M -3.5 -31 h 7 L 0 -22 Z"/> }
+      for side in [-1, 1] {
+        <g transform="scale({side} 1)">
+          <path class="arm" d="M 13 -8 Q 12 0 9 7 m -4 3 l 4 -3 l 0 4 m 0 -4 l 4 3"/>
+          <Eye is_shut={mood == :resting}/>
+        </g>
+      }
+      <path class="line" d="M -12 -20 Q 0 -14 12 -20"/>
+      if song is some(made) {
+        <ellipse
+          class="throat"
+          key={made.start}
+          cy="-5"
+          rx="15"
+          ry="12"
+          style.animation-duration="{made.voice.beats * beat_ms + 120}ms"
+        />
+      }
+    </g>
+  </g>
+}
+
+view Eye(is_shut: Bool) {
+  <circle class="skin" cx="10" cy="-30" r="7"/>
+  if is_shut {
+    <path class="line" d="M 6 -30 q 4 3 8 0"/>
+  } else {
+    <circle class="iris" cx="10" cy="-30.5" r="4.9"/>
+    <ellipse class="pupil" cx="10" cy="-30.5" rx="3.6" ry="2.7"/>
+    <circle fill="white" cx="11.5" cy="-32" r="1.1"/>
+  }
+}

@@ -1,0 +1,17 @@
+.stage { position: relative; overflow: hidden; border-radius: 14px; user-select: none; }
+.pond { position: relative; display: block; width: 100%; }
+
+.sky-dusk {
+  --bank: #1c2a2b; --moss: #2a4238; --mud: #3c3a3f; --leaf: #3a7556; --petal: #e8b9c9;
+  --shallows: #56608a; --shelf: #384876; --deep: #232f5a; --contour: #fff2; --moon: #ffd9b055;
+}
+
+.sky-dark {
+  --bank: #0c1a1c; --moss: #17302b; --mud: #1f2b2e; --leaf: #2a634b; --petal: #9db4d6;
+  --shallows: #21495c; --shelf: #16354d; --deep: #0e223c; --contour: #fff1; --moon: #e6efff88;
+}
+
+.sky-dawn {
+  --bank: #34483a; --moss: #486247; --mud: #6f5f55; --leaf: #4c8a5c; --petal: #ffe7d1;
+  --shallows: #b98f8c; --shelf: #857896; --deep: #565f8a; --contour: #fff2; --moon: transparent;
+}
