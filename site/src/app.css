@@ -6,6 +6,7 @@ main {
   justify-content: center;
   align-items: start;
   padding: 0.6rem 1rem;
+  background: none;
 }
 
 header { grid-column: 1 / -1; display: flex; flex-wrap: wrap; align-items: center; gap: 0.25rem; }

@@ -1,9 +1,20 @@
+import icons { Icon }
 import ./picture/stage { Stage }
+import ./sound/speaker { Speaker, WebSpeaker }
 import ./state/game
+import ./state/listener
+
+with Speaker = WebSpeaker {}
 
 view Page() {
   <main class="dark">
-    <header><h1>"The Biggest Voice Downstream"</h1></header>
+    <header>
+      <h1>"The Biggest Voice Downstream"</h1>
+      <button class="ghost small" on.click={listener.toggle_sound()}>
+        <Icon name={if listener.is_muted { icons.volume_x } else { icons.volume_2 }}/>
+        if listener.is_muted { "Unmute" } else { "Mute" }
+      </button>
+    </header>
     <div class="scene"><Stage/></div>
     <aside>
       if game.night.hour == :dusk {

@@ -1,6 +1,14 @@
 .stage { position: relative; overflow: hidden; border-radius: 14px; user-select: none; }
 .pond { position: relative; display: block; width: 100%; }
 
+.pad { cursor: pointer; outline: none; }
+.halo { fill: transparent; stroke-width: 2; }
+.pad:hover .halo { stroke: #ffe9a866; }
+.pad[aria-pressed="true"] .halo { fill: #ffe9a81f; stroke: #ffe9a8; }
+.pad:focus-visible .halo { stroke: white; stroke-width: 4; }
+.ear circle { fill: #ffe9a8; }
+.ear path { fill: none; stroke: #1d2430; stroke-width: 2; stroke-linejoin: round; }
+
 .sky-dusk {
   --bank: #1c2a2b; --moss: #2a4238; --mud: #3c3a3f; --leaf: #3a7556; --petal: #e8b9c9;
   --shallows: #56608a; --shelf: #384876; --deep: #232f5a; --contour: #fff2; --moon: #ffd9b055;

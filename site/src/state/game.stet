@@ -4,6 +4,8 @@ import ../rules/lineage
 import ../rules/night { Night }
 import ../rules/scenery { Scenery }
 import ../rules/voice { beat_ms }
+import ../sound/speaker { Speaker }
+import ./listener
 
 pub var night = Night(lineage.founders)
 pub var layout = Scenery {}
@@ -18,9 +20,12 @@ task keep_time {
 
     // After a long gap, carry on from here rather than rush through the missed beats.
     if now - due > F64(beat_ms) { due = now }
-    _ = @night.step(@layout, edit @rng)
+    listener.hear_calls(@night.step(@layout, edit @rng), @layout.reeds, now - due)
     due += F64(beat_ms)
   }
 }
 
-pub fn begin() { @night.begin() }
+pub fn begin() {
+  Speaker.wake()
+  @night.begin()
+}

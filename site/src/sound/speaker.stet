@@ -1,0 +1,102 @@
+// Plays sounds through Web Audio. It's behind a port so that a test can hear what's played.
+import browser
+import random
+import ./mix { Mixed }
+import ./synth { Sound }
+
+pub port Speaker {
+  // A browser allows sound only after a click or a key press, so call this from one.
+  wake()
+
+  // `late_ms` is how long ago the sound's beat was due.
+  play(mixed: Mixed, late_ms: F64)
+
+  // Cuts short whatever is sounding.
+  hush()
+}
+
+// Every sound starts this long after its beat, which leaves time to even out the frames' jitter.
+const lead_seconds = 0.05
+
+// Sounds go into `inlet`, and from there through `room`, which adds the echo of the banks.
+data Rig { context: AudioContext, inlet: GainNode, room: GainNode }
+
+var rig: Rig? = none
+var buffers = Map<Sound, AudioBuffer>()
+
+pub data WebSpeaker {}
+
+pub WebSpeaker is Speaker {
+  fn wake(self) { wake_rig() }
+  fn play(self, mixed: Mixed, late_ms: F64) { play_on_rig(mixed, late_ms) }
+  fn hush(self) { replace_inlet() }
+}
+
+action wake_rig() {
+  restart if running
+
+  if @rig is none and window.supports("AudioContext") { @rig = new_rig() }
+  context = @rig?.context else return
+  await context.resume() catch e { Log.line("the browser wouldn't start the sound: {e}") }
+}
+
+fn new_rig() -> Rig {
+  context = AudioContext()
+  (inlet, room) = (GainNode(context), GainNode(context, gain: 0.45))
+  limiter = DynamicsCompressorNode(context, threshold: -10, knee: 8, ratio: 12)
+  inlet.connect(room).connect(limiter).connect(context.destination)
+  room
+    .connect(ConvolverNode(context, buffer: echo(context)))
+    .connect(GainNode(context, gain: 0.35))
+    .connect(limiter)
+  Rig { context, inlet, room }
+}
+
+// A second of fading noise, which is how a clap would sound across the water.
+fn echo(context: AudioContext) -> AudioBuffer {
+  length = context.sample_rate.to_int_clamped(1, 400_000)
+  buffer = context.create_buffer(2, length, context.sample_rate)
+  var rng = random.new(1)
+  for channel in 0..2 {
+    noise =
+      List.filled_by(length, i => F32((rng.float() - 0.5) * (-7.0 * F64(i) / F64(length)).exp()))
+    buffer.copy_to_channel(noise, channel)
+  }
+
+  buffer
+}
+
+fn buffer_for(sound: Sound, context: AudioContext) -> AudioBuffer {
+  if @buffers.get(sound) is some(kept) { return kept }
+
+  wave = synth.samples(sound).map(sample => F32(sample))
+  buffer = context.create_buffer(1, wave.size, synth.sample_rate)
+  buffer.copy_to_channel(wave, 0)
+  @buffers[sound] = buffer
+  buffer
+}
+
+fn play_on_rig(mixed: Mixed, late_ms: F64) {
+  Rig { context, inlet, .. } = @rig else return
+
+  // A suspended context would save its sounds up, and play them all when it woke.
+  if context.state != :running { return }
+  start = context.current_time + max(0.0, lead_seconds - late_ms / 1000.0)
+  source = AudioBufferSourceNode(context, buffer: buffer_for(mixed.sound, context))
+
+  // A faint sound has lost its high overtones too.
+  source
+    .connect(BiquadFilterNode(context, type: :lowpass, frequency: 900.0 + 7000.0 * mixed.volume))
+    .connect(GainNode(context, gain: mixed.volume))
+    .connect(StereoPannerNode(context, pan: mixed.pan))
+    .connect(inlet)
+  source.start(start)
+}
+
+fn replace_inlet() {
+  Rig { context, inlet, room } = @rig else return
+  inlet.gain.set_target_at_time(0, context.current_time, 0.02)
+  fresh = GainNode(context)
+  fresh.connect(room)
+  @rig = Rig { context, inlet: fresh, room }
+}
