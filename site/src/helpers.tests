@@ -1,5 +1,5 @@
 // What the page tests share.
-import test_tabs { BrowserTab, open_tab, wait }
+import test_tabs { BrowserTab, css, open_tab, wait }
 import ./sound/mix { Mixed }
 import ./sound/speaker { Speaker }
 
@@ -17,4 +17,13 @@ pub fn open_pond() -> BrowserTab {
   tab.set_frame_rate(10)
   wait(8s)
   tab
+}
+
+pub const water = css("svg.pond")
+
+pub fn drag_on_pond(tab: BrowserTab, from: (F64, F64), to: (F64, F64)) {
+  tab.point_at(water, from.0, from.1)
+  tab.pointer_down()
+  tab.point_at(water, to.0, to.1)
+  tab.pointer_up()
 }

@@ -1,5 +1,5 @@
 .stage { position: relative; overflow: hidden; border-radius: 14px; user-select: none; }
-.pond { position: relative; display: block; width: 100%; }
+.pond { position: relative; display: block; width: 100%; touch-action: none; }
 
 .pad { cursor: pointer; outline: none; }
 .halo { fill: transparent; stroke-width: 2; }

@@ -2,6 +2,7 @@
 import ../rules/point
 import ../rules/scenery { PadNumber, pad_count, pads }
 import ../state/game
+import ../state/hand { Handle }
 import ../state/listener
 import ./backdrop { Backdrop }
 import ./night_scene { Ripples, Singer }
@@ -9,21 +10,39 @@ import ./props { LilyPad, Reeds, Stone }
 import ./shapes { translate }
 
 pub view Stage() {
-  <div class="stage sky-{game.night.hour.name}">
+  // An element that heard both presses and moves would capture the pointer, and take the clicks
+  // from the things inside it. So the moves go to this box, which is the same size as the <svg>.
+  <div class="stage sky-{game.night.hour.name}" on.pointermove={hand.drag(event)}>
     <Backdrop/>
-    <svg class="pond" viewBox="0 0 {point.width} {point.height}" role="group" aria-label="The pond">
+    <svg
+      class="pond"
+      viewBox="0 0 {point.width} {point.height}"
+      role="group"
+      aria-label="The pond"
+      on.pointerdown={hand.press(event)}
+      on.pointerup={hand.let_go(event)}
+      on.pointercancel={hand.let_go(event)}
+    >
       <Ripples chorus={game.night.chorus}/>
       for number in 0..pad_count { <ListeningPad number={number}/> }
-      for number, place in game.layout.stones key number {
-        <g transform={translate(place)}><Stone/></g>
-      }
-      for number, place in game.layout.reeds key number {
-        <g transform={translate(place)}><Reeds number={number}/></g>
-      }
+      <StonesAndReeds/>
       // The males are drawn last, so that nothing can hide one who's calling.
       for male in game.night.chorus.males { <Singer male={male}/> }
     </svg>
   </div>
+}
+
+view StonesAndReeds() {
+  for number, place in game.layout.stones key number {
+    <Handle piece={:stone(number)} aria-label="Stone {number + 1}" transform={translate(place)}>
+      <Stone/>
+    </Handle>
+  }
+  for number, place in game.layout.reeds key number {
+    <Handle piece={:reeds(number)} aria-label="Reeds {number + 1}" transform={translate(place)}>
+      <Reeds number={number}/>
+    </Handle>
+  }
 }
 
 view ListeningPad(number: PadNumber) {

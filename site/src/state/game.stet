@@ -2,10 +2,14 @@
 import random
 import ../rules/lineage
 import ../rules/night { Night }
-import ../rules/scenery { Scenery }
+import ../rules/point { Point }
+import ../rules/scenery { ReedNumber, Scenery, StoneNumber }
 import ../rules/voice { beat_ms }
 import ../sound/speaker { Speaker }
 import ./listener
+
+// Something that the player can move.
+pub type Piece = reeds(ReedNumber) | stone(StoneNumber)
 
 pub var night = Night(lineage.founders)
 pub var layout = Scenery {}
@@ -28,4 +32,20 @@ task keep_time {
 pub fn begin() {
   Speaker.wake()
   @night.begin()
+}
+
+pub fn place_of(piece: Piece) -> Point? {
+  match piece {
+    :reeds(number) => @layout.reeds[number]
+    :stone(number) => @layout.stones[number]
+  }
+}
+
+pub fn move(piece: Piece, to: Point) {
+  match piece {
+    :reeds(number) => @layout.move_reeds(number, to)
+    :stone(number) => @layout.move_stone(number, to)
+  }
+
+  @night.ride_stones(@layout)
 }

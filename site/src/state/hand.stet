@@ -1,0 +1,75 @@
+// Moving things about the pond, by dragging or with the arrow keys.
+import ../rules/point { Point }
+import ./game { Piece }
+
+// `offset` goes from the pointer to the piece, so that a piece doesn't jump when it's picked up.
+data Grip { piece: Piece, pointer: Int, offset: (Int, Int) = (0, 0) }
+
+var grip: Grip? = none
+pub live held = @grip?.piece
+
+// This and the functions below take an event of the pond's <svg>, which may be drawn at any size.
+pub fn place_under(event: PointerEvent) -> Point {
+  scale = F64(point.width) / event.width
+  Point.nearest(event.x * scale, event.y * scale)
+}
+
+pub fn press(event: PointerEvent) {
+  if edit @grip is some(grip)
+      and grip.pointer == event.id
+      and game.place_of(grip.piece) is some(place) {
+    pointer = place_under(event)
+    grip.offset = (place.x - pointer.x, place.y - pointer.y)
+  }
+}
+
+pub fn drag(event: PointerEvent) {
+  if @grip is some(grip) and grip.pointer == event.id {
+    game.move(grip.piece, place_under(event).shifted(grip.offset.0, grip.offset.1))
+  }
+}
+
+pub fn let_go(event: PointerEvent) {
+  if @grip?.pointer == event.id { @grip = none }
+}
+
+// A button that's let go in another window is never reported.
+task let_go_on_blur {
+  loop {
+    await Window.wait_for(["blur"])
+    @grip = none
+  }
+}
+
+const nudge_length = 24
+
+fn nudge(piece: Piece, event: KeyEvent) {
+  (across, down) = match event.key {
+    "ArrowLeft" => (-1, 0)
+    "ArrowRight" => (1, 0)
+    "ArrowUp" => (0, -1)
+    "ArrowDown" => (0, 1)
+    else => return
+  }
+
+  event.prevent_default()
+  place = game.place_of(piece) else return
+  game.move(piece, place.shifted(across * nudge_length, down * nudge_length))
+}
+
+// Makes a drawing movable. The piece hears a press first, and then the <svg> round it does.
+pub view Handle(piece: Piece, children: view(), ...g) {
+  <g
+    ...
+    class="handle"
+    class.held={@held == piece}
+    role="button"
+    tabindex="0"
+    aria-description="Drag it, or move it with the arrow keys"
+    on.pointerdown={if event.button == 0 { @grip = Grip { piece, pointer: event.id } }}
+    on.pointermove={}
+    on.keydown={nudge(piece, event)}
+  >
+    children()
+  </g>
+}

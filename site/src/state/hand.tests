@@ -1,0 +1,43 @@
+import test_tabs { BrowserTab, css }
+import ../helpers { SilentSpeaker, drag_on_pond, open_pond, water }
+import ../sound/speaker { Speaker }
+
+with test_tabs, Speaker = SilentSpeaker {}
+
+fn position(tab: BrowserTab, label: Str) -> Text? { tab.attribute(label, "transform") }
+
+test "reeds follow the pointer from where they were picked up, until they're let go" {
+  tab = open_pond()
+  drag_on_pond(tab, (490.0, 120.0), (430.0, 270.0))
+  tab.point_at(water, 600.0, 380.0)
+  expect position(tab, "Reeds 3") == "translate(420 260)"
+}
+
+test "a male rides his stone, even if it's he who is grabbed" {
+  tab = open_pond()
+  before = tab.bounding_box(css(".name", text: "Wick"))
+  drag_on_pond(tab, (775.0, 195.0), (420.0, 250.0))
+  expect position(tab, "Stone 3") == "translate(420 260)"
+  after = tab.bounding_box(css(".name", text: "Wick"))
+  expect after.overlaps(tab.bounding_box("Stone 3")) and not after.overlaps(before)
+}
+
+test "a second finger doesn't move what the first one holds, and an interruption drops it" {
+  tab = open_pond()
+  tab.finger_down(water, 480.0, 110.0)
+  tab.finger_down(water, 600.0, 380.0, finger: 2)
+  tab.finger_move(water, 560.0, 380.0, finger: 2)
+  tab.finger_up(finger: 2)
+  expect position(tab, "Reeds 3") == "translate(480 110)" and tab.count(css(".held")) == 1
+
+  tab.finger_move(water, 420.0, 260.0)
+  tab.cancel_touch()
+  expect position(tab, "Reeds 3") == "translate(420 260)" and tab.count(css(".held")) == 0
+}
+
+test "the arrow keys move a stone" {
+  tab = open_pond()
+  tab.press_in("Stone 3", "left")
+  tab.press("down")
+  expect position(tab, "Stone 3") == "translate(751 229)"
+}
