@@ -15,7 +15,11 @@
 
 body { background: #09131a; }
 
+/* An animal's name on the pond. */
+.name { fill: #f4f1dfe6; font-size: 13px; text-anchor: middle; paint-order: stroke; stroke: #08141caa; stroke-width: 3; stroke-linejoin: round; }
+.name.selected { fill: #ffe9a8; font-size: 16px; font-weight: bold; }
+
 @media (prefers-reduced-motion: reduce) {
   /* A throat still swells, since that's what shows whose call it is. */
-  svg :not(.throat) { animation: none !important; }
+  svg :not(.throat), .firefly { animation: none !important; }
 }

@@ -1,4 +1,4 @@
-import test_tabs { css, open_tab, wait }
+import test_tabs { becomes_true, css, open_tab, wait }
 import ./helpers { SilentSpeaker, open_pond }
 
 with test_tabs, Speaker = SilentSpeaker {}
@@ -45,4 +45,29 @@ test "nothing is played while the page is muted or hidden" {
   tab.show()
   wait(1s)
   expect 0 < Speaker.play.calls.size < 12
+}
+
+test "pressing a male shows his earshot and his rivals, until open water is pressed" {
+  tab = open_pond()
+  tab.click("Begin the chorus")
+  wait(300ms)
+  tab.click(css(".name", text: "Gus"))
+  expect tab.count(css(".earshot")) == 1
+
+  // Gus is on the sixth pad, and Bruno, the only other deep voice, is on the eleventh.
+  expect tab.attribute(css(".rivalry"), "d") == "M 410 490 L 670 310"
+  expect tab.attribute("Listen from lily pad 6", "aria-pressed") == "true"
+
+  tab.click(css(".pond > rect"))
+  expect tab.count(css(".earshot")) == 0
+}
+
+test "a female arrives, makes for a male, and chooses him" {
+  tab = open_pond()
+  tab.click("Begin the chorus")
+  wait(7s)
+  expect tab.count(css(".visitor")) == 0
+  wait(4s)
+  expect tab.count(css(".visitor")) == 1 and tab.count(css(".wake")) == 1
+  expect becomes_true(30s, () => tab.count(css(".heart")) == 1)
 }

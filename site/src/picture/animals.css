@@ -23,6 +23,15 @@
 }
 .puffed .throat { fill: #ffc08a; }
 
+.female { --back: #eaa672; --limb: #c47f52; transition: rotate 0.5s; }
+.wash { fill: #ffffff10; stroke: #fff2; }
+.leg, .freckles { fill: none; stroke: var(--limb); stroke-width: 4.5; stroke-linecap: round; stroke-linejoin: round; }
+.kicking .leg { animation: kick 0.45s ease-in-out infinite alternate; }
+
+@keyframes kick {
+  to { transform: scale(1.35, 0.5); }
+}
+
 @keyframes swell {
   25% { transform: scale(1.05); }
   70% { transform: scale(1.2); }

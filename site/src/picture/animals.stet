@@ -52,3 +52,22 @@ view Eye(is_shut: Bool) {
     <circle fill="white" cx="11.5" cy="-32" r="1.1"/>
   }
 }
+
+// A female, seen from above. `heading` is in degrees.
+pub view SwimmingFemale(heading: Int, is_kicking: Bool) {
+  <g class="female" class.kicking={is_kicking} style.rotate="{heading}deg">
+    <ellipse class="wash" cx="-4" rx="30" ry="21"/>
+    for side in [-1, 1] {
+      <g transform="scale(1 {side})">
+        <path class="leg" d="M -10 4 L -12 16 L -24 9 L -32 14"/>
+        <path class="arm" d="M 6 7 l 2 7 l 6 1"/>
+      </g>
+    }
+    <path class="skin" d="M 20 0 Q 17 10 0 11 Q -15 9 -16 0 Q -15 -9 0 -11 Q 17 -10 20 0"/>
+    <path class="freckles" d="M -8 3 h 0 M -4 -5 h 0 M 1 4 h 0 M 4 -2 h 0"/>
+    for side in [-1, 1] {
+      <circle class="iris" cx="12" cy={7 * side} r="3.8"/>
+      <circle class="pupil" cx="12.6" cy={7 * side} r="2.4"/>
+    }
+  </g>
+}

@@ -1,9 +1,13 @@
-.ripple { fill: none; opacity: 0; pointer-events: none; animation: spread 1.5s ease-out; }
-/* A press on a male goes through to the pad or the stone that he's on. */
-.singer { pointer-events: none; }
-.hopping { transition: translate var(--beat) linear; }
+.scenery-only { pointer-events: none; }
+.ripple { fill: none; stroke: hsl(var(--hue) 90% 72%); opacity: 0; animation: spread 1.5s ease-out; }
+.earshot { fill: hsl(var(--hue) 90% 72% / 0.11); stroke: hsl(var(--hue) 90% 72% / 0.45); }
+.rivalry { stroke: var(--clash); stroke-width: 2; stroke-dasharray: 8 6; }
+.wake { stroke: #ffd2b0aa; stroke-width: 3; stroke-dasharray: 0 10; stroke-linecap: round; }
+.heart { fill: #ff8fb1; stroke: #fff; animation: spread 0.5s; }
+
+.singer { cursor: pointer; }
+.hopping, .visitor { transition: translate var(--beat) linear; }
 .hopping .body { animation: hop var(--beat) ease-out infinite alternate; }
-.name { fill: #f4f1dfdd; font-size: 13px; text-anchor: middle; paint-order: stroke; stroke: #08141ccc; stroke-width: 3; }
 .snore { fill: #dfe8ff; font: italic 16px var(--font-heading); }
 
 @keyframes spread {

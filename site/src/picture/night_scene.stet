@@ -1,35 +1,106 @@
-// The chorus, as it's drawn on the pond.
+// The chorus and its audience, as they're drawn on the pond.
+import math { tau }
+import ../rules/call { Call }
 import ../rules/chorus { Chorus }
+import ../rules/female { Female }
 import ../rules/male { Male }
-import ./animals { SittingFrog }
-import ./shapes { hue_of, translate }
+import ../rules/night { Night }
+import ../rules/point { Point }
+import ../state/game
+import ../state/hand
+import ../state/listener
+import ../state/selection
+import ./animals { SittingFrog, SwimmingFemale }
+import ./shapes { hue_of, outline, translate }
 
 const ripple_beats = 10
 
+// What lies flat on the water, under the pads, stones and reeds.
+pub view NightWater(night: Night) {
+  <g class="scenery-only">
+    for male in night.chorus.males {
+      if selection.id == male.frog.id { <Earshot male={male} chorus={night.chorus}/> }
+    }
+    <Ripples chorus={night.chorus}/>
+    for female in night.females {
+      if female.interest is :approaching(male, _) {
+        <path class="wake" d={line(female.swimmer.place, night.chorus.males[male].place)}/>
+      }
+    }
+  </g>
+}
+
+// The males are drawn last, so that nothing can hide one who's calling.
+pub view NightLife(night: Night) {
+  <g class="scenery-only">
+    for female in night.females { <Visitor female={female}/> }
+  </g>
+  for male in night.chorus.males { <Singer male={male}/> }
+}
+
+fn line(from: Point, to: Point) -> Text { "M {from.x} {from.y} L {to.x} {to.y}" }
+
+// How far a male's voice carries, with a line to each rival that he hears.
+view Earshot(male: Male, chorus: Chorus) {
+  live song = male.call_at(0)
+  live edge =
+    outline(List.filled_by(180, ray => @song.last_heard(tau * F64(ray) / 180.0, game.layout.reeds)))
+
+  <path class="earshot" d={@edge} style.--hue={hue_of(male.note())}/>
+  for rival in chorus.rivals_of(male, game.layout.reeds) {
+    <path class="rivalry" d={line(male.place, rival.place)}/>
+  }
+}
+
 // A ring spreads from the caller of each recent call.
-pub view Ripples(chorus: Chorus) {
-  for call in chorus.calls.filter(call => call.start >= chorus.now - ripple_beats)
-      key "{call.caller} {call.start}" {
-    <g transform={translate(call.from)}>
+view Ripples(chorus: Chorus) {
+  live recent = chorus.calls.filter(made => made.start >= chorus.now - ripple_beats)
+
+  for made in @recent key "{made.caller} {made.start}" {
+    <g transform={translate(made.from)}>
       <ellipse
         class="ripple"
-        rx={call.reach / 4}
-        ry={call.reach / 6}
-        stroke="hsl({hue_of(call.note)} 90% 72%)"
-        stroke-width={1 + 2 * call.voice.beats}
+        rx={made.reach / 4}
+        ry={made.reach / 6}
+        stroke-width={1 + 2 * made.voice.beats}
+        style.--hue={hue_of(made.note)}
       />
     </g>
   }
 }
 
-pub view Singer(male: Male) {
+view Visitor(female: Female) {
+  live place = female.swimmer.place
+
+  <g class="visitor" style.translate="{@place.x}px {@place.y}px">
+    <SwimmingFemale heading={female.swimmer.heading} is_kicking={female.interest is not :chose(_)}/>
+    if female.interest is :chose(_) {
+      <path class="heart" d="M 0 -16 c -15 -10 -7 -21 0 -13 c 7 -8 15 3 0 13"/>
+    }
+  </g>
+}
+
+view Singer(male: Male) {
+  // A male covers most of his perch, so a press on him does what a press on that would.
+  fn press(event: PointerEvent) {
+    selection.select(male.frog.id)
+    if not male.is_seated { return }
+    perch = male.perch else return
+    match perch {
+      :pad(number) => listener.listen_from(number)
+      :stone(number) => hand.pick_up(:stone(number), event)
+    }
+  }
+
   <g
     class="singer"
     class.hopping={not male.is_seated}
     style.translate="{male.place.x}px {male.place.y}px"
+    on.pointerdown={press(event)}
+    on.pointermove={}
   >
     <g class="body"><SittingFrog frog={male.frog} mood={male.mood} song={male.last_call}/></g>
-    <text class="name" y="34">{male.frog.name}</text>
+    <text class="name" class.selected={selection.id == male.frog.id} y="35">{male.frog.name}</text>
     if male.mood == :resting { <text class="snore" x="22" y="-34">"z z"</text> }
   </g>
 }

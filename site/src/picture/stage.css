@@ -9,6 +9,24 @@
 .ear circle { fill: #ffe9a8; }
 .ear path { fill: none; stroke: #1d2430; stroke-width: 2; stroke-linejoin: round; }
 
+.firefly {
+  position: absolute;
+  width: 3px;
+  height: 3px;
+  border-radius: 50%;
+  background: #f4ffb0;
+  box-shadow: 0 0 8px 3px #d8ff6a88;
+  opacity: 0;
+  pointer-events: none;
+  animation: drift 7s ease-in-out infinite alternate;
+}
+
+@keyframes drift {
+  25%, 75% { opacity: 1; }
+  50% { opacity: 0.1; transform: translate(30px, -26px); }
+  to { transform: translate(70px, 6px); }
+}
+
 .sky-dusk {
   --bank: #1c2a2b; --moss: #2a4238; --mud: #3c3a3f; --leaf: #3a7556; --petal: #e8b9c9;
   --shallows: #56608a; --shelf: #384876; --deep: #232f5a; --contour: #fff2; --moon: #ffd9b055;

@@ -4,8 +4,9 @@ import ../rules/scenery { PadNumber, pad_count, pads }
 import ../state/game
 import ../state/hand { Handle }
 import ../state/listener
+import ../state/selection
 import ./backdrop { Backdrop }
-import ./night_scene { Ripples, Singer }
+import ./night_scene { NightLife, NightWater }
 import ./props { LilyPad, Reeds, Stone }
 import ./shapes { translate }
 
@@ -23,13 +24,30 @@ pub view Stage() {
       on.pointerup={hand.let_go(event)}
       on.pointercancel={hand.let_go(event)}
     >
-      <Ripples chorus={game.night.chorus}/>
+      <rect
+        fill="transparent"
+        width={point.width}
+        height={point.height}
+        on.pointerdown={selection.clear()}
+      />
+      <NightWater night={game.night}/>
       for number in 0..pad_count { <ListeningPad number={number}/> }
       <StonesAndReeds/>
-      // The males are drawn last, so that nothing can hide one who's calling.
-      for male in game.night.chorus.males { <Singer male={male}/> }
+      <NightLife night={game.night}/>
     </svg>
+    if game.night.hour != :dawn { <Fireflies/> }
   </div>
+}
+
+view Fireflies() {
+  for i in 0..14 {
+    <span
+      class="firefly"
+      style.left="{i * 37 % 100}%"
+      style.top="{i * i * 13 % 95}%"
+      style.animation-delay="{-i * 1700}ms"
+    ></span>
+  }
 }
 
 view StonesAndReeds() {

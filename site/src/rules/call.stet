@@ -56,6 +56,18 @@ pub fn Call.is_audible(self, place: Point, reeds: [Point]) -> Bool {
   @loudness(place, reeds) > 0
 }
 
+// The furthest place in one direction at which the call can be heard, by a binary search.
+pub fn Call.last_heard(self, angle: F64, reeds: [Point]) -> Point {
+  var length = 0
+  for stride in [512, 256, 128, 64, 32, 16, 8, 4, 2, 1] {
+    place = @from.along(angle, F64(length + stride))
+    is_in_picture = 0 < place.x < point.width and 0 < place.y < point.height
+    if is_in_picture and @is_audible(place, reeds) { length += stride }
+  }
+
+  @from.along(angle, F64(length))
+}
+
 // Whether two males' calls blur together, for someone who can hear them both.
 pub fn Call.clashes_with(self, other: Call) -> Bool {
   @caller != other.caller

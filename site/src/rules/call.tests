@@ -18,6 +18,12 @@ test "reeds beside, behind or beyond its path don't" {
   expect ribbit.loudness(at(200), [at(150, y: 342), at(90), at(210)]) == 400
 }
 
+test "a call's earshot ends at its reach, in the shadow of reeds, or at the picture's edge" {
+  expect ribbit.last_heard(0.0, []) == at(599)
+  expect ribbit.last_heard(0.0, [at(150)]) == at(269)
+  expect ribbit.last_heard(180.0.to_radians(), []) == at(1)
+}
+
 test "calls clash only if they overlap in both time and pitch" {
   rival = Call { ..ribbit, caller: 1 }
   expect ribbit.clashes_with(Call { ..rival, start: each(7, 8, 9), note: each(10, 14) })

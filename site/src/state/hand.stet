@@ -8,6 +8,10 @@ data Grip { piece: Piece, pointer: Int, offset: (Int, Int) = (0, 0) }
 var grip: Grip? = none
 pub live held = @grip?.piece
 
+pub fn pick_up(piece: Piece, event: PointerEvent) {
+  if event.button == 0 { @grip = Grip { piece, pointer: event.id } }
+}
+
 // This and the functions below take an event of the pond's <svg>, which may be drawn at any size.
 pub fn place_under(event: PointerEvent) -> Point {
   scale = F64(point.width) / event.width
@@ -66,7 +70,7 @@ pub view Handle(piece: Piece, children: view(), ...g) {
     role="button"
     tabindex="0"
     aria-description="Drag it, or move it with the arrow keys"
-    on.pointerdown={if event.button == 0 { @grip = Grip { piece, pointer: event.id } }}
+    on.pointerdown={pick_up(piece, event)}
     on.pointermove={}
     on.keydown={nudge(piece, event)}
   >
