@@ -1,4 +1,5 @@
 import icons { Icon }
+import ./panels/score { Score }
 import ./picture/stage { Stage }
 import ./sound/speaker { Speaker, WebSpeaker }
 import ./state/game
@@ -15,7 +16,7 @@ view Page() {
         if listener.is_muted { "Unmute" } else { "Mute" }
       </button>
     </header>
-    <div class="scene"><Stage/></div>
+    <div class="scene"><Stage/><Score chorus={game.night.chorus}/></div>
     <aside>
       if game.night.hour == :dusk {
         <button class="primary" on.click={game.begin()}>"Begin the chorus"</button>
