@@ -13,7 +13,7 @@
   --beat: 160ms;
 }
 
-body { background: #09131a; }
+html, body { background: #09131a; }
 
 /* An animal's name on the pond. */
 .name { fill: #f4f1dfe6; font-size: 13px; text-anchor: middle; paint-order: stroke; stroke: #08141caa; stroke-width: 3; stroke-linejoin: round; }
@@ -25,6 +25,17 @@ body { background: #09131a; }
 .strip figcaption > :last-child { flex: none; }
 .strip > svg { display: block; width: 100%; }
 .strip text { fill: #9fb2bb; font-size: 13px; }
+
+.box { padding: 0.8rem 1rem; border-radius: 14px; background: var(--panel); }
+.box p { margin: 0; line-height: 1.4; }
+.box b { color: #ffe9a8; }
+.verdict { color: #ffe9a8; font: italic 1.25rem var(--font-heading); }
+.hearts { color: #ff8fb1; }
+
+/* The table of animals is dense, so that all twelve fit beside the pond. */
+.roster { margin: 0; --row-background: var(--panel); border: 0; border-radius: 14px; background: var(--panel); padding: 0.2rem 0.5rem; }
+.roster :is(td, th) { height: auto; padding: 0.17rem 0.35rem; border-color: #ffffff0d; background: none; }
+.roster tr:has([aria-pressed="true"]) { background: #ffe9a81a; }
 
 @media (prefers-reduced-motion: reduce) {
   /* A throat still swells, since that's what shows whose call it is. */

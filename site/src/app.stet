@@ -1,4 +1,5 @@
 import icons { Icon }
+import ./panels/night_panel { NightPanel }
 import ./panels/score { Score }
 import ./picture/stage { Stage }
 import ./sound/speaker { Speaker, WebSpeaker }
@@ -17,10 +18,6 @@ view Page() {
       </button>
     </header>
     <div class="scene"><Stage/><Score chorus={game.night.chorus}/></div>
-    <aside>
-      if game.night.hour == :dusk {
-        <button class="primary" on.click={game.begin()}>"Begin the chorus"</button>
-      }
-    </aside>
+    <aside><NightPanel evening={game.night}/></aside>
   </main>
 }

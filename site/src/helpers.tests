@@ -19,6 +19,7 @@ pub fn open_pond() -> BrowserTab {
   tab
 }
 
+pub const rows = css(".roster tbody tr")
 pub const water = css("svg.pond")
 
 pub fn drag_on_pond(tab: BrowserTab, from: (F64, F64), to: (F64, F64)) {

@@ -1,0 +1,68 @@
+import test_tabs { becomes_true, css, wait }
+import ../helpers { SilentSpeaker, open_pond, rows }
+import ../sound/speaker { Speaker }
+
+with test_tabs, Speaker = SilentSpeaker {}
+
+test "the table shows what the first call cost each male" {
+  tab = open_pond()
+  expect tab.texts(rows) == [
+    "Pip 24 C6 100%", "Wick 30 A5 98%", "Sedge 41 D5 92%", "Otis 44 C5 91%", "Moss 49 A4 89%",
+    "Bruno 68 A3 80%", "Gus 75 G3 76%",
+  ]
+  tab.click("Begin the chorus")
+  wait(200ms)
+  expect tab.texts(css(".gauge")) == ["99%", "97%", "91%", "89%", "87%", "78%", "72%"]
+}
+
+test "reeds between two rivals stop them from hearing each other" {
+  tab = open_pond()
+  tab.click("Begin the chorus")
+  wait(200ms)
+  tab.click("Gus")
+  expect tab.texts(css(".rivals")) == ["Rivals that he hears: Bruno."]
+
+  // This takes the clump from (695, 510) to (575, 366).
+  for _ in 0..5 { tab.press_in("Reeds 5", "left") }
+  for _ in 0..6 { tab.press("up") }
+  expect tab.texts(css(".rivals")) == ["He hears no rival."]
+}
+
+test "bold Otis puffs up, drops a step, and tires" {
+  tab = open_pond()
+  tab.click("Begin the chorus")
+  tab.click("Otis")
+  expect becomes_true(10s, () => tab.has_text(css(".advice"), "He's puffed up"))
+  expect tab.texts(rows)[3].starts_with("Otis 44 A4") and tab.count(css(".frog.puffed")) == 1
+  expect becomes_true(40s, () => tab.has_text(css(".advice"), "He's worn out"))
+  expect tab.texts(rows)[3].starts_with("Otis 44 C5") and tab.count(css(".frog.resting")) == 1
+}
+
+test "a pause stops the calls and their cost, and a double click on Begin isn't one" {
+  tab = open_pond()
+  tab.double_click("Begin the chorus")
+  wait(1s)
+  tab.click("Pause")
+  (played, table) = (Speaker.play.calls.size, tab.texts(rows))
+  wait(5s)
+  expect Speaker.play.calls.size == played and tab.texts(rows) == table
+
+  tab.click("Resume")
+  wait(2s)
+  expect Speaker.play.calls.size > played
+}
+
+test "skipping to dawn is silent, and names the male with the most hearts" {
+  tab = open_pond()
+  tab.click("Begin the chorus")
+  tab.click("Skip to dawn")
+  wait(2s)
+  expect Speaker.play.calls.size == 0 and tab.is_disabled("Skip to dawn")
+
+  hearts = tab.texts(rows).map(row => (row.split_text("♥").list().size - 1, row))
+  most = hearts.map(entry => entry.0).max()
+  (_, best_row) = hearts.last_where(entry => entry.0 == most) else panic("there are no rows")
+  expect tab.texts(css(".verdict")) == ["{best_row.cut(' ').0} is the biggest voice downstream."]
+  expect tab.is_visible("{hearts.sum(entry => entry.0)} of 6 females paired")
+  expect tab.count(css(".heart")) == hearts.sum(entry => entry.0)
+}
