@@ -16,7 +16,8 @@ type Maturity = Int where 0 <= it <= full_maturity
 const most_growth = 70_000
 type Growth = Int where 0 <= it <= most_growth
 
-pub data Egg { name: Text, traits: Traits }
+// An egg with no father has drifted in from upstream.
+pub data Egg { name: Text, traits: Traits, father: Text? = none }
 
 // He stays near `home`, which is wherever the player last put him. Once he's `emerged_on` a day,
 // this same record stands for the frog, so there's nowhere for a second frog to come from.
