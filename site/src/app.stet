@@ -1,6 +1,8 @@
 import icons { Icon }
+import widgets/toasts
 import ./panels/night_panel { NightPanel }
 import ./panels/score { Score }
+import ./panels/summer_panel { SummerPanel }
 import ./picture/stage { Stage }
 import ./sound/speaker { Speaker, WebSpeaker }
 import ./state/game
@@ -17,7 +19,16 @@ view Page() {
         if listener.is_muted { "Unmute" } else { "Mute" }
       </button>
     </header>
-    <div class="scene"><Stage/><Score chorus={game.night.chorus}/></div>
-    <aside><NightPanel evening={game.night}/></aside>
+    <div class="scene">
+      <Stage/>
+      if game.season is :spring(evening) { <Score chorus={evening.chorus}/> }
+    </div>
+    <aside>
+      match game.season {
+        :spring(evening) => <NightPanel evening={evening}/>
+        :summer(brood) => <SummerPanel brood={brood}/>
+      }
+    </aside>
+    <toasts.ToastList/>
   </main>
 }

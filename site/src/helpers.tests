@@ -28,3 +28,10 @@ pub fn drag_on_pond(tab: BrowserTab, from: (F64, F64), to: (F64, F64)) {
   tab.point_at(water, to.0, to.1)
   tab.pointer_up()
 }
+
+// The first summer, before it's been started.
+pub fn open_summer() -> BrowserTab {
+  tab = open_pond()
+  for label in ["Begin the chorus", "Skip to dawn", "Raise the tadpoles"] { tab.click(label) }
+  tab
+}

@@ -1,30 +1,25 @@
 // The card at the top of each season's panel, with the buttons that move time on.
 import ../state/game
 
+pub data Labels { begin: Text, skip: Text, next: Text }
+
 // The main button stays in place through every stage, so that it keeps the keyboard's focus.
-pub view Controls(
-  title: Str,
-  detail: Str,
-  percent_done: Int,
-  begin_label: Str,
-  skip_label: Str,
-  children: view(),
-) {
+pub view Controls(title: Str, detail: Str, percent_done: Int, labels: Labels, children: view()) {
   <section class="box controls">
-    <header><h2>{title}</h2><span class="detail">{detail}</span></header>
+    <header><h2>"{title}, year {game.year}"</h2><span class="detail">{detail}</span></header>
     <progress aria-label="Time gone" max="100" value={percent_done}></progress>
     <div class="buttons">
       // The second half of a double click would land on what the button has just become.
-      <button class="primary" on.click={if event.click_count != 2 { game.go_on() }}>
+      <button class="primary" autofocus on.click={if event.click_count != 2 { game.go_on() }}>
         match game.progress {
-          :ready => "{begin_label}"
+          :ready => "{labels.begin}"
           :running => "Pause"
           :paused => "Resume"
-          :over => "Another night"
+          :over => "{labels.next}"
         }
       </button>
       <button disabled={game.progress is :ready | :over} on.click={game.skip()}>
-        {skip_label}
+        {labels.skip}
       </button>
     </div>
     <div class="advice">children()</div>

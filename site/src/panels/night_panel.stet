@@ -21,8 +21,7 @@ pub view NightPanel(evening: Night) {
     title={@title}
     detail="{evening.fathers().size} of {female_count} females paired"
     percent_done={100 * evening.chorus.now / night_beats}
-    begin_label="Begin the chorus"
-    skip_label="Skip to dawn"
+    labels={labels}
   >
     if evening.chorus.males.first_where(male => selection.id == male.frog.id) is some(male) {
       <Portrait evening={evening} male={male}/>
@@ -31,6 +30,12 @@ pub view NightPanel(evening: Night) {
     }
   </Controls>
   <Roster evening={evening}/>
+}
+
+const labels = controls.Labels {
+  begin: "Begin the chorus",
+  skip: "Skip to dawn",
+  next: "Raise the tadpoles",
 }
 
 view Advice(evening: Night) {

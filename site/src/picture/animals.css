@@ -28,6 +28,15 @@
 .leg, .freckles { fill: none; stroke: var(--limb); stroke-width: 4.5; stroke-linecap: round; stroke-linejoin: round; }
 .kicking .leg { animation: kick 0.45s ease-in-out infinite alternate; }
 
+.tadpole { --back: hsl(var(--skin) 45% var(--light)); transition: rotate 0.3s; }
+.tail { fill: var(--back); opacity: 0.75; animation: wag 0.26s ease-in-out infinite alternate; }
+.buds { fill: none; stroke: var(--back); stroke-width: 2.2; stroke-linecap: round; stroke-linejoin: round; }
+
+@keyframes wag {
+  from { transform: rotate(-15deg); }
+  to { transform: rotate(15deg); }
+}
+
 @keyframes kick {
   to { transform: scale(1.35, 0.5); }
 }

@@ -2,10 +2,11 @@
 import ../rules/call { Call }
 import ../rules/frog { Frog }
 import ../rules/male { Mood }
+import ../rules/tadpole { Tadpole }
 import ../rules/voice { beat_ms }
 
 // How much a frog's drawing is enlarged.
-pub fn scale_of(frog: Frog) -> F64 { 0.4 + F64(frog.size) / 80.0 }
+fn scale_of(frog: Frog) -> F64 { 0.4 + F64(frog.size) / 80.0 }
 
 // A male, sitting and facing us. His throat swells once for each new `song`.
 pub view SittingFrog(frog: Frog, mood: Mood = :calling, song: Call? = none) {
@@ -68,6 +69,37 @@ pub view SwimmingFemale(heading: Int, is_kicking: Bool) {
     for side in [-1, 1] {
       <circle class="iris" cx="12" cy={7 * side} r="3.8"/>
       <circle class="pupil" cx="12.6" cy={7 * side} r="2.4"/>
+    }
+  </g>
+}
+
+// A tadpole, seen from above. He grows hind legs and then front ones, and his tail shrinks last.
+pub view SwimmingTadpole(young: Tadpole) {
+  live percent = young.percent_mature()
+  live tail = min(34, 12 + (100 - @percent))
+
+  <g
+    class="tadpole"
+    transform="scale({0.6 + F64(young.size()) / 75.0})"
+    style.rotate="{young.swimmer.heading}deg"
+    style.--skin={young.egg.traits.hue}
+    style.--light="{16 + @percent / 5}%"
+  >
+    <path
+      class="tail"
+      d="M -5 -4 Q -16 -8 {-@tail} 0 Q -16 5 -5 4"
+      style.animation-delay="{young.id * -70}ms"
+    />
+    for side in [-1, 1] {
+      <g class="buds" transform="scale(1 {side})">
+        if @percent >= 45 { <path d="M -6 4 l -1 7 l -7 -1 l -3 3"/> }
+        if @percent >= 75 { <path d="M 3 5 l 1 6 l 4 1"/> }
+      </g>
+    }
+    <ellipse class="skin" rx="10.5" ry="7.5"/>
+    for side in [-1, 1] {
+      <circle class="iris" cx="5" cy={4 * side} r="2.3"/>
+      <circle class="pupil" cx="5.5" cy={4 * side} r="1.3"/>
     }
   </g>
 }

@@ -9,6 +9,20 @@
 .ear circle { fill: #ffe9a8; }
 .ear path { fill: none; stroke: #1d2430; stroke-width: 2; stroke-linejoin: round; }
 
+.pouch {
+  position: absolute;
+  inset: auto auto 0.6rem 0.6rem;
+  display: flex;
+  align-items: center;
+  gap: 0.35rem;
+  padding: 0.25rem 0.7rem;
+  border-radius: 1rem;
+  background: #09131acc;
+  pointer-events: none;
+}
+.pouch span { width: 0.75rem; height: 0.75rem; border-radius: 50%; background: #fff2; transition: background 0.3s; }
+.pouch .full { background: #ffc94d; }
+
 .firefly {
   position: absolute;
   width: 3px;
@@ -40,4 +54,14 @@
 .sky-dawn {
   --bank: #34483a; --moss: #486247; --mud: #6f5f55; --leaf: #4c8a5c; --petal: #ffe7d1;
   --shallows: #b98f8c; --shelf: #857896; --deep: #565f8a; --contour: #fff2; --moon: transparent;
+}
+
+.sky-summer {
+  --bank: #4f7d3c; --moss: #6a9a48; --mud: #b9a570; --leaf: #4f9d55; --petal: #fff8d6;
+  --shallows: #a9cf9c; --shelf: #62b1a5; --deep: #378599; --contour: #fff9; --moon: transparent;
+}
+
+.sky-autumn {
+  --bank: #6e5a30; --moss: #9a7136; --mud: #8f7f62; --leaf: #b39a45; --petal: #f4f7ff;
+  --shallows: #a3b8ae; --shelf: #7399a0; --deep: #4b7188; --contour: #fff5; --moon: transparent;
 }

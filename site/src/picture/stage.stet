@@ -1,4 +1,6 @@
 // The whole picture of the pond, from the water up.
+import ../rules/night { Night }
+import ../rules/nursery { pouch_size }
 import ../rules/point
 import ../rules/scenery { PadNumber, pad_count, pads }
 import ../state/game
@@ -9,11 +11,17 @@ import ./backdrop { Backdrop }
 import ./night_scene { NightLife, NightWater }
 import ./props { LilyPad, Reeds, Stone }
 import ./shapes { translate }
+import ./summer_scene { SummerScene }
 
 pub view Stage() {
+  live sky: Literal = match game.season {
+    :spring(evening) => evening.hour.name
+    :summer(brood) => if brood.is_over() { "autumn" } else { "summer" }
+  }
+
   // An element that heard both presses and moves would capture the pointer, and take the clicks
   // from the things inside it. So the moves go to this box, which is the same size as the <svg>.
-  <div class="stage sky-{game.night.hour.name}" on.pointermove={hand.drag(event)}>
+  <div class="stage sky-{@sky}" on.pointermove={hand.drag(event)}>
     <Backdrop/>
     <svg
       class="pond"
@@ -24,18 +32,35 @@ pub view Stage() {
       on.pointerup={hand.let_go(event)}
       on.pointercancel={hand.let_go(event)}
     >
-      <rect
-        fill="transparent"
-        width={point.width}
-        height={point.height}
-        on.pointerdown={selection.clear()}
-      />
-      <NightWater night={game.night}/>
-      for number in 0..pad_count { <ListeningPad number={number}/> }
-      <StonesAndReeds/>
-      <NightLife night={game.night}/>
+      match game.season {
+        :spring(evening) => <SpringScene evening={evening}/>
+        :summer(brood) => <SummerScene brood={brood}/>
+      }
     </svg>
-    if game.night.hour != :dawn { <Fireflies/> }
+    match game.season {
+      :spring(evening) => if evening.hour != :dawn { <Fireflies/> }
+      :summer(brood) => if not brood.is_over() { <Pouch pinches={brood.pinches}/> }
+    }
+  </div>
+}
+
+view SpringScene(evening: Night) {
+  <rect
+    fill="transparent"
+    width={point.width}
+    height={point.height}
+    on.pointerdown={selection.clear()}
+  />
+  <NightWater night={evening}/>
+  for number in 0..pad_count { <ListeningPad number={number}/> }
+  <StonesAndReeds/>
+  <NightLife night={evening}/>
+}
+
+view Pouch(pinches: Int) {
+  <div class="pouch" role="img" aria-label="{pinches} of {pouch_size} pinches of food">
+    "Food"
+    for pinch in 0..pouch_size { <span class.full={pinch < pinches}></span> }
   </div>
 }
 

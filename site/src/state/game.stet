@@ -1,32 +1,32 @@
 // The game in progress, and the clock that moves it on.
 import random
+import widgets/toasts
 import ../rules/lineage
 import ../rules/night { Night }
+import ../rules/nursery { Nursery, Refusal }
 import ../rules/point { Point }
 import ../rules/scenery { ReedNumber, Scenery, StoneNumber }
 import ../rules/voice { beat_ms }
 import ../sound/speaker { Speaker }
 import ./listener
+import ./selection
 
-// Something that the player can move.
-pub type Piece = reeds(ReedNumber) | stone(StoneNumber)
-
+// A year is a spring night, and then the summer in which its spawn grows up.
+pub type Season = spring(Night) | summer(Nursery)
 pub type Progress = ready | running | paused | over
 
-pub var night = Night(lineage.founders)
+// Something that the player can move.
+pub type Piece = reeds(ReedNumber) | stone(StoneNumber) | tadpole(id: Int)
+
+pub var year = 1
+pub var season = Season.spring(Night(lineage.founders))
+pub var progress = Progress.ready
 pub var layout = Scenery {}
 var rng = random.new(Random.below(1_000_000_000))
-var is_paused = false
-
-pub live progress: Progress = match @night.hour {
-  :dusk => :ready
-  :dark => if @is_paused { :paused } else { :running }
-  :dawn => :over
-}
 
 // The beats follow the frames, so a hidden tab, in which no frog can be seen, falls silent.
 task keep_time {
-  run while not @is_paused
+  run while @progress != :paused
 
   var due = await Window.next_frame()
   loop {
@@ -35,8 +35,22 @@ task keep_time {
 
     // After a long gap, carry on from here rather than rush through the missed beats.
     if now - due > F64(beat_ms) { due = now }
-    listener.hear_calls(@night.step(@layout, edit @rng), @layout.reeds, now - due)
+    pass_beat(now - due)
     due += F64(beat_ms)
+  }
+}
+
+fn pass_beat(late_ms: F64) {
+  match edit @season {
+    :spring(evening) => {
+      listener.hear_calls(evening.step(@layout, edit @rng), @layout.reeds, late_ms)
+      if evening.hour == :dawn { @progress = :over }
+    }
+    :summer(brood) => {
+      if @progress == :ready { return }
+      listener.hear_bites(brood.step(edit @rng), late_ms)
+      if brood.is_over() { @progress = :over }
+    }
   }
 }
 
@@ -44,23 +58,56 @@ task keep_time {
 pub fn go_on() {
   Speaker.wake()
   match @progress {
-    :ready => @night.begin()
-    :running => @is_paused = true
-    :paused => @is_paused = false
-    :over => @night = Night(lineage.founders)
+    :ready | :paused => {
+      if edit @season is :spring(evening) { evening.begin() }
+      @progress = :running
+    }
+    :running => @progress = :paused
+    :over => next_season()
   }
+}
+
+fn next_season() {
+  if @season is :summer(_) { @year += 1 }
+  @season = match @season {
+    :spring(evening) => :summer(Nursery(lineage.spawn(evening.fathers(), edit @rng)))
+    :summer(brood) => :spring(Night(brood.frogs()))
+  }
+
+  @progress = :ready
+  selection.clear()
+
+  // No call may outlast the sight of its frog.
+  Speaker.hush()
 }
 
 // Plays out the rest of the season at once, in silence.
 pub fn skip() {
-  @is_paused = false
-  while @night.hour == :dark { _ = @night.step(@layout, edit @rng) }
+  match edit @season {
+    :spring(evening) => while evening.hour == :dark { _ = evening.step(@layout, edit @rng) }
+    :summer(brood) => while not brood.is_over() { _ = brood.step(edit @rng) }
+  }
+
+  @progress = :over
+}
+
+table excuse(refusal: Refusal) -> Str {
+  :empty_pouch => "Your pouch is empty. It refills as the days pass."
+  :dry_land    => "That's dry land. Drop food on the water."
+  :frozen      => "The summer is over."
+}
+
+pub fn feed(place: Point) {
+  if edit @season is :summer(brood) {
+    brood.feed(place) catch refusal { toasts.show(excuse(refusal), duration: 2500ms) }
+  }
 }
 
 pub fn place_of(piece: Piece) -> Point? {
   match piece {
     :reeds(number) => @layout.reeds[number]
     :stone(number) => @layout.stones[number]
+    :tadpole(id) => if @season is :summer(brood) { brood.tadpoles[id].swimmer.place } else { none }
   }
 }
 
@@ -68,7 +115,8 @@ pub fn move(piece: Piece, to: Point) {
   match piece {
     :reeds(number) => @layout.move_reeds(number, to)
     :stone(number) => @layout.move_stone(number, to)
+    :tadpole(id) => if edit @season is :summer(brood) { brood.carry(id, to) }
   }
 
-  @night.ride_stones(@layout)
+  if edit @season is :spring(evening) { evening.ride_stones(@layout) }
 }

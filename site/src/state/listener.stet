@@ -2,6 +2,7 @@
 import ../rules/call { Call }
 import ../rules/point { Point }
 import ../rules/scenery { PadNumber, pads }
+import ../rules/tadpole { Tadpole }
 import ../sound/mix
 import ../sound/speaker { Speaker }
 
@@ -21,4 +22,9 @@ pub fn hear_calls(calls: [Call], reeds: [Point], late_ms: F64) {
   for heard in call.heard_from(@ear, calls, reeds) {
     Speaker.play(mix.of_call(heard, @ear), late_ms)
   }
+}
+
+pub fn hear_bites(eaters: [Tadpole], late_ms: F64) {
+  if @is_muted { return }
+  for eater in eaters { Speaker.play(mix.of_bite(eater), late_ms) }
 }

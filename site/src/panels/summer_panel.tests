@@ -1,0 +1,80 @@
+import test_tabs { BrowserTab, css, wait }
+import ../helpers { SilentSpeaker, drag_on_pond, open_summer, rows, water }
+import ../sound/speaker { Speaker }
+
+with test_tabs, Speaker = SilentSpeaker {}
+
+fn press_water(tab: BrowserTab, x: F64, y: F64) {
+  tab.point_at(water, x, y)
+  tab.pointer_down()
+  tab.pointer_up()
+}
+
+// Takes the first tadpole from (135, 305) to the deepest water, and returns his name.
+fn sink_first(tab: BrowserTab) -> Text {
+  name = tab.texts(css(".wriggler .name"))[0]
+  for _ in 0..18 { tab.press_in("Tadpole {name}", "right") }
+  name
+}
+
+test "a tadpole who's fed in the deep comes back as the biggest, deepest voice" {
+  set_time_limit(120s)
+  tab = open_summer()
+  name = sink_first(tab)
+  tab.click("Start the summer")
+  for _ in 0..11 {
+    tab.press_in("Tadpole {name}", "enter")
+    wait(4800ms)
+  }
+
+  expect tab.texts(css(".verdict")) == ["12 frogs will sing next spring."]
+  expect Speaker.play.calls.all(played => played.args.mixed.sound is :bubble(_))
+  names = tab.texts(css(".froglet .name")).sorted()
+
+  tab.click("On to spring")
+  wait(8s)
+  expect tab.is_visible("Dusk, year 2") and tab.texts(css(".singer .name")).sorted() == names
+  expect tab.texts(rows)[11] == "{name} 90 A2 71%"
+  tab.click("Begin the chorus")
+  wait(300ms)
+  expect Speaker.play.calls.count(played => played.args.mixed.sound == :call(:boom, 1, false)) == 1
+}
+
+test "one who's left unfed there doesn't come back" {
+  tab = open_summer()
+  name = sink_first(tab)
+  tab.click("Start the summer")
+  tab.click("Skip to autumn")
+  expect tab.texts(css(".verdict")) == ["11 frogs will sing next spring."]
+  expect tab.has_text(css(".advice"), "too soon for 1 tadpole.") and tab.is_visible("Day 90 of 90")
+
+  tab.click("On to spring")
+  singers = tab.texts(css(".singer .name"))
+  expect singers.size == 11 and not singers.has(name)
+}
+
+test "the days wait until the summer is started" {
+  tab = open_summer()
+  wait(5s)
+  expect tab.is_visible("Day 0 of 90") and Speaker.hush.calls.size == 1
+  tab.click("Start the summer")
+  wait(6600ms)
+  expect tab.is_visible("Day 10 of 90")
+}
+
+test "food goes only on water and only from the pouch, and dragging a tadpole drops none" {
+  tab = open_summer()
+  drag_on_pond(tab, (135.0, 305.0), (700.0, 250.0))
+  press_water(tab, 300.0, 20.0)
+  expect tab.is_visible("That's dry land. Drop food on the water.")
+    and tab.count(css(".crumb")) == 0
+  expect tab.attribute(css(".pouch"), "aria-label") == "5 of 5 pinches of food"
+
+  for _ in 0..6 { press_water(tab, 600.0, 380.0) }
+  expect tab.count(css(".crumb")) == 20 and tab.count(css(".pouch .full")) == 0
+  expect tab.is_visible("Your pouch is empty. It refills as the days pass.")
+
+  tab.click("Start the summer")
+  wait(4s)
+  expect tab.count(css(".pouch .full")) == 1
+}
