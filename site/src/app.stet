@@ -1,5 +1,6 @@
 import icons { Icon }
 import widgets/toasts
+import ./panels/forecast { Forecast }
 import ./panels/night_panel { NightPanel }
 import ./panels/score { Score }
 import ./panels/summer_panel { SummerPanel }
@@ -21,7 +22,10 @@ view Page() {
     </header>
     <div class="scene">
       <Stage/>
-      if game.season is :spring(evening) { <Score chorus={evening.chorus}/> }
+      match game.season {
+        :spring(evening) => <Score chorus={evening.chorus}/>
+        :summer(brood) => <Forecast brood={brood}/>
+      }
     </div>
     <aside>
       match game.season {

@@ -1,6 +1,13 @@
 // What's beside the pond while the tadpoles grow.
+import fields
+import extra/data_table { column }
 import ../rules/frog { summer_days }
 import ../rules/nursery { Nursery }
+import ../rules/pond
+import ../rules/tadpole { Tadpole }
+import ../rules/voice { Note }
+import ../state/selection
+import ./cells { Gauge, NameCell, NoteCell }
 import ./controls { Controls }
 
 pub view SummerPanel(brood: Nursery) {
@@ -12,6 +19,10 @@ pub view SummerPanel(brood: Nursery) {
   >
     if brood.is_over() { <Harvest brood={brood}/> } else { <Advice/> }
   </Controls>
+  <Roster brood={brood}/>
+  if brood.tadpoles.first_where(young => selection.id == young.id) is some(young) {
+    <Portrait brood={brood} young={young}/>
+  }
 }
 
 const labels = controls.Labels {
@@ -43,4 +54,68 @@ view Harvest(brood: Nursery) {
   } else {
     <p>"The early ones will have first pick of the spots, and more energy to sing with."</p>
   }
+}
+
+view Portrait(brood: Nursery, young: Tadpole) {
+  live origin = young.egg.father.map(father => "is {father}'s son") else "drifted in from upstream"
+  live zone = pond.zone_at(young.home).title
+
+  <section class="box portrait">
+    <p>
+      <b>{young.egg.name}</b>
+      " {@origin}"
+      if young.egg.traits.is_bold { ", and is bold. " } else { ". " }
+      if young.emerged_on is some(day) {
+        "He left the water on day {day}."
+      } else if brood.is_over() {
+        "The frost caught him in the {@zone}."
+      } else if brood.is_late(young) {
+        "He lives in the {@zone}, and needs food or warmer water to beat the frost."
+      } else {
+        "He lives in the {@zone}."
+      }
+    </p>
+  </section>
+}
+
+fn outlook(brood: Nursery, young: Tadpole) -> Text {
+  if young.is_frog() { return "frog" }
+  if brood.is_over() { return "lost" }
+  if brood.is_late(young) { "late" } else { "on time" }
+}
+
+data Row { id: Int, name: Text, size: Int, note: Note, grown: Int, outlook: Text }
+Row is fields.Fields
+
+view Roster(brood: Nursery) {
+  live rows = brood.tadpoles.map(young => Row {
+    id: young.id,
+    name: young.egg.name,
+    size: young.size(),
+    note: young.note(),
+    grown: young.percent_mature(),
+    outlook: outlook(brood, young),
+  })
+
+  live columns = [
+    column("name", "Tadpole"), column("size", "mm"), column("note", "Note"),
+    column("grown", "Grown"), column("outlook", "Outlook"),
+  ]
+  live table = data_table.table(@rows, row => "{row.id}", @columns)
+
+  <data_table.Table table={@table} label="The tadpoles" class="roster" cards={false}>
+    view cell(row, field) {
+      match field {
+        "name" => <NameCell id={row.id} name={row.name}/>
+        "note" => <NoteCell note={row.note}/>
+        "grown" => <Gauge percent={row.grown}/>
+        "outlook" => <span
+          class={if brood.is_late(brood.tadpoles[row.id]) { "warning" } else { "muted" }}
+        >
+          {row.outlook}
+        </span>
+        else => "{row.size}"
+      }
+    }
+  </data_table.Table>
 }

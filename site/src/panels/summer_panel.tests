@@ -78,3 +78,23 @@ test "food goes only on water and only from the pouch, and dragging a tadpole dr
   wait(4s)
   expect tab.count(css(".pouch .full")) == 1
 }
+
+test "the table and the keyboard follow each tadpole's growth" {
+  tab = open_summer()
+  expect tab.texts(rows).count(row => row.ends_with(" 20 D6 0% on time")) == 12
+  expect tab.texts(css(".summary")) == ["Next spring, at today's sizes: 12 peepers."]
+  name = sink_first(tab)
+  expect tab.texts(rows)[0] == "{name} 20 D6 0% late"
+  expect tab.has_text(css(".portrait"), "in the cold deep, and needs food or warmer water")
+
+  // Unfed in the deepest water, he gains 0.08 mm and 0.24% in each beat. This is 106 of them.
+  tab.click("Start the summer")
+  wait(17s)
+  expect tab.texts(rows)[0] == "{name} 28 A5 25% late"
+  expect tab.attribute(css(".bead.followed"), "style")?.contains("808px") == true
+  expect tab.texts(css(`g[transform="translate(808 98)"] text`)) == ["A5"]
+
+  tab.click("Skip to autumn")
+  expect tab.texts(rows)[0] == "{name} 48 A4 86% lost"
+  expect tab.count(css(".bead")) == 11 and tab.count(css(".bead.grown")) == 11
+}

@@ -2,7 +2,7 @@
 import ./frog { Day, Frog, Traits }
 import ./point { Point, Swimmer }
 import ./pond { Depth }
-import ./voice { Millimeters }
+import ./voice { Millimeters, Note }
 
 pub const full_maturity = 10_000
 
@@ -34,6 +34,8 @@ pub data Tadpole {
 
 // The size of frog that he'd make today.
 pub fn Tadpole.size(self) -> Millimeters { 20 + @growth / 1000 }
+
+pub fn Tadpole.note(self) -> Note { voice.natural_note(@size()) }
 
 pub fn Tadpole.is_frog(self) -> Bool { @emerged_on is not none }
 

@@ -2,7 +2,6 @@
 import ../rules/call { Heard }
 import ../rules/point { Point }
 import ../rules/tadpole { Tadpole }
-import ../rules/voice
 import ./synth { Sound }
 
 // `volume` is from 0 to 1, and `pan` from -1 on the left to 1 on the right.
@@ -23,11 +22,7 @@ pub fn of_call(heard: Heard, ear: Point) -> Mixed {
 
 pub fn of_bite(eater: Tadpole) -> Mixed {
   middle = Point { x: point.width / 2, y: point.height / 2 }
-  Mixed {
-    sound: :bubble(voice.natural_note(eater.size())),
-    volume: 0.6,
-    pan: pan(eater.swimmer.place, middle),
-  }
+  Mixed { sound: :bubble(eater.note()), volume: 0.6, pan: pan(eater.swimmer.place, middle) }
 }
 
 test "a call comes from its caller's side, and is softer from further off" {
