@@ -15,6 +15,9 @@
 
 html, body { background: #09131a; }
 
+/* A press goes through this to whatever is under it. */
+.scenery-only { pointer-events: none; }
+
 /* An animal's name on the pond. */
 .name { fill: #f4f1dfe6; font-size: 13px; text-anchor: middle; paint-order: stroke; stroke: #08141caa; stroke-width: 3; stroke-linejoin: round; }
 .name.selected { fill: #ffe9a8; font-size: 16px; font-weight: bold; }
@@ -36,6 +39,11 @@ html, body { background: #09131a; }
 .roster { margin: 0; --row-background: var(--panel); border: 0; border-radius: 14px; background: var(--panel); padding: 0.2rem 0.5rem; }
 .roster :is(td, th) { height: auto; padding: 0.17rem 0.35rem; border-color: #ffffff0d; background: none; }
 .roster tr:has([aria-pressed="true"]) { background: #ffe9a81a; }
+
+/* The drawings shrink on a phone, so their words have to start out larger. */
+@media (max-width: 36rem) {
+  .name, .name.selected, .strip text { font-size: 21px; }
+}
 
 @media (prefers-reduced-motion: reduce) {
   /* A throat still swells, since that's what shows whose call it is. */

@@ -1,7 +1,7 @@
 /* The pond is as wide as it can be while it and the strip below it still fit the window's height. */
 main {
   display: grid;
-  grid-template-columns: minmax(0, max(36rem, (100dvh - 15.5rem) * 1.6)) 22.5rem;
+  grid-template-columns: minmax(0, max(36rem, (100dvh - 14rem) * 1.6)) 22.5rem;
   gap: 0.6rem 1rem;
   justify-content: center;
   align-items: start;

@@ -13,7 +13,13 @@ import ./controls { Controls }
 pub view SummerPanel(brood: Nursery) {
   <Controls
     title={if brood.is_over() { "Autumn" } else { "Summer" }}
-    detail="Day {brood.day()} of {summer_days}"
+    detail={
+      if brood.is_over() and brood.day() < summer_days {
+        "All grown by day {brood.day()}"
+      } else {
+        "Day {brood.day()} of {summer_days}"
+      }
+    }
     percent_done={100 * brood.day() / summer_days}
     labels={labels}
   >
@@ -38,7 +44,7 @@ view Advice() {
   </p>
   <p>
     <b>"Press the water"</b>
-    " to feed the hungry, who have an orange dot. In the deepest water, only the well fed beat the frost."
+    " to feed those nearby who are asking. In the deepest water, only the well fed beat the frost."
   </p>
 }
 

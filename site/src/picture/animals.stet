@@ -6,7 +6,7 @@ import ../rules/tadpole { Tadpole }
 import ../rules/voice { beat_ms }
 
 // How much a frog's drawing is enlarged.
-fn scale_of(frog: Frog) -> F64 { 0.4 + F64(frog.size) / 80.0 }
+pub fn scale_of(frog: Frog) -> F64 { 0.4 + F64(frog.size) / 80.0 }
 
 // A male, sitting and facing us. His throat swells once for each new `song`.
 pub view SittingFrog(frog: Frog, mood: Mood = :calling, song: Call? = none) {

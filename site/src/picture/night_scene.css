@@ -1,9 +1,9 @@
-.scenery-only { pointer-events: none; }
 .ripple { fill: none; stroke: hsl(var(--hue) 90% 72%); opacity: 0; animation: spread 1.5s ease-out; }
 .earshot { fill: hsl(var(--hue) 90% 72% / 0.11); stroke: hsl(var(--hue) 90% 72% / 0.45); }
 .rivalry { stroke: var(--clash); stroke-width: 2; stroke-dasharray: 8 6; }
 .wake { stroke: #ffd2b0aa; stroke-width: 3; stroke-dasharray: 0 10; stroke-linecap: round; }
 .heart { fill: #ff8fb1; stroke: #fff; animation: spread 0.5s; }
+.crown { fill: #ffd75e; stroke: #a87716; stroke-linejoin: round; }
 
 .singer { cursor: pointer; }
 .hopping, .visitor { transition: translate var(--beat) linear; }

@@ -36,6 +36,13 @@ pub view NightLife(night: Night) {
     for female in night.females { <Visitor female={female}/> }
   </g>
   for male in night.chorus.males { <Singer male={male}/> }
+  if night.hour == :dawn and night.winner() is some(male) {
+    <path
+      class="crown scenery-only"
+      transform="{translate(male.place)} scale({animals.scale_of(male.frog)})"
+      d="M -8 -41 l -3 -12 l 7 5 l 4 -8 l 4 8 l 7 -5 l -3 12 Z"
+    />
+  }
 }
 
 fn line(from: Point, to: Point) -> Text { "M {from.x} {from.y} L {to.x} {to.y}" }

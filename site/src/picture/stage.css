@@ -53,15 +53,15 @@
 
 .sky-dawn {
   --bank: #34483a; --moss: #486247; --mud: #6f5f55; --leaf: #4c8a5c; --petal: #ffe7d1;
-  --shallows: #b98f8c; --shelf: #857896; --deep: #565f8a; --contour: #fff2; --moon: transparent;
+  --shallows: #a596bd; --shelf: #7c82b3; --deep: #56669f; --contour: #fff2; --moon: #ffcf9e;
 }
 
 .sky-summer {
   --bank: #4f7d3c; --moss: #6a9a48; --mud: #b9a570; --leaf: #4f9d55; --petal: #fff8d6;
-  --shallows: #a9cf9c; --shelf: #62b1a5; --deep: #378599; --contour: #fff9; --moon: transparent;
+  --shallows: #93d2b6; --shelf: #58b3b4; --deep: #3486a6; --contour: #fff9; --moon: transparent;
 }
 
 .sky-autumn {
   --bank: #6e5a30; --moss: #9a7136; --mud: #8f7f62; --leaf: #b39a45; --petal: #f4f7ff;
-  --shallows: #a3b8ae; --shelf: #7399a0; --deep: #4b7188; --contour: #fff5; --moon: transparent;
+  --shallows: #94b8bd; --shelf: #6c98aa; --deep: #4b7188; --contour: #fff5; --moon: transparent;
 }

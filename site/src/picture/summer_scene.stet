@@ -21,9 +21,7 @@ pub view SummerScene(brood: Nursery) {
   />
   <g class="scenery-only">
     <Props/>
-    <text class="zone" transform="translate(88 335) rotate(-90)">{Zone.shallows.title}</text>
-    <text class="zone" transform="translate(430 185) rotate(-8)">{Zone.shelf.title}</text>
-    <text class="zone" transform={translate(pond.deepest)}>{Zone.deep.title}</text>
+    if not brood.is_over() { <ZoneLabels/> }
     for meal in brood.food { <Pinch meal={meal}/> }
   </g>
   for young in brood.tadpoles key young.id {
@@ -33,6 +31,12 @@ pub view SummerScene(brood: Nursery) {
       <Wriggler young={young} is_lost={brood.is_over()}/>
     }
   }
+}
+
+view ZoneLabels() {
+  <text class="zone on-pale" transform="translate(310 492) rotate(18)">{Zone.shallows.title}</text>
+  <text class="zone" transform="translate(385 428) rotate(18)">{Zone.shelf.title}</text>
+  <text class="zone" transform={translate(pond.deepest)}>{Zone.deep.title}</text>
 }
 
 // These do nothing until spring, so they're drawn small to leave the water clear.
@@ -81,7 +85,10 @@ view Wriggler(young: Tadpole, is_lost: Bool) {
       {young.egg.name}
     </text>
     if young.is_hungry() and not is_lost {
-      <circle class="hunger scenery-only" cx="14" cy="-18" r="4"/>
+      <g class="hunger scenery-only" transform="translate(17 -23)">
+        <path d="M -9 10 L -7 3 A 7.5 7.5 0 1 1 -2 7 Z"/>
+        <circle r="3"/>
+      </g>
     }
   </g>
 }

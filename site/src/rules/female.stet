@@ -44,8 +44,8 @@ fn Female.pick(self, heard: [Heard]) -> Int? {
 
 // Each female stops on a different side of a male, so that they don't hide one another.
 fn Female.spot_beside(self, male: Male) -> Point {
-  degrees = [20.0, 160.0, 60.0, 120.0, -15.0, 195.0]
-  male.place.along(degrees[@number % degrees.size].to_radians(), 52.0)
+  degrees = [15.0, 165.0, 62.0, 118.0, -32.0, 212.0]
+  male.place.along(degrees[@number % degrees.size].to_radians(), 60.0)
 }
 
 // `heard` is the last bar of the chorus, as it sounds from where she is.

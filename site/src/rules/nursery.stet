@@ -32,11 +32,11 @@ pub type Nursery {
 }
   claim every number, tadpole in @tadpoles { tadpole.id == number }
 
-// The eggs hatch along the slope, so even a neglected brood has some variety.
+// The eggs hatch in a spiral down the slope, so even a neglected brood has some variety.
 fn hatchling(id: Int, egg: Egg) -> Tadpole {
   claim result.id == id and not result.is_frog()
 
-  home = Point.nearest(135.0 + 22.0 * F64(id), 305.0 + 75.0 * (F64(id) * 2.1).sin())
+  home = pond.toward_shore(tau * (0.5 + 0.38 * F64(id)), 0.84 - 0.047 * F64(id))
   Tadpole { id, egg, swimmer: Swimmer { place: home, heading: id * 140 }, home }
 }
 
@@ -171,5 +171,5 @@ fn wander(edit swimmer: Swimmer, home: Point, edit rng: Rng) {
 pub fn spot_on_bank(id: Int) -> Point {
   around = tau * (0.54 + F64(id * 5) / 12.0)
   beyond = Point.nearest(480.0 + 440.0 * around.cos(), 305.0 + 260.0 * around.sin())
-  pond.toward_shore(pond.deepest.angle_to(beyond), 1.0).shifted(0, 14)
+  pond.toward_shore(pond.deepest.angle_to(beyond), 1.0)
 }
