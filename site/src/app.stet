@@ -1,24 +1,23 @@
-import icons { Icon }
+import widgets/dialog
 import widgets/toasts
 import ./panels/forecast { Forecast }
 import ./panels/night_panel { NightPanel }
 import ./panels/score { Score }
 import ./panels/summer_panel { SummerPanel }
+import ./panels/toolbar { Toolbar }
 import ./picture/stage { Stage }
 import ./sound/speaker { Speaker, WebSpeaker }
 import ./state/game
-import ./state/listener
 
 with Speaker = WebSpeaker {}
+
+claim before game.start_over() { dialog.confirm returned true }
 
 view Page() {
   <main class="dark">
     <header>
       <h1>"The Biggest Voice Downstream"</h1>
-      <button class="ghost small" on.click={listener.toggle_sound()}>
-        <Icon name={if listener.is_muted { icons.volume_x } else { icons.volume_2 }}/>
-        if listener.is_muted { "Unmute" } else { "Mute" }
-      </button>
+      <Toolbar/>
     </header>
     <div class="scene">
       <Stage/>
@@ -33,6 +32,7 @@ view Page() {
         :summer(brood) => <SummerPanel brood={brood}/>
       }
     </aside>
+    <dialog.ConfirmDialog/>
     <toasts.ToastList/>
   </main>
 }

@@ -21,7 +21,7 @@ pub view NightPanel(evening: Night) {
     title={@title}
     detail="{evening.fathers().size} of {female_count} females paired"
     percent_done={100 * evening.chorus.now / night_beats}
-    labels={labels}
+    labels={labels_for(evening)}
   >
     if evening.chorus.males.first_where(male => selection.id == male.frog.id) is some(male) {
       <Portrait evening={evening} male={male}/>
@@ -32,14 +32,16 @@ pub view NightPanel(evening: Night) {
   <Roster evening={evening}/>
 }
 
-const labels = controls.Labels {
-  begin: "Begin the chorus",
-  skip: "Skip to dawn",
-  next: "Raise the tadpoles",
+fn labels_for(evening: Night) -> controls.Labels {
+  begin = if evening.chorus.males.is_empty() { "Wait for dawn" } else { "Begin the chorus" }
+  controls.Labels { begin, skip: "Skip to dawn", next: "Raise the tadpoles" }
 }
 
 view Advice(evening: Night) {
   match evening.hour {
+    :dusk if evening.chorus.males.is_empty() => <p>
+      "The pond is silent, but wild spawn will drift in by summer."
+    </p>
     :dusk => {
       <p>
         "The males are choosing their spots. The bigger the frog, the deeper his voice. They'll all start on one beat, and each must find a gap in the noise."

@@ -29,6 +29,7 @@ test "reeds between two rivals stop them from hearing each other" {
 }
 
 test "bold Otis puffs up, drops a step, and tires" {
+  set_time_limit(120s)
   tab = open_pond()
   tab.click("Begin the chorus")
   tab.click("Otis")

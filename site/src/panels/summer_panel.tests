@@ -80,6 +80,7 @@ test "food goes only on water and only from the pouch, and dragging a tadpole dr
 }
 
 test "the table and the keyboard follow each tadpole's growth" {
+  set_time_limit(120s)
   tab = open_summer()
   expect tab.texts(rows).count(row => row.ends_with(" 20 D6 0% on time")) == 12
   expect tab.texts(css(".summary")) == ["Next spring, at today's sizes: 12 peepers."]

@@ -1,6 +1,8 @@
 // The game in progress, and the clock that moves it on.
 import random
+import storage
 import widgets/toasts
+import ../rules/checkpoint { Checkpoint, Opening }
 import ../rules/lineage
 import ../rules/night { Night }
 import ../rules/nursery { Nursery, Refusal }
@@ -15,13 +17,33 @@ import ./selection
 pub type Season = spring(Night) | summer(Nursery)
 pub type Progress = ready | running | paused | over
 
+fn season_from(opening: Opening) -> Season {
+  match opening {
+    :spring(frogs) => :spring(Night(frogs))
+    :summer(eggs) => :summer(Nursery(eggs))
+  }
+}
+
+fn Season.is_over(self) -> Bool {
+  match self {
+    :spring(evening) => evening.hour == :dawn
+    :summer(brood) => brood.is_over()
+  }
+}
+
 // Something that the player can move.
 pub type Piece = reeds(ReedNumber) | stone(StoneNumber) | tadpole(id: Int)
 
-pub var year = 1
-pub var season = Season.spring(Night(lineage.founders))
+live saved = storage.slot("pond", Checkpoint {}, on.outside_change: follow_other_tab())
+
+// The start of this season, or of the next once this one is over. The game goes by this copy, so
+// that it can be played where nothing can be saved.
+var latest: Checkpoint = @saved.value
+
+pub var year: Int = @latest.year
+pub var season = season_from(@latest.opening)
 pub var progress = Progress.ready
-pub var layout = Scenery {}
+pub var layout: Scenery = @latest.layout
 var rng = random.new(Random.below(1_000_000_000))
 
 // The beats follow the frames, so a hidden tab, in which no frog can be seen, falls silent.
@@ -42,16 +64,12 @@ task keep_time {
 
 fn pass_beat(late_ms: F64) {
   match edit @season {
-    :spring(evening) => {
+    :spring(evening) =>
       listener.hear_calls(evening.step(@layout, edit @rng), @layout.reeds, late_ms)
-      if evening.hour == :dawn { @progress = :over }
-    }
-    :summer(brood) => {
-      if @progress == :ready { return }
-      listener.hear_bites(brood.step(edit @rng), late_ms)
-      if brood.is_over() { @progress = :over }
-    }
+    :summer(brood) => if @progress != :ready { listener.hear_bites(brood.step(edit @rng), late_ms) }
   }
+
+  if @progress == :running and @season.is_over() { finish_season() }
 }
 
 // Does whatever comes next: begins, pauses, resumes or moves on.
@@ -63,22 +81,45 @@ pub fn go_on() {
       @progress = :running
     }
     :running => @progress = :paused
-    :over => next_season()
+    :over => open_season()
   }
 }
 
-fn next_season() {
-  if @season is :summer(_) { @year += 1 }
-  @season = match @season {
-    :spring(evening) => :summer(Nursery(lineage.spawn(evening.fathers(), edit @rng)))
-    :summer(brood) => :spring(Night(brood.frogs()))
+fn finish_season() {
+  match @season {
+    :spring(evening) => @latest.opening = :summer(lineage.spawn(evening.fathers(), edit @rng))
+    :summer(brood) => {
+      @latest.opening = :spring(brood.frogs())
+      @latest.year += 1
+    }
   }
 
+  @latest.layout = @layout
+  @saved.set(@latest)
+  @progress = :over
+}
+
+fn open_season() {
+  @year = @latest.year
+  @season = season_from(@latest.opening)
   @progress = :ready
   selection.clear()
 
   // No call may outlast the sight of its frog.
   Speaker.hush()
+}
+
+fn restore(start: Checkpoint) {
+  @latest = start
+  @layout = start.layout
+  open_season()
+}
+
+fn follow_other_tab() { restore(@saved.value) }
+
+pub fn start_over() {
+  restore(Checkpoint {})
+  @saved.set(@latest)
 }
 
 // Plays out the rest of the season at once, in silence.
@@ -88,7 +129,7 @@ pub fn skip() {
     :summer(brood) => while not brood.is_over() { _ = brood.step(edit @rng) }
   }
 
-  @progress = :over
+  finish_season()
 }
 
 table excuse(refusal: Refusal) -> Str {

@@ -1,0 +1,31 @@
+// All that's carried from one season into the next, which is also all that's saved.
+import json { Json }
+import ./frog { Frog }
+import ./lineage { clutch_size }
+import ./scenery { Scenery }
+import ./tadpole { Egg }
+
+// These limits are tested as a save is read, so not even an edited one can double a frog.
+type Eggs = List<Egg> where it.size <= clutch_size
+type Frogs = List<Frog> where are_from_one_clutch(it)
+type Year = Int where it >= 1
+
+fn are_from_one_clutch(frogs: [Frog]) -> Bool {
+  frogs.all(one => 0 <= one.id < clutch_size and frogs.count(other => other.id == one.id) == 1)
+}
+
+pub type Opening = spring(Frogs) | summer(Eggs)
+
+pub data Checkpoint {
+  year: Year = 1,
+  opening: Opening = :spring(lineage.founders),
+  layout: Scenery = Scenery {},
+}
+
+pub Checkpoint is Json
+
+test "a save reads back, unless two of its frogs came from one tadpole" {
+  saved = json.encode(Checkpoint {})
+  expect json.try_decode<Checkpoint>(saved) == Checkpoint {}
+  expect json.try_decode<Checkpoint>(saved.replace(`"id":1`, `"id":0`)) is none
+}

@@ -1,0 +1,73 @@
+import test_tabs { css, open_blank_tab, open_tab, wait }
+import ../helpers { SilentSpeaker, open_summer, rows }
+import ../sound/speaker { Speaker }
+
+with test_tabs, Speaker = SilentSpeaker {}
+
+test "a reload starts the same season again, with the same animals" {
+  tab = open_summer()
+  hatchlings = tab.texts(rows)
+  tab.click("Start the summer")
+  wait(2s)
+  tab.reload()
+  expect tab.is_visible("Summer, year 1") and tab.texts(rows) == hatchlings
+
+  tab.click("Start the summer")
+  tab.click("Skip to autumn")
+  wait(1s)
+  names = tab.texts(css(".froglet .name")).sorted()
+  tab.reload()
+  expect tab.is_visible("Dusk, year 2") and tab.texts(css(".singer .name")).sorted() == names
+}
+
+test "the reeds stay where they were put from one year to the next" {
+  tab = open_tab("/")
+  for label in ["Begin the chorus", "Skip to dawn"] { tab.click(label) }
+  tab.press_in("Reeds 3", "down")
+  for label in ["Raise the tadpoles", "Start the summer", "Skip to autumn", "On to spring"] {
+    tab.click(label)
+  }
+
+  tab.reload()
+  expect tab.attribute("Reeds 3", "transform") == "translate(480 134)"
+}
+
+test "a new pond is started only once that's confirmed" {
+  tab = open_summer()
+  for label in ["New pond", "Cancel"] { tab.click(label) }
+  expect tab.is_visible("Summer, year 1")
+
+  for label in ["New pond", "Start over"] { tab.click(label) }
+  expect tab.is_visible("Dusk, year 1") and tab.count(rows) == 7
+  tab.reload()
+  expect tab.is_visible("Dusk, year 1")
+}
+
+test "a second tab follows the first, so a clutch isn't raised twice" {
+  first = open_summer()
+  second = open_tab("/")
+  second.click("Start the summer")
+  for label in ["Start the summer", "Skip to autumn"] { first.click(label) }
+  expect second.is_visible("Dusk, year 2") and second.count(rows) == 12
+}
+
+test "a save that can't be read gives a new pond" {
+  tab = open_blank_tab()
+  tab.store(:local, "pond", `{"year": "many"}`)
+  tab.visit("/")
+  expect tab.is_visible("Dusk, year 1") and tab.count(rows) == 7
+}
+
+test "a year with no frogs is silent, and then wild spawn drifts in" {
+  tab = open_blank_tab()
+  tab.store(:local, "pond", `{"year": 4, "opening": {"spring": []}}`)
+  tab.visit("/")
+  expect tab.is_visible("No frogs came back this year.")
+  tab.click("Wait for dawn")
+  wait(1s)
+  expect tab.is_visible("No female found a mate.") and Speaker.play.calls.size == 0
+
+  tab.click("Raise the tadpoles")
+  tab.click(css(".roster tbody tr:first-child button"))
+  expect tab.count(rows) == 12 and tab.has_text(css(".portrait"), "drifted in from upstream")
+}
