@@ -1,13 +1,15 @@
 // The buttons at the top of the page.
 import icons { Icon }
 import widgets/dialog
+import ../rules/notebook { Feat }
 import ../state/game
 import ../state/listener
+import ./notebook_dialog { NotebookDialog }
 
 action ask_to_start_over() {
   skip if running
 
-  detail = "Your frogs will be lost."
+  detail = "Your frogs and your notebook will be lost."
   if await dialog.confirm(
     "Start a new pond?",
     detail: detail,
@@ -19,6 +21,15 @@ action ask_to_start_over() {
 }
 
 pub view Toolbar() {
+  var is_reading = false
+
+  <button class="ghost small" on.click={@is_reading = true}>
+    <Icon name={icons.notebook_pen}/>
+    "Notebook {game.book.feats.size}/{Feat.all.size}"
+  </button>
+  if @is_reading {
+    <NotebookDialog book={game.book} on.close={@is_reading = false}/>
+  }
   <button class="ghost small" on.click={listener.toggle_sound()}>
     <Icon name={if listener.is_muted { icons.volume_x } else { icons.volume_2 }}/>
     if listener.is_muted { "Unmute" } else { "Mute" }

@@ -2,6 +2,7 @@
 import json { Json }
 import ./frog { Frog }
 import ./lineage { clutch_size }
+import ./notebook { Notebook }
 import ./scenery { Scenery }
 import ./tadpole { Egg }
 
@@ -20,6 +21,7 @@ pub data Checkpoint {
   year: Year = 1,
   opening: Opening = :spring(lineage.founders),
   layout: Scenery = Scenery {},
+  book: Notebook = Notebook {},
 }
 
 pub Checkpoint is Json

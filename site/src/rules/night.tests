@@ -1,13 +1,6 @@
 import ./point { Point }
-import ./samples { frogs_of }
+import ./samples { frogs_of, whole_night }
 import ./voice { Millimeters, Note }
-
-fn whole_night(sizes: [Millimeters], seed: u8, scenery: Scenery = Scenery {}) -> Night {
-  var night = Night(frogs_of(sizes)), rng = random.new(seed)
-  night.begin()
-  while night.hour == :dark { _ = night.step(scenery, edit rng) }
-  night
-}
 
 test "nobody sings before the night is begun, or after dawn" {
   var dusk = Night(frogs_of([24])), dawn = whole_night([24], 1), rng = random.new(1)

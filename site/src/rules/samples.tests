@@ -1,5 +1,8 @@
-// Frogs for the other tests to use.
+// Frogs and nights for the other tests to use.
+import random
 import ./frog { Frog, Traits }
+import ./night { Night }
+import ./scenery { Scenery }
 import ./voice { Millimeters }
 
 pub fn frogs_of(sizes: [Millimeters], is_bold: Bool = false) -> List<Frog> {
@@ -10,4 +13,11 @@ pub fn frogs_of(sizes: [Millimeters], is_bold: Bool = false) -> List<Frog> {
     size: sizes[id],
     emerged_on: 30,
   })
+}
+
+pub fn whole_night(sizes: [Millimeters], seed: u8, scenery: Scenery = Scenery {}) -> Night {
+  var night = Night(frogs_of(sizes)), rng = random.new(seed)
+  night.begin()
+  while night.hour == :dark { _ = night.step(scenery, edit rng) }
+  night
 }

@@ -40,6 +40,7 @@ live saved = storage.slot("pond", Checkpoint {}, on.outside_change: follow_other
 // that it can be played where nothing can be saved.
 var latest: Checkpoint = @saved.value
 
+pub live book = @latest.book
 pub var year: Int = @latest.year
 pub var season = season_from(@latest.opening)
 pub var progress = Progress.ready
@@ -87,7 +88,15 @@ pub fn go_on() {
 
 fn finish_season() {
   match @season {
-    :spring(evening) => @latest.opening = :summer(lineage.spawn(evening.fathers(), edit @rng))
+    :spring(evening) => {
+      @latest.opening = :summer(lineage.spawn(evening.fathers(), edit @rng))
+      @latest.book.record(@year, evening)
+      for feat, achieved_in in @latest.book.feats {
+        if achieved_in == @year {
+          toasts.show("New in your notebook: {feat.title}", kind: :success)
+        }
+      }
+    }
     :summer(brood) => {
       @latest.opening = :spring(brood.frogs())
       @latest.year += 1

@@ -1,0 +1,30 @@
+import ./samples { whole_night }
+
+test "a feat keeps the year in which it was first achieved" {
+  var book = Notebook {}
+  book.record(2, whole_night([84], 1))
+  book.record(3, whole_night([], 1))
+  book.record(4, whole_night([85], 1))
+  expect book.feats.map((feat, year) => (feat, year)) == [(Feat.sweep, 2), (Feat.giant, 4)]
+  expect book.champions.map(one => (one.year, one.size, one.mates)) == [(2, 84, 6), (4, 85, 6)]
+}
+
+test "a spread of sizes sings like clockwork, and a crowd of one size makes a racket" {
+  spread = whole_night([23, 28, 34, 40, 46, 52, 58, 64, 70, 76, 83, 90], 1)
+  crowd = whole_night(List.filled(12, 30), 1)
+  feats = [Feat.quartet, Feat.clockwork, Feat.din, Feat.underdog]
+  expect feats.filter(feat => is_achieved(feat, spread)) == [:quartet, :clockwork]
+  expect feats.filter(feat => is_achieved(feat, crowd)) == [:din]
+}
+
+test "the feats that take some luck can be achieved, but aren't every night" {
+  crowded_boomers =
+    List.filled_by(20, seed => whole_night([34, 80, 80, 80, 80, 80, 80, 80, 80, 80], u8(seed)))
+  expect 0 < crowded_boomers.count(evening => is_achieved(:underdog, evening)) < 20
+
+  spreads = List.filled_by(
+    20,
+    seed => whole_night([23, 28, 34, 40, 46, 52, 58, 64, 70, 76, 83, 90], u8(seed)),
+  )
+  expect 0 < spreads.count(evening => is_achieved(:variety, evening)) < 20
+}
