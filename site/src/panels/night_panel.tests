@@ -56,6 +56,7 @@ test "a pause stops the calls and their cost, and a double click on Begin isn't 
 test "skipping to dawn is silent, and names the male with the most hearts" {
   tab = open_pond()
   tab.click("Begin the chorus")
+  tab.click("Pip")
   tab.click("Skip to dawn")
   wait(2s)
   expect Speaker.play.calls.size == 0 and tab.is_disabled("Skip to dawn")

@@ -1,4 +1,4 @@
-// The buttons at the top of the page.
+// The buttons at the top of the page. A dialog hides the frogs, so opening one pauses the game.
 import icons { Icon }
 import widgets/dialog
 import ../rules/notebook { Feat }
@@ -9,6 +9,7 @@ import ./notebook_dialog { NotebookDialog }
 action ask_to_start_over() {
   skip if running
 
+  game.pause()
   detail = "Your frogs and your notebook will be lost."
   if await dialog.confirm(
     "Start a new pond?",
@@ -23,7 +24,12 @@ action ask_to_start_over() {
 pub view Toolbar() {
   var is_reading = false
 
-  <button class="ghost small" on.click={@is_reading = true}>
+  fn open_notebook() {
+    game.pause()
+    @is_reading = true
+  }
+
+  <button class="ghost small" on.click={open_notebook()}>
     <Icon name={icons.notebook_pen}/>
     "Notebook {game.book.feats.size}/{Feat.all.size}"
   </button>

@@ -81,9 +81,13 @@ pub fn go_on() {
       if edit @season is :spring(evening) { evening.begin() }
       @progress = :running
     }
-    :running => @progress = :paused
+    :running => pause()
     :over => open_season()
   }
+}
+
+pub fn pause() {
+  if @progress == :running { @progress = :paused }
 }
 
 fn finish_season() {
@@ -106,6 +110,9 @@ fn finish_season() {
   @latest.layout = @layout
   @saved.set(@latest)
   @progress = :over
+
+  // A chosen male's portrait would take the verdict's place.
+  selection.clear()
 }
 
 fn open_season() {

@@ -1,5 +1,5 @@
 import test_tabs { css, open_blank_tab, open_tab, wait }
-import ../helpers { SilentSpeaker, open_summer, rows }
+import ../helpers { SilentSpeaker, open_pond, open_summer, rows }
 import ../sound/speaker { Speaker }
 
 with test_tabs, Speaker = SilentSpeaker {}
@@ -70,4 +70,28 @@ test "a year with no frogs is silent, and then wild spawn drifts in" {
   tab.click("Raise the tadpoles")
   tab.click(css(".roster tbody tr:first-child button"))
   expect tab.count(rows) == 12 and tab.has_text(css(".portrait"), "drifted in from upstream")
+}
+
+test "no call is heard while a dialog hides the frogs" {
+  tab = open_pond()
+  tab.click("Begin the chorus")
+  wait(300ms)
+  tab.click(each("Notebook 0/7", "New pond"))
+  wait(3s)
+  expect Speaker.play.calls.size == 7
+}
+
+test "the game goes on where nothing can be saved" {
+  tab = open_summer()
+  tab.set_storage_full(true)
+  for label in ["Start the summer", "Skip to autumn", "On to spring"] { tab.click(label) }
+  expect tab.is_visible("Dusk, year 2") and tab.count(rows) == 12
+}
+
+test "a double click on Skip ends just one season" {
+  tab = open_summer()
+  tab.click("Start the summer")
+  tab.double_click("Skip to autumn")
+  tab.click("On to spring")
+  expect tab.is_visible("Dusk, year 2")
 }

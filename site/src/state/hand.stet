@@ -45,6 +45,13 @@ task let_go_on_blur {
   }
 }
 
+// Nor is a release always reported for a piece that has gone from under the pointer.
+task let_go_for_new_season {
+  run while game.progress == :ready
+
+  @grip = none
+}
+
 const nudge_length = 24
 
 fn nudge(piece: Piece, event: KeyEvent) {

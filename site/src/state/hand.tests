@@ -41,3 +41,17 @@ test "the arrow keys move a stone" {
   tab.press("down")
   expect position(tab, "Stone 3") == "translate(751 229)"
 }
+
+test "reeds that were held as the season changed aren't still held the next spring" {
+  tab = open_pond()
+  for label in ["Begin the chorus", "Skip to dawn"] { tab.click(label) }
+  tab.point_at(water, 480.0, 110.0)
+  tab.pointer_down()
+  tab.press_in("Raise the tadpoles", "enter")
+  tab.point_at(water, 480.0, 650.0)
+  tab.pointer_up()
+
+  for label in ["Start the summer", "Skip to autumn", "On to spring"] { tab.click(label) }
+  tab.point_at(water, 600.0, 380.0)
+  expect position(tab, "Reeds 3") == "translate(480 110)"
+}
