@@ -14,6 +14,7 @@ h1 { margin: 0 auto 0 0; font-size: 1.6rem; font-style: italic; font-weight: 500
 .scene, aside { display: grid; grid-template-columns: minmax(0, 1fr); gap: 0.6rem; }
 
 @media (max-width: 56rem) {
-  main { grid-template-columns: minmax(0, 1fr); padding: 0.5rem; }
-  h1 { font-size: 1.1rem; }
+  main { display: flex; flex-direction: column; align-items: stretch; padding: 0.5rem; }
+  h1 { font-size: 1.35rem; }
+  .scene { display: contents; }
 }

@@ -44,7 +44,7 @@ view Advice() {
   </p>
   <p>
     <b>"Press the water"</b>
-    " to feed those nearby who are asking. In the deepest water, only the well fed beat the frost."
+    " to feed any hungry ones nearby. In the deepest water, only the well fed beat the frost."
   </p>
 }
 

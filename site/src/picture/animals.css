@@ -16,7 +16,8 @@
 
 .throat {
   fill: #fff3c4;
-  stroke: #fff9;
+  stroke: #fff3c455;
+  stroke-width: 5;
   transform: scale(0);
   transform-origin: 0 -16px;
   animation: swell ease-out;

@@ -33,9 +33,9 @@ pub view SittingFrog(frog: Frog, mood: Mood = :calling, song: Call? = none) {
         <ellipse
           class="throat"
           key={made.start}
-          cy="-5"
-          rx="15"
-          ry="12"
+          cy="-3"
+          rx="19"
+          ry="14"
           style.animation-duration="{made.voice.beats * beat_ms + 120}ms"
         />
       }

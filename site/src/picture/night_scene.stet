@@ -69,7 +69,7 @@ view Ripples(chorus: Chorus) {
         class="ripple"
         rx={made.reach / 4}
         ry={made.reach / 6}
-        stroke-width={1 + 2 * made.voice.beats}
+        stroke-width={3 + 2 * made.voice.beats}
         style.--hue={hue_of(made.note)}
       />
     </g>

@@ -42,7 +42,7 @@ action wake_rig() {
 
 fn new_rig() -> Rig {
   context = AudioContext()
-  (inlet, room) = (GainNode(context), GainNode(context, gain: 0.45))
+  (inlet, room) = (GainNode(context), GainNode(context, gain: 0.6))
   limiter = DynamicsCompressorNode(context, threshold: -10, knee: 8, ratio: 12)
   inlet.connect(room).connect(limiter).connect(context.destination)
   room
