@@ -8,9 +8,11 @@ import ./panels/toolbar { Toolbar }
 import ./picture/stage { Stage }
 import ./sound/speaker { Speaker, WebSpeaker }
 import ./state/game
+import ./state/listener
 
 with Speaker = WebSpeaker {}
 
+claim never uses Speaker.play except [listener.hear_calls, listener.hear_bites]
 claim before game.start_over() { dialog.confirm returned true }
 
 view Page() {

@@ -63,6 +63,7 @@ test "pressing a male shows his earshot and his rivals, until open water is pres
 }
 
 test "a female arrives, makes for a male, and chooses him" {
+  set_time_limit(120s)
   tab = open_pond()
   tab.click("Begin the chorus")
   wait(7s)

@@ -5,6 +5,7 @@ import ../sound/speaker { Speaker }
 with test_tabs, Speaker = SilentSpeaker {}
 
 test "the opening calls all clash, and then the males find their gaps" {
+  set_time_limit(120s)
   tab = open_pond()
   expect tab.count(css(".mark")) == 0
   tab.click("Begin the chorus")

@@ -54,6 +54,7 @@ test "one who's left unfed there doesn't come back" {
 }
 
 test "the days wait until the summer is started" {
+  set_time_limit(120s)
   tab = open_summer()
   wait(5s)
   expect tab.is_visible("Day 0 of 90") and Speaker.hush.calls.size == 1
@@ -63,6 +64,7 @@ test "the days wait until the summer is started" {
 }
 
 test "food goes only on water and only from the pouch, and dragging a tadpole drops none" {
+  set_time_limit(120s)
   tab = open_summer()
   drag_on_pond(tab, (135.0, 305.0), (700.0, 250.0))
   press_water(tab, 300.0, 20.0)

@@ -80,6 +80,9 @@ pub fn Call.clashes_with(self, other: Call) -> Bool {
 pub data Heard { call: Call, loudness: Int, is_clear: Bool }
 
 pub fn heard_from(place: Point, calls: [Call], reeds: [Point]) -> List<Heard> {
+  // Nothing is heard that wasn't called, or more often than it was.
+  claim result.map(one => one.call) == calls.filter(call => call.is_audible(place, reeds))
+
   audible = calls.filter(call => call.is_audible(place, reeds))
   audible.map(call => Heard {
     call,

@@ -37,6 +37,9 @@ pub fn Male.note(self) -> Note {
 }
 
 pub fn Male.call_at(self, start: Int) -> Call {
+  claim result.caller == @number and result.from == @place
+  claim result.note == voice.natural_note(@frog.size) - (if result.is_puffed { 1 } else { 0 })
+
   is_puffed = @mood == :puffed
   reach = call.reach_of(@frog, @perch is some(:stone(_)), is_puffed)
   Call {
@@ -53,6 +56,7 @@ pub fn Male.call_at(self, start: Int) -> Call {
 // Calls, if this is his beat and he has the energy. If he hasn't, he deflates and rests.
 pub fn Male.sing(edit self, now: Int) -> Call? {
   claim @number == old @number and @frog == old @frog and @place == old @place and @cue == old @cue
+  claim if result is not none { now % @frog.voice().period == @cue }
   claim if result is some(made) { made == @call_at(now) and @last_call == made and @is_seated }
   claim if result is some(made) {
     @energy == old @energy - made.cost()
@@ -81,6 +85,9 @@ pub fn Male.sing(edit self, now: Int) -> Call? {
 
 // Whether this is the call of another male of about his pitch, and it reaches him.
 pub fn Male.hears_rival(self, other: Call, reeds: [Point]) -> Bool {
+  claim if result { other.caller != @number and other.is_audible(@place, reeds) }
+  claim if result { (other.note - @note()).abs() <= 2 }
+
   other.caller != @number
     and voice.are_similar(@note(), other.note)
     and other.is_audible(@place, reeds)

@@ -34,6 +34,13 @@ pub fn Night.ride_stones(edit self, scenery: Scenery) { @chorus.ride_stones(scen
 
 // Lets a beat pass, and returns the calls that begin on it.
 pub fn Night.step(edit self, scenery: Scenery, edit rng: Rng) -> List<Call> {
+  // However he came to sing, no male sings for free.
+  claim every made in result {
+    0 <= made.caller < @chorus.males.size
+      and @chorus.males[made.caller].place == made.from
+      and @chorus.males[made.caller].energy < old @chorus.males[made.caller].energy
+  }
+
   @chorus.take_places(scenery, edit rng)
   if @hour != :dark { return [] }
 

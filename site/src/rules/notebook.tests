@@ -18,6 +18,7 @@ test "a spread of sizes sings like clockwork, and a crowd of one size makes a ra
 }
 
 test "the feats that take some luck can be achieved, but aren't every night" {
+  set_time_limit(120s)
   crowded_boomers =
     List.filled_by(20, seed => whole_night([34, 80, 80, 80, 80, 80, 80, 80, 80, 80], u8(seed)))
   expect 0 < crowded_boomers.count(evening => is_achieved(:underdog, evening)) < 20

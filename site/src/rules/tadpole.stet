@@ -44,6 +44,8 @@ pub fn Tadpole.is_hungry(self) -> Bool { @belly < hungry_below }
 pub fn Tadpole.percent_mature(self) -> Int { @maturity * 100 / full_maturity }
 
 pub fn Tadpole.frog(self) -> Frog? {
+  claim if result is some(grown) { grown.size == @size() }
+
   Frog { id: @id, name: @egg.name, traits: @egg.traits, size: @size(), emerged_on: try @emerged_on }
 }
 

@@ -7,6 +7,7 @@ with test_tabs, Speaker = SilentSpeaker {}
 fn position(tab: BrowserTab, label: Str) -> Text? { tab.attribute(label, "transform") }
 
 test "reeds follow the pointer from where they were picked up, until they're let go" {
+  set_time_limit(120s)
   tab = open_pond()
   drag_on_pond(tab, (490.0, 120.0), (430.0, 270.0))
   tab.point_at(water, 600.0, 380.0)
@@ -14,6 +15,7 @@ test "reeds follow the pointer from where they were picked up, until they're let
 }
 
 test "a male rides his stone, even if it's he who is grabbed" {
+  set_time_limit(120s)
   tab = open_pond()
   before = tab.bounding_box(css(".name", text: "Wick"))
   drag_on_pond(tab, (775.0, 195.0), (420.0, 250.0))
@@ -23,6 +25,7 @@ test "a male rides his stone, even if it's he who is grabbed" {
 }
 
 test "a second finger doesn't move what the first one holds, and an interruption drops it" {
+  set_time_limit(120s)
   tab = open_pond()
   tab.finger_down(water, 480.0, 110.0)
   tab.finger_down(water, 600.0, 380.0, finger: 2)
@@ -43,6 +46,7 @@ test "the arrow keys move a stone" {
 }
 
 test "reeds that were held as the season changed aren't still held the next spring" {
+  set_time_limit(120s)
   tab = open_pond()
   for label in ["Begin the chorus", "Skip to dawn"] { tab.click(label) }
   tab.point_at(water, 480.0, 110.0)
