@@ -70,5 +70,21 @@ test "a female arrives, makes for a male, and chooses him" {
   expect tab.count(css(".visitor")) == 0
   wait(4s)
   expect tab.count(css(".visitor")) == 1 and tab.count(css(".wake")) == 1
+
+  // Her line leads to Bruno's pad.
+  expect tab.attribute(css(".wake"), "d")?.ends_with("L 670 310") == true
   expect becomes_true(30s, () => tab.count(css(".heart")) == 1)
+  expect tab.has_text(css(".roster tr", showing: "Bruno"), "♥")
+}
+
+test "each call's ring spreads from its own frog" {
+  tab = open_pond()
+  tab.click("Begin the chorus")
+  wait(300ms)
+  for (name, x, y) in [
+    ("Pip", 505, 520), ("Wick", 775, 205), ("Bruno", 670, 310), ("Gus", 410, 490),
+  ] {
+    expect tab.texts(css(".singer[style*='{x}px {y}px']")) == [name]
+    expect tab.count(css("[transform='translate({x} {y})'] > .ripple")) == 1
+  }
 }

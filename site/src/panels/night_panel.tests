@@ -28,6 +28,15 @@ test "reeds between two rivals stop them from hearing each other" {
   expect tab.texts(css(".rivals")) == ["He hears no rival."]
 }
 
+test "a male's portrait counts his calls, and those that were sung over" {
+  tab = open_pond()
+  for label in ["Begin the chorus", "Gus"] { tab.click(label) }
+  wait(300ms)
+  expect tab.has_text(css(".advice"), "Sung over in 0 of 1 call.")
+  wait(600ms)
+  expect tab.has_text(css(".advice"), "Sung over in 1 of 1 call.")
+}
+
 test "bold Otis puffs up, drops a step, and tires" {
   set_time_limit(120s)
   tab = open_pond()

@@ -32,3 +32,15 @@ test "the score has just the calls that were played" {
   expect tab.texts(css(".summary")) == ["You hear 3 of 7 males, and 100% of the calls are clear."]
   expect tab.count(css(".mark")) == 3 and Speaker.play.calls.size == 3
 }
+
+test "reeds in front of the player's pad take calls out of both the sound and the score" {
+  tab = open_pond()
+  tab.click("Listen from lily pad 1")
+
+  // This puts the clump at (213, 377), in the way of Gus and Pip.
+  for key in ["right", "right", "up", "up"] { tab.press_in("Reeds 2", key) }
+  tab.click("Begin the chorus")
+  wait(300ms)
+  expect Speaker.play.calls.map(played => played.args.mixed.sound) == [:call(:ribbit, 13, false)]
+  expect tab.count(css(".mark")) == 1
+}

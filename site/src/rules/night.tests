@@ -55,3 +55,12 @@ test "in any chorus, no male sings over himself or shares a perch" (
     expect Set.of(taken).size == taken.size
   }
 }
+
+test "males who are screened by reeds hear no rival, and draw no female" {
+  // The males will take two of the stones, and these clumps are just in front of all three.
+  (upper, lower) = (Point { x: 780, y: 250 }, Point { x: 550, y: 512 })
+  screened = Scenery { reeds: [upper, upper, lower, lower, Point { x: 335, y: 180 }] }
+  (open, hidden) = (whole_night([90, 90], 1), whole_night([90, 90], 1, scenery: screened))
+  expect open.chorus.males.any(male => male.clashes > 0) and not open.fathers().is_empty()
+  expect hidden.chorus.males.all(male => male.clashes == 0) and hidden.fathers().is_empty()
+}
