@@ -90,3 +90,14 @@ pub fn heard_from(place: Point, calls: [Call], reeds: [Point]) -> List<Heard> {
     is_clear: not audible.any(other => call.clashes_with(other)),
   })
 }
+
+// Adds a beat's new calls to what an animal has heard in the last bar. A call reaches it as it
+// begins or not at all, just as one reaches the player.
+pub fn remember(edit heard: List<Call>, now: Int, begun: [Call], place: Point, reeds: [Point]) {
+  claim heard
+    == (old heard).filter(call => call.start > now - voice.beats_per_bar)
+      + begun.filter(call => call.is_audible(place, reeds))
+
+  heard.retain(call => call.start > now - voice.beats_per_bar)
+  heard.append(begun.filter(call => call.is_audible(place, reeds)))
+}

@@ -20,6 +20,9 @@ pub type Chorus {
 }
   claim every number, male in @males { male.number == number }
   claim every call in @calls { 0 <= call.caller < @males.size }
+  claim every male in @males {
+    every call in male.heard { @calls.has(call) }
+  }
 
 // The males are numbered by when they left the water, and choose their spots in that order.
 pub fn Chorus.new(frogs: [Frog]) -> Chorus {
@@ -107,19 +110,32 @@ pub fn Chorus.step(edit self, reeds: [Point], edit rng: Rng) -> List<Call> {
     every earlier in 0..later { result[earlier].caller < result[later].caller }
   }
 
-  // A male keeps his beat unless he can hear a rival.
+  // He has heard a call only if it reached him, past the reeds as they stood, on its first beat.
+  claim every number, male in @males {
+    every call in male.heard {
+      old @males[number].heard.has(call)
+        or (result.has(call) and call.is_audible(male.place, reeds))
+    }
+  }
+
+  // He keeps his beat unless he has heard a rival's call, and nothing has cut him off from it
+  // since.
   claim every number, was in old @males {
-    @males[number].cue == was.cue or any call in old @calls { was.hears_rival(call, reeds) }
+    @males[number].cue == was.cue or any call in was.heard { was.hears_rival(call, reeds) }
   }
 
   var begun = List<Call>()
   now = @now
   for edit male in @males {
-    male.listen(now, @calls, reeds, rng.below(10_000))
+    male.listen(now, male.heard, reeds, rng.below(10_000))
     if male.sing(now) is some(call) { begun.push(call) }
   }
 
   @calls = @calls.filter(call => call.end() > now - remembered_beats) + begun
+  for edit male in @males {
+    call.remember(edit male.heard, now, begun, male.place, reeds)
+  }
+
   @now += 1
   begun
 }
@@ -130,6 +146,6 @@ pub fn Chorus.last_bar(self) -> List<Call> {
 
 // The males whose calls of the last bar this one has to work round.
 pub fn Chorus.rivals_of(self, listener: Male, reeds: [Point]) -> List<Male> {
-  heard = @last_bar().filter(call => listener.hears_rival(call, reeds))
+  heard = listener.heard.filter(call => listener.hears_rival(call, reeds))
   @males.filter(male => heard.any(call => call.caller == male.number))
 }

@@ -61,3 +61,29 @@ test "rivals sing over each other until the reeds between them are gone" (seed: 
   expect not chorus.has_clash()
   expect chorus.rivals_of(chorus.males[0], []).map(male => male.number) == [1]
 }
+
+test "a call that was screened as it sounded moves nobody once the reeds are gone" (seed: u8) {
+  var chorus = ribbiters_at([200, 400]), rng = random.new(seed)
+  for _ in 0..2 { _ = chorus.step([Point { x: 300, y: 300 }], edit rng) }
+  _ = chorus.step([], edit rng)
+  expect chorus.males.all(male => male.cue == 0 and male.clashes == 0)
+  expect chorus.rivals_of(chorus.males[0], []).is_empty()
+}
+
+test "nor does one that was out of reach, once he's been carried closer" (seed: u8) {
+  var chorus = ribbiters_at([200, 800]), rng = random.new(seed)
+  for _ in 0..2 { _ = chorus.step([], edit rng) }
+  chorus.males[1].place.x = 400
+  _ = chorus.step([], edit rng)
+  expect chorus.males.all(male => male.cue == 0 and male.clashes == 0)
+}
+
+test "a call counts just if it's unscreened both as it begins and as he answers" {
+  var chorus = ribbiters_at([200, 400]), rng = random.new(1)
+  is_open = [each(false, true), each(false, true), each(false, true)]
+  for beat in 0..3 {
+    _ = chorus.step([Point { x: 300, y: if is_open[beat] { 100 } else { 300 } }], edit rng)
+  }
+
+  expect chorus.males.all(male => (male.clashes == 1) == (is_open[0] and is_open[2]))
+}

@@ -16,7 +16,8 @@ type Answer = carry_on | puff_up | shift(cue: Int) | leave
 pub type Whim = Int where 0 <= it < 10_000
 
 // He calls on the beat of his period that's numbered `cue`. Everyone begins on the same one.
-// `clashes` counts the calls that he heard a rival sing over.
+// `heard` has the calls of the last bar that reached him as they began, and `clashes` counts his
+// own that he heard a rival sing over.
 pub data Male {
   key number: Int,
   frog: Frog,
@@ -27,6 +28,7 @@ pub data Male {
   mood: Mood = :calling,
   cue: Int = 0,
   last_call: Call? = none,
+  heard: List<Call> = [],
   calls_made: Int = 0,
   clashes: Int = 0,
 }
@@ -93,7 +95,8 @@ pub fn Male.hears_rival(self, other: Call, reeds: [Point]) -> Bool {
     and other.is_audible(@place, reeds)
 }
 
-// As his call ends, he decides what to do about any rival who sang over it.
+// As his call ends, he decides what to do about any rival who sang over it. `calls` are those that
+// he heard begin, and he leaves out any that have been screened from him since.
 pub fn Male.listen(edit self, now: Int, calls: [Call], reeds: [Point], whim: Whim) {
   claim @number == old @number
     and @frog == old @frog
