@@ -140,10 +140,6 @@ pub fn Chorus.step(edit self, reeds: [Point], edit rng: Rng) -> List<Call> {
   begun
 }
 
-pub fn Chorus.last_bar(self) -> List<Call> {
-  @calls.filter(call => call.start >= @now - beats_per_bar)
-}
-
 // The males whose calls of the last bar this one has to work round.
 pub fn Chorus.rivals_of(self, listener: Male, reeds: [Point]) -> List<Male> {
   heard = listener.heard.filter(call => listener.hears_rival(call, reeds))

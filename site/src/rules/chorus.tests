@@ -20,6 +20,8 @@ fn ribbiters_at(xs: [point.X]) -> Chorus {
   chorus
 }
 
+fn Chorus.last_bar(self) -> List<Call> { @calls.filter(call => call.start >= @now - beats_per_bar) }
+
 fn Chorus.has_clash(self) -> Bool {
   calls = @last_bar()
   calls.any(call => calls.any(other => call.clashes_with(other)))

@@ -1,5 +1,5 @@
 // A female, who comes up the stream and chooses a male by ear alone.
-import ./call { Heard }
+import ./call { Call, Heard }
 import ./male { Male }
 import ./point { Point, Swimmer }
 import ./pond
@@ -11,11 +11,13 @@ const stroke = 6
 // She makes up her mind once she's spent a bar beside the male that she likes best.
 pub type Interest = listening | approaching(male: Int, beats_beside: Int) | chose(male: Int)
 
+// `heard` has the calls of the last bar that reached her as they began.
 pub data Female {
   key number: Int,
   favorite: Note,
   swimmer: Swimmer = Swimmer { place: downstream, heading: 215 },
   interest: Interest = :listening,
+  heard: List<Call> = [],
 }
 
 // A slow rhythm counts for as much as a quick one, since each call stands for its whole period.
@@ -48,7 +50,7 @@ fn Female.spot_beside(self, male: Male) -> Point {
   male.place.along(degrees[@number % degrees.size].to_radians(), 60.0)
 }
 
-// `heard` is the last bar of the chorus, as it sounds from where she is.
+// `heard` has the calls that she remembers, as they sound from where she is now.
 pub fn Female.step(edit self, heard: [Heard], males: [Male]) {
   claim if old @interest is :chose(_) { self == old self }
   claim if @interest is :approaching(male, _) | :chose(male) {

@@ -5,15 +5,7 @@ fn ribbit(
   is_clear: Bool = true,
   is_puffed: Bool = false,
 ) -> Heard {
-  made = call.Call {
-    caller,
-    from: pond.deepest,
-    start: 0,
-    voice: :ribbit,
-    note,
-    reach: 500,
-    is_puffed,
-  }
+  made = Call { caller, from: pond.deepest, start: 0, voice: :ribbit, note, reach: 500, is_puffed }
 
   Heard { call: made, loudness, is_clear }
 }

@@ -20,6 +20,11 @@ pub type Night {
   pub readonly females: List<Female> = [],
   pub readonly hour: Hour = :dusk,
 }
+  claim every female in @females {
+    if female.interest is :approaching(male, _) {
+      any made in female.heard { made.caller == male }
+    }
+  }
 
 pub fn Night.new(frogs: [Frog]) -> Night { Night { chorus: Chorus(frogs) } }
 
@@ -41,17 +46,36 @@ pub fn Night.step(edit self, scenery: Scenery, edit rng: Rng) -> List<Call> {
       and @chorus.males[made.caller].energy < old @chorus.males[made.caller].energy
   }
 
+  // A female has heard a call only if it reached her, where she was, on its first beat.
+  claim every number, listener in @females {
+    was = (old @females).get(number) else Female { number, favorite: 0 }
+    every made in listener.heard {
+      was.heard.has(made)
+        or (result.has(made) and made.is_audible(was.swimmer.place, scenery.reeds))
+    }
+  }
+
+  // She makes for a male, or chooses him, only while she remembers a call of his.
+  claim every number, listener in @females {
+    if listener.interest is :approaching(male, _) | :chose(male) {
+      (old @females).get(number)?.interest == :chose(male)
+        or any made in listener.heard { made.caller == male }
+    }
+  }
+
   @chorus.take_places(scenery, edit rng)
   if @hour != :dark { return [] }
 
+  now = @chorus.now
   begun = @chorus.step(scenery.reeds, edit rng)
   if @chorus.now % beats_between_females == 0 and @females.size < female_count {
     @females.push(arrival(@females.size, edit rng))
   }
 
-  last_bar = @chorus.last_bar()
   for edit female in @females {
-    female.step(call.heard_from(female.swimmer.place, last_bar, scenery.reeds), @chorus.males)
+    place = female.swimmer.place
+    call.remember(edit female.heard, now, begun, place, scenery.reeds)
+    female.step(call.heard_from(place, female.heard, scenery.reeds), @chorus.males)
   }
 
   if @chorus.now >= night_beats { @hour = :dawn }

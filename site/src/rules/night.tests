@@ -64,3 +64,32 @@ test "males who are screened by reeds hear no rival, and draw no female" {
   expect open.chorus.males.any(male => male.clashes > 0) and not open.fathers().is_empty()
   expect hidden.chorus.males.all(male => male.clashes == 0) and hidden.fathers().is_empty()
 }
+
+// A lone boomer on the third stone, who calls on beats 0, 16, 32, 48 and so on. The first female
+// arrives on beat 47.
+fn boomer_until(beat: Int, scenery: Scenery, edit rng: Rng) -> Night {
+  var night = Night(frogs_of([90]))
+  for _ in 0..50 { _ = night.step(scenery, edit rng) }
+  night.begin()
+  for _ in 0..beat { _ = night.step(scenery, edit rng) }
+  night
+}
+
+test "a female doesn't hear the calls that were made before she came" {
+  var rng = random.new(1), night = boomer_until(48, Scenery {}, edit rng)
+  expect night.females[0].interest == :listening
+  _ = night.step(Scenery {}, edit rng)
+  expect night.females[0].interest == :approaching(0, 0)
+}
+
+test "when the reeds are moved away, she has to wait for his next call" {
+  screened = Scenery { reeds: [Point { x: 880, y: 470 }; 5] }
+  var rng = random.new(1), night = boomer_until(56, screened, edit rng)
+  for _ in 56..64 {
+    _ = night.step(Scenery {}, edit rng)
+    expect night.females[0].interest == :listening
+  }
+
+  _ = night.step(Scenery {}, edit rng)
+  expect night.females[0].interest == :approaching(0, 0)
+}
