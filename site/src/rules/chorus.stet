@@ -6,6 +6,7 @@ import ./male { Male }
 import ./nursery
 import ./point { Point }
 import ./pond
+import ./promises
 import ./scenery { Perch, Scenery, perches }
 import ./voice { beats_per_bar }
 
@@ -20,6 +21,7 @@ pub type Chorus {
 }
   claim every number, male in @males { male.number == number }
   claim every call in @calls { 0 <= call.caller < @males.size }
+  // Nobody remembers a call that wasn't made.
   claim every male in @males {
     every call in male.heard { @calls.has(call) }
   }
@@ -27,6 +29,7 @@ pub type Chorus {
 // The males are numbered by when they left the water, and choose their spots in that order.
 pub fn Chorus.new(frogs: [Frog]) -> Chorus {
   claim is_permutation(result.males.map(male => male.frog), frogs)
+  claim result.calls.is_empty() and result.males.all(male => male.last_call is none)
 
   by_age = frogs.sorted_by(frog => frog.emerged_on)
   var males = List<Male>()
@@ -61,7 +64,7 @@ fn choose_perch(chooser: Male, males: [Male], scenery: Scenery, edit rng: Rng) -
 
 // One more male chooses a spot, and those who have one take a hop toward it.
 pub fn Chorus.take_places(edit self, scenery: Scenery, edit rng: Rng) {
-  claim is_only_moved(old self, self)
+  claim promises.is_only_moved(old self, self)
 
   if @males.find_where(male => male.perch is none) is some(number) {
     @males[number].perch = choose_perch(@males[number], @males, scenery, edit rng)
@@ -76,53 +79,22 @@ pub fn Chorus.take_places(edit self, scenery: Scenery, edit rng: Rng) {
 
 // A male who's sitting on a stone goes wherever it's been moved.
 pub fn Chorus.ride_stones(edit self, scenery: Scenery) {
-  claim is_only_moved(old self, self)
+  claim promises.is_only_moved(old self, self)
 
   for edit male in @males {
     if male.is_seated { male.place = scenery.place_of(male.perch else continue) }
   }
 }
 
-// Nobody's body, timing or energy has changed, and nobody has called.
-spec fn is_only_moved(before: Chorus, after: Chorus) -> Bool {
-  after.calls == before.calls
-    and after.males.size == before.males.size
-    and every number, male in after.males {
-      was = before.males[number]
-      male.frog == was.frog and male.cue == was.cue and male.energy == was.energy
-    }
-}
-
 // Lets a beat pass, and returns the calls that begin on it.
 pub fn Chorus.step(edit self, reeds: [Point], edit rng: Rng) -> List<Call> {
-  claim @males.size == old @males.size
-  claim every number, male in @males { male.frog == old @males[number].frog }
-
-  // Each call comes from one male, where he sits and in his voice, and he has paid for it.
-  claim every call in result {
-    0 <= call.caller < @males.size
-      and call == @males[call.caller].call_at(old @now)
-      and @males[call.caller].energy == old @males[call.caller].energy - call.cost()
-  }
-
-  // One payment never covers two calls.
-  claim every later in 0..result.size {
-    every earlier in 0..later { result[earlier].caller < result[later].caller }
-  }
-
-  // He has heard a call only if it reached him, past the reeds as they stood, on its first beat.
-  claim every number, male in @males {
-    every call in male.heard {
-      old @males[number].heard.has(call)
-        or (result.has(call) and call.is_audible(male.place, reeds))
-    }
-  }
-
-  // He keeps his beat unless he has heard a rival's call, and nothing has cut him off from it
-  // since.
-  claim every number, was in old @males {
-    @males[number].cue == was.cue or any call in was.heard { was.hears_rival(call, reeds) }
-  }
+  claim promises.frogs_are_kept(old self, self)
+  claim promises.calls_are_paid_for(old self, self, result)
+  claim promises.callers_differ(result)
+  claim promises.no_call_is_lost(old self, self, result)
+  claim promises.calls_are_recorded(old self, self, result)
+  claim promises.calls_are_heard_as_they_begin(old self, self, result, reeds)
+  claim promises.only_rivals_are_answered(old self, self, reeds)
 
   var begun = List<Call>()
   now = @now

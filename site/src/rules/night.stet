@@ -5,6 +5,7 @@ import ./chorus { Chorus }
 import ./female { Female }
 import ./frog { Frog }
 import ./male { Male }
+import ./promises
 import ./scenery { Scenery }
 import ./voice { beats_per_bar }
 
@@ -26,19 +27,42 @@ pub type Night {
     }
   }
 
-pub fn Night.new(frogs: [Frog]) -> Night { Night { chorus: Chorus(frogs) } }
+pub fn Night.new(frogs: [Frog]) -> Night {
+  claim is_permutation(result.chorus.males.map(male => male.frog), frogs)
+  claim result.chorus.calls.is_empty() and result.females.is_empty()
+
+  Night { chorus: Chorus(frogs) }
+}
 
 // With no males there's nothing to stay up for.
 pub fn Night.begin(edit self) {
+  claim @chorus == old @chorus and @females == old @females
+
   if @hour == :dusk {
     @hour = if @chorus.males.is_empty() { :dawn } else { :dark }
   }
 }
 
-pub fn Night.ride_stones(edit self, scenery: Scenery) { @chorus.ride_stones(scenery) }
+pub fn Night.ride_stones(edit self, scenery: Scenery) {
+  claim promises.is_only_moved(old @chorus, @chorus) and @females == old @females
+
+  @chorus.ride_stones(scenery)
+}
 
 // Lets a beat pass, and returns the calls that begin on it.
 pub fn Night.step(edit self, scenery: Scenery, edit rng: Rng) -> List<Call> {
+  claim promises.frogs_are_kept(old @chorus, @chorus)
+  claim promises.calls_are_paid_for(old @chorus, @chorus, result)
+  claim promises.callers_differ(result)
+  claim promises.no_call_is_lost(old @chorus, @chorus, result)
+  claim promises.calls_are_heard_as_they_begin(old @chorus, @chorus, result, scenery.reeds)
+  claim promises.only_rivals_are_answered(old @chorus, @chorus, scenery.reeds)
+  claim if old @hour == :dark {
+    promises.calls_are_recorded(old @chorus, @chorus, result)
+  } else {
+    result.is_empty() and promises.is_only_moved(old @chorus, @chorus)
+  }
+
   // However he came to sing, no male sings for free.
   claim every made in result {
     0 <= made.caller < @chorus.males.size

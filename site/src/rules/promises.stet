@@ -1,0 +1,96 @@
+// What has to be true of a beat, given the chorus before and after it and the calls that began on
+// it. `Chorus.step` and `Night.step` both claim all of these, so nothing is lost on the way to the
+// page.
+import ./call { Call }
+import ./chorus { Chorus }
+import ./male { Male }
+import ./point { Point }
+
+pub spec fn frogs_are_kept(before: Chorus, after: Chorus) -> Bool {
+  after.males.size == before.males.size
+    and every number, male in after.males { male.frog == before.males[number].frog }
+}
+
+// Each call comes from one male, where he sits and in his voice. He has paid for it, and it's the
+// one that his throat shows.
+pub spec fn calls_are_paid_for(before: Chorus, after: Chorus, begun: [Call]) -> Bool {
+  every made in begun {
+    0 <= made.caller < after.males.size
+      and after.males[made.caller].is_seated
+      and after.males[made.caller].call_at(before.now) == made
+      and after.males[made.caller].last_call == made
+      and after.males[made.caller].energy == before.males[made.caller].energy - made.cost()
+  }
+}
+
+// One payment never covers two calls.
+pub spec fn callers_differ(begun: [Call]) -> Bool {
+  every later in 0..begun.size {
+    every earlier in 0..later { begun[earlier].caller < begun[later].caller }
+  }
+}
+
+spec fn has_called(number: Int, begun: [Call]) -> Bool {
+  any made in begun { made.caller == number }
+}
+
+// Nobody pays, or swells his throat, for a call that isn't handed on to be played.
+pub spec fn no_call_is_lost(before: Chorus, after: Chorus, begun: [Call]) -> Bool {
+  every number, male in after.males {
+    was = before.males[number]
+    has_called(number, begun) or (male.energy >= was.energy and male.last_call == was.last_call)
+  }
+}
+
+// The record gains just this beat's calls, and loses only those that ended four bars ago.
+pub spec fn calls_are_recorded(before: Chorus, after: Chorus, begun: [Call]) -> Bool {
+  after.now == before.now + 1
+    and after.calls == before.calls.filter(made => made.end() > before.now - 64) + begun
+}
+
+// A male has heard a call only if it reached him, past the reeds as they stood, on its first beat.
+pub spec fn calls_are_heard_as_they_begin(
+  before: Chorus,
+  after: Chorus,
+  begun: [Call],
+  reeds: [Point],
+) -> Bool {
+  every number, male in after.males {
+    every made in male.heard {
+      before.males[number].heard.has(made)
+        or (begun.has(made) and made.is_audible(male.place, reeds))
+    }
+  }
+}
+
+// He remembers a call by another male within two notes of him, and it would still reach this place.
+spec fn hears_a_rival(male: Male, place: Point, reeds: [Point]) -> Bool {
+  any made in male.heard {
+    made.caller != male.number
+      and (made.note - male.note()).abs() <= 2
+      and made.is_audible(place, reeds)
+  }
+}
+
+// A male keeps his beat unless he hears a rival.
+pub spec fn only_rivals_are_answered(before: Chorus, after: Chorus, reeds: [Point]) -> Bool {
+  every number, male in after.males {
+    was = before.males[number]
+    hears_a_rival(was, male.place, reeds) or male.cue == was.cue
+  }
+}
+
+// No time has passed, nobody has called, and all that has changed about a male is where he is.
+pub spec fn is_only_moved(before: Chorus, after: Chorus) -> Bool {
+  after.now == before.now
+    and after.calls == before.calls
+    and after.males.size == before.males.size
+    and every number, male in after.males {
+      male == Male {
+        ..before.males[number],
+        place: male.place,
+        perch: male.perch,
+        is_seated: male.is_seated,
+      }
+    }
+}
