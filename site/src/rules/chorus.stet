@@ -21,6 +21,14 @@ pub type Chorus {
 }
   claim every number, male in @males { male.number == number }
   claim every call in @calls { 0 <= call.caller < @males.size }
+
+  // No two males have the same perch, where one would hide the other.
+  claim every later in 0..@males.size {
+    every earlier in 0..later {
+      @males[later].perch is none or @males[earlier].perch != @males[later].perch
+    }
+  }
+
   // Nobody remembers a call that wasn't made.
   claim every male in @males {
     every call in male.heard { @calls.has(call) }
@@ -66,6 +74,14 @@ fn choose_perch(chooser: Male, males: [Male], scenery: Scenery, edit rng: Rng) -
 pub fn Chorus.take_places(edit self, scenery: Scenery, edit rng: Rng) {
   claim promises.is_only_moved(old self, self)
 
+  // A male keeps the perch that he has, and is seated just if he has reached it.
+  claim every number, was in old @males {
+    if was.perch is some(perch) {
+      @males[number].perch == perch
+        and @males[number].is_seated == (was.place == scenery.place_of(perch))
+    }
+  }
+
   if @males.find_where(male => male.perch is none) is some(number) {
     @males[number].perch = choose_perch(@males[number], @males, scenery, edit rng)
   }
@@ -95,6 +111,8 @@ pub fn Chorus.step(edit self, reeds: [Point], edit rng: Rng) -> List<Call> {
   claim promises.calls_are_recorded(old self, self, result)
   claim promises.calls_are_heard_as_they_begin(old self, self, result, reeds)
   claim promises.only_rivals_are_answered(old self, self, reeds)
+  claim promises.beats_are_kept(old self, self, result)
+  claim promises.only_the_tired_rest(old self, self)
 
   var begun = List<Call>()
   now = @now

@@ -57,8 +57,10 @@ pub fn Night.step(edit self, scenery: Scenery, edit rng: Rng) -> List<Call> {
   claim promises.no_call_is_lost(old @chorus, @chorus, result)
   claim promises.calls_are_heard_as_they_begin(old @chorus, @chorus, result, scenery.reeds)
   claim promises.only_rivals_are_answered(old @chorus, @chorus, scenery.reeds)
+  claim promises.only_the_tired_rest(old @chorus, @chorus)
   claim if old @hour == :dark {
     promises.calls_are_recorded(old @chorus, @chorus, result)
+      and promises.beats_are_kept(old @chorus, @chorus, result)
   } else {
     result.is_empty() and promises.is_only_moved(old @chorus, @chorus)
   }

@@ -72,12 +72,33 @@ spec fn hears_a_rival(male: Male, place: Point, reeds: [Point]) -> Bool {
   }
 }
 
-// A male keeps his beat unless he hears a rival.
+// Unless he hears a rival, a male keeps his beat and his perch, and doesn't puff himself up.
 pub spec fn only_rivals_are_answered(before: Chorus, after: Chorus, reeds: [Point]) -> Bool {
   every number, male in after.males {
     was = before.males[number]
-    hears_a_rival(was, male.place, reeds) or male.cue == was.cue
+    is_unmoved = male.cue == was.cue
+      and (was.perch is none or male.perch == was.perch)
+      and (was.mood == :puffed or male.mood != :puffed)
+    is_unmoved or hears_a_rival(was, male.place, reeds)
   }
+}
+
+spec fn is_worn_out(male: Male) -> Bool {
+  male.mood == :resting or male.energy < male.call_at(0).cost()
+}
+
+// Keeping a beat means calling on it and on no other. A seated male misses it only when he's worn
+// out.
+pub spec fn beats_are_kept(before: Chorus, after: Chorus, begun: [Call]) -> Bool {
+  every number, male in after.males {
+    is_due = male.is_seated and before.now % male.frog.voice().period == male.cue
+    if has_called(number, begun) { is_due } else { not is_due or is_worn_out(before.males[number]) }
+  }
+}
+
+// Nor does he take a rest while he could pay for a call.
+pub spec fn only_the_tired_rest(before: Chorus, after: Chorus) -> Bool {
+  every number, male in after.males { male.mood != :resting or is_worn_out(before.males[number]) }
 }
 
 // No time has passed, nobody has called, and all that has changed about a male is where he is.
