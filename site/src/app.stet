@@ -6,6 +6,7 @@ import ./panels/score { Score }
 import ./panels/summer_panel { SummerPanel }
 import ./panels/toolbar { Toolbar }
 import ./picture/stage { Stage }
+import ./rules/night { Night }
 import ./sound/speaker { Speaker, WebSpeaker }
 import ./state/game
 import ./state/listener
@@ -13,6 +14,8 @@ import ./state/listener
 with Speaker = WebSpeaker {}
 
 claim never uses Speaker.play except [listener.hear_calls, listener.hear_bites]
+claim never uses listener.hear_calls except [game.pass_beat]
+claim never uses Night.step except [game.pass_beat, game.skip]
 claim before game.start_over() { dialog.confirm returned true }
 
 view Page() {

@@ -64,6 +64,14 @@ task keep_time {
 }
 
 fn pass_beat(late_ms: F64) {
+  // The listener gets just the calls that began on this beat, and gets them once.
+  claim before listener.hear_calls(calls, _, _) {
+    last Night.step returned begun and begun == calls
+  }
+
+  claim after Night.step(_, _, _) returned _ { listener.hear_calls called }
+  claim listener.hear_calls.calls.size <= 1 and Night.step.calls.size <= 1
+
   match edit @season {
     :spring(evening) =>
       listener.hear_calls(evening.step(@layout, edit @rng), @layout.reeds, late_ms)
