@@ -1,0 +1,94 @@
+#!/usr/bin/env node
+// Listens to the built page. A page test can see what the speaker is asked for, but not what it
+// puts out.
+import assert from "node:assert/strict";
+import test from "node:test";
+import { openPond } from "./support/chromium.mjs";
+
+const level = wave => Math.sqrt(wave.reduce((sum, sample) => sum + sample ** 2, 0) / wave.length);
+const mono = ({ left, right }) => left.map((sample, i) => (sample + right[i]) / 2);
+
+// The amplitude of a recording at one frequency, as a Fourier transform would say.
+function strengthAt(recording, hertz) {
+  const wave = mono(recording), turn = 2 * Math.PI * hertz / recording.rate;
+  const part = shape => wave.reduce((sum, sample, i) => sum + sample * shape(turn * i), 0);
+  return 2 * Math.hypot(part(Math.cos), part(Math.sin)) / wave.length;
+}
+
+async function beginChorus(t, sizes) {
+  const tab = await openPond(t, sizes);
+  await tab.press("Begin the chorus");
+  await tab.until(() => probe.isRecording());
+  return tab;
+}
+
+const record = (tab, from, to) => tab.until((from, to) => probe.recording(from, to), from, to);
+
+// Records part of the next call, in seconds from its start, and may press a button as it starts.
+async function nextCall(tab, from, to, label) {
+  const count = await tab.run(label => {
+    probe.onStart = () => {
+      probe.onStart = () => {};
+      if (label) probe.press(label);
+    };
+    return probe.starts.length;
+  }, label);
+  const start = await tab.until(count => probe.starts[count], count);
+  return record(tab, start + from, start + to);
+}
+
+// Each voice has its own pond, since a deep one's overtones would cover a high one's note. The two
+// ribbiters show that one voice isn't given the same samples for every note.
+for (const { sizes, hertz, seconds } of [
+  { sizes: [88], hertz: [110], seconds: 0.64 },
+  { sizes: [60], hertz: [293.66], seconds: 0.48 },
+  { sizes: [48, 36], hertz: [440, 659.26], seconds: 0.32 },
+  { sizes: [24], hertz: [1046.5], seconds: 0.16 },
+]) {
+  test(`${sizes.join(" and ")} mm can be heard at ${hertz.join(" and ")} Hz`, async t => {
+    const tab = await beginChorus(t, sizes);
+
+    // They're not rivals, so they keep calling together.
+    const since = await tab.run(() => probe.now());
+    const start = await tab.until(
+      (since, size) => probe.starts.find((at, i, all) => at > since && all[i + size - 1] < at + 0.1),
+      since,
+      sizes.length,
+    );
+    const recording = await record(tab, start, start + seconds);
+    for (const note of hertz) {
+      const own = strengthAt(recording, note);
+      assert(own > 0.005, `${note} Hz is only ${own} strong`);
+      for (const semitones of [-12, -2, -1, 1, 2]) {
+        const other = note * 2 ** (semitones / 12);
+        assert(own > strengthAt(recording, other), `${other} Hz is stronger than ${note} Hz`);
+      }
+    }
+  });
+}
+
+test("a call comes from its frog's side, and is softer from further off", async t => {
+  // He's on the stone at (505, 520), with pad 9 just to his right and pad 2 far to his left.
+  const tab = await beginChorus(t, [48]);
+  assert.equal(await tab.run(() => document.querySelector(".singer").style.translate), "505px 520px");
+  await tab.press("Listen from lily pad 9");
+  const near = await nextCall(tab, 0, 0.32);
+  await tab.press("Listen from lily pad 2");
+  const far = await nextCall(tab, 0, 0.32);
+  assert(level(near.left) > level(near.right) && level(far.left) < level(far.right));
+  assert(level(mono(near)) > 1.5 * level(mono(far)));
+});
+
+test("Mute cuts a call short and leaves silence, and Unmute brings the calls back", async t => {
+  const tab = await beginChorus(t, [88]);
+  const lastSyllable = async label => level(mono(await nextCall(tab, 0.3, 0.6, label)));
+  const whole = await lastSyllable(), cut = await lastSyllable("Mute");
+  assert(cut < whole / 10, `the call only fell from ${whole} to ${cut}`);
+
+  // The echo has died by now, and his next call is due.
+  const now = await tab.run(() => probe.now());
+  assert(level(mono(await record(tab, now + 1, now + 3))) < 1e-6);
+
+  await tab.press("Unmute");
+  assert(await lastSyllable() > whole / 2);
+});

@@ -1,0 +1,62 @@
+// Runs in the page before the game does, and records what reaches the loudspeakers. Times are in
+// seconds, by the audio clock.
+{
+  const blocks = [], silence = new Float32Array(128);
+  let context;
+
+  window.probe = {
+    // When each sound began.
+    starts: [],
+    onStart() {},
+    now: () => context.currentTime,
+    isRecording: () => blocks.length > 0,
+
+    press(label) {
+      [...document.querySelectorAll("button, [role=button]")]
+        .find(button => (button.ariaLabel ?? button.textContent.trim()) === label)
+        .dispatchEvent(new MouseEvent("click", { bubbles: true }));
+    },
+
+    // The output between two times, or null until it has all been played.
+    recording(from, to) {
+      if (!(blocks.at(-1)?.time >= to)) return null;
+      const wanted = blocks.filter(({ time }) => from <= time && time < to);
+      const side = number => wanted.flatMap(({ channels }) => [...channels[number] ?? silence]);
+      return { rate: context.sampleRate, left: side(0), right: side(1) };
+    },
+  };
+
+  // The males choose the same perches on every run.
+  let seed = 1;
+  crypto.getRandomValues = array => {
+    const bytes = new Uint8Array(array.buffer, array.byteOffset, array.byteLength);
+    for (const i of bytes.keys()) bytes[i] = seed = seed * 48271 % 2147483647;
+    return array;
+  };
+
+  window.AudioContext = class extends AudioContext {
+    #tap = new GainNode(this, { channelCount: 2, channelCountMode: "explicit" });
+
+    constructor(options) {
+      super(options);
+      context = this;
+      this.#tap.connect(super.destination);
+      this.audioWorklet.addModule("/recorder.js").then(() => {
+        const recorder = new AudioWorkletNode(this, "recorder");
+        recorder.port.onmessage = ({ data }) => blocks.push(data);
+        this.#tap.connect(recorder).connect(super.destination);
+      });
+    }
+
+    get destination() {
+      return this.#tap;
+    }
+  };
+
+  const start = AudioBufferSourceNode.prototype.start;
+  AudioBufferSourceNode.prototype.start = function (when = 0, ...rest) {
+    start.call(this, when, ...rest);
+    probe.starts.push(Math.max(when, probe.now()));
+    queueMicrotask(() => probe.onStart());
+  };
+}
