@@ -1,5 +1,5 @@
-// Runs in the page before the game does, and records what reaches the loudspeakers. Times are in
-// seconds, by the audio clock.
+// Runs in the page before the game does, and records what reaches the loudspeakers and whose
+// throat swells. Times are in seconds, by the audio clock.
 {
   const blocks = [], silence = new Float32Array(128);
   let context;
@@ -7,6 +7,8 @@
   window.probe = {
     // When each sound began.
     starts: [],
+    // The frog's name, for each time that a throat has swelled.
+    swells: [],
     onStart() {},
     now: () => context.currentTime,
     isRecording: () => blocks.length > 0,
@@ -59,4 +61,25 @@
     probe.starts.push(Math.max(when, probe.now()));
     queueMicrotask(() => probe.onStart());
   };
+
+  // This looks ahead to the middle of an animation, which a slow machine might draw no frame of.
+  function isVisibleHalfway(throat, animation) {
+    animation.currentTime = animation.effect.getTiming().duration / 2;
+    const isVisible = throat.getBoundingClientRect().width > 10
+      && throat.checkVisibility({ opacityProperty: true, visibilityProperty: true });
+    animation.currentTime = 0;
+    return isVisible;
+  }
+
+  const seen = new WeakSet();
+  new MutationObserver(() => {
+    for (const throat of document.querySelectorAll(".singer .throat")) {
+      for (const animation of throat.getAnimations().filter(one => !seen.has(one))) {
+        seen.add(animation);
+        if (isVisibleHalfway(throat, animation)) {
+          probe.swells.push(throat.closest(".singer").querySelector(".name").textContent);
+        }
+      }
+    }
+  }).observe(document, { subtree: true, childList: true, attributes: true });
 }

@@ -1,0 +1,28 @@
+#!/usr/bin/env node
+// Watches the built page's throats in real time, since a page test doesn't see animations.
+import assert from "node:assert/strict";
+import test from "node:test";
+import { openPond } from "./support/chromium.mjs";
+
+for (const motion of ["no-preference", "reduce"]) {
+  test(`a throat swells afresh for each sound, with reduced motion at ${motion}`, async t => {
+    const tab = await openPond(t, [24, 48, 88]);
+    await tab.send("Emulation.setEmulatedMedia", {
+      features: [{ name: "prefers-reduced-motion", value: motion }],
+    });
+
+    // A call isn't played while the browser is still starting its sound, so start that first.
+    await tab.press("Mute");
+    await tab.press("Unmute");
+    await tab.until(() => probe.isRecording());
+    assert.deepEqual(await tab.run(() => probe.swells), []);
+
+    await tab.press("Begin the chorus");
+    const { swells, starts } = await tab.until(() => probe.starts.length >= 14 && probe);
+
+    // In a bar, the peeper calls four times, the ribbiter twice and the boomer once.
+    const bar = ["24 mm", "48 mm", "88 mm", "24 mm", "24 mm", "48 mm", "24 mm"];
+    assert.deepEqual(swells.slice(0, 14), [...bar, ...bar]);
+    assert.equal(swells.length, starts.length);
+  });
+}
