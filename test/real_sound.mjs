@@ -92,3 +92,15 @@ test("Mute cuts a call short and leaves silence, and Unmute brings the calls bac
   await tab.press("Unmute");
   assert(await lastSyllable() > whole / 2);
 });
+
+test("sound that the browser has suspended saves up no calls, and Resume starts it", async t => {
+  const tab = await beginChorus(t, [24]);
+  await tab.run(() => probe.suspend());
+  const { starts, swells } = await tab.run(() => probe);
+  await tab.until(count => probe.swells.length >= count + 2, swells.length);
+  assert.deepEqual(await tab.run(() => probe.starts), starts);
+
+  await tab.press("Pause");
+  await tab.press("Resume");
+  assert(strengthAt(await nextCall(tab, 0, 0.16), 1046.5) > 0.005);
+});

@@ -12,6 +12,7 @@
     onStart() {},
     now: () => context.currentTime,
     isRecording: () => blocks.length > 0,
+    suspend: () => context.suspend(),
 
     press(label) {
       [...document.querySelectorAll("button, [role=button]")]
