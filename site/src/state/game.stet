@@ -94,8 +94,10 @@ pub fn go_on() {
   }
 }
 
+// A dialog may be about to hide the frogs, so this also cuts short the calls that have begun.
 pub fn pause() {
   if @progress == :running { @progress = :paused }
+  Speaker.hush()
 }
 
 fn finish_season() {

@@ -77,6 +77,7 @@ test "no call is heard while a dialog hides the frogs" {
   tab.click("Begin the chorus")
   wait(300ms)
   tab.click(each("Notebook 0/7", "New pond"))
+  expect Speaker.hush.calls.size == 1
   wait(3s)
   expect Speaker.play.calls.size == 7
 }
