@@ -1,4 +1,4 @@
-import test_tabs { becomes_true, css, wait }
+import test_tabs { BrowserTab, becomes_true, css, wait }
 import ../helpers { SilentSpeaker, open_pond, rows }
 import ../sound/speaker { Speaker }
 
@@ -15,6 +15,12 @@ test "the table shows what the first call cost each male" {
   expect tab.texts(css(".gauge")) == ["99%", "97%", "91%", "89%", "87%", "78%", "72%"]
 }
 
+// Takes a clump from (695, 510) to (575, 366).
+fn screen_gus_from_bruno(tab: BrowserTab) {
+  for _ in 0..5 { tab.press_in("Reeds 5", "left") }
+  for _ in 0..6 { tab.press("up") }
+}
+
 test "reeds between two rivals stop them from hearing each other" {
   tab = open_pond()
   tab.click("Begin the chorus")
@@ -22,10 +28,19 @@ test "reeds between two rivals stop them from hearing each other" {
   tab.click("Gus")
   expect tab.texts(css(".rivals")) == ["Rivals that he hears: Bruno."]
 
-  // This takes the clump from (695, 510) to (575, 366).
-  for _ in 0..5 { tab.press_in("Reeds 5", "left") }
-  for _ in 0..6 { tab.press("up") }
+  screen_gus_from_bruno(tab)
   expect tab.texts(css(".rivals")) == ["He hears no rival."]
+}
+
+test "a screened male never notices his rival, whether the night is played or skipped" {
+  tab = open_pond()
+  screen_gus_from_bruno(tab)
+  for label in ["Begin the chorus", "Gus"] { tab.click(label) }
+  wait(4s)
+  expect tab.has_text(css(".advice"), "Sung over in 0 of 2 calls.")
+
+  for label in ["Skip to dawn", "Gus"] { tab.click(label) }
+  expect tab.has_text(css(".advice"), "Sung over in 0 of 27 calls.")
 }
 
 test "a male's portrait counts his calls, and those that were sung over" {

@@ -1,3 +1,5 @@
+import random
+
 fn at(x: point.X, y: point.Y = 300) -> Point { Point { x, y } }
 
 const ribbit = Call { caller: 0, from: at(100), start: 8, voice: :ribbit, note: 12, reach: 500 }
@@ -47,3 +49,27 @@ test "size, a stone and puffing up each carry a voice further" {
 }
 
 expect ribbit.cost() == 16 and Call { ..ribbit, voice: :boom, is_puffed: true }.cost() == 96
+
+// The examples above all run from left to right. This finds the way by angles instead, and leaves
+// out only a clump so near an edge of the path that rounding could decide it.
+test "reeds muffle a call in any direction just if they're in its way" (
+  from: Point,
+  to: Point,
+  seed: u8,
+) {
+  var rng = random.new(seed)
+  made = Call { ..ribbit, from, reach: 2000 }
+  length = F64(to.x - from.x).hypot(F64(to.y - from.y))
+  for _ in 0..20 {
+    near_path = from.along(from.angle_to(to), length * rng.float())
+    clump = near_path.shifted(rng.between(-60, 60), rng.between(-60, 60))
+    turn = from.angle_to(clump) - from.angle_to(to)
+    out = F64(clump.x - from.x).hypot(F64(clump.y - from.y))
+    (ahead, aside) = (out * turn.cos(), (out * turn.sin()).abs())
+    depth_in_path = min(min(ahead, length - ahead), 42.0 - aside)
+    if depth_in_path.abs() < 0.000001 { continue }
+
+    muffling = made.loudness(to, []) - made.loudness(to, [clump])
+    expect muffling == (if depth_in_path > 0.0 { 330 } else { 0 })
+  }
+}
