@@ -6,9 +6,10 @@ in the page.
 
 It's written in Stet, whose pages are experimental, and it has been tried only in Chromium.
 
-    stet run --watch    # serves it, and prints its address
-    stet test           # runs the tests, some of them in Chromium
-    stet prove          # proves the claims
+    stet run --watch     # serves it, and prints its address
+    stet test            # runs the tests, some of them in Chromium
+    stet test --scripts  # also listens to the built page, and watches it, in real time
+    stet prove           # proves the claims
 
 ## How to play
 
@@ -26,34 +27,47 @@ A year is a night of about 80 seconds and a summer of up to a minute. Either can
 
 ## The rules that it keeps
 
-The proofs are about the code in site/src/rules, and say nothing of a step that panics.
+site/src/rules/promises.stet says what has to be true of each beat of a night. The proofs say
+nothing of a step that panics, or of what's drawn, and they stop where the speaker is asked for a
+sound. Those about site/src/state also assume Stet's experimental model of a page.
 
 **Every call you hear belongs to one visible frog and costs it energy.**
-- Proved: each call comes from one male of the chorus, at his place inside the picture. It takes its
-  cost from him, which is never nothing, and he makes at most one on a beat. The calls that are heard
-  from a place are just those that were made and reach it.
-- Only tested: that the page plays those calls and no others, draws a ring round each caller, and
-  plays none while its tab is hidden or a dialog is open. That a throat swells afresh for each call
-  has no test.
+- Proved: each call comes from one seated male, at his place inside the picture, and no two males have
+  the same perch. It takes its cost from him, which is never nothing, and he makes at most one on a
+  beat. He loses energy only for a call that's handed to the page.
+- Proved: the record that the rings and the score go by starts empty, gains just those calls, and
+  keeps each for four bars. No male or female hears any other call.
+- Proved: the page asks the speaker only for calls that began on this beat, each at most once, in its
+  own voice and note.
+- Only tested: that it asks for just those that reach the player's pad, and for none while it's muted,
+  its tab is hidden or a dialog is open. That it draws a ring round each caller, and that perches stay
+  far enough apart for each frog to be seen.
+- Only tested, by recording the built page in Chromium: that a call comes out, on its frog's side and
+  softer from further off, that Mute cuts it short, and that a throat swells afresh for each one.
 
 **A male adjusts his timing only for rivals he can hear.**
-- Proved: he calls only on his own beat, and keeps that beat unless he can hear another male within
-  two notes of him. Taking away every other call leaves his answer exactly the same. No call is heard
-  beyond its reach.
-- Only tested: which reeds are in the way and how much they muffle, and that males do find the gaps.
+- Proved: he keeps his beat and his perch, and doesn't puff up, unless he has heard another male
+  within two notes of him. That call has to have reached him on its first beat, given where he and the
+  reeds were then, and has to be one that would still reach him as he answers. Taking away every other
+  call leaves his answer exactly the same. No call is heard beyond its reach.
+- Proved: he calls only on his own beat. While he's seated in the dark, he misses it only if he can't
+  pay for a call, or is resting because he couldn't.
+- Only tested: which reeds are in the way and how much they muffle, that the page gives the night the
+  reeds that the player sees, how long a rest lasts, and that males do find the gaps.
 
 **Each tadpole becomes at most one frog, whose natural pitch follows its size.**
 - Proved: each frog comes from a different tadpole, has that tadpole's size, and doesn't change once
-  he's out of the water. A chorus has each frog that it's given exactly once. A bigger frog's natural
-  note is never higher, and 4 mm more always makes it lower. He sings that note, or the one below
-  while he's puffed up.
-- Only tested: that one summer's frogs are the next night's chorus, and that a call's samples have
-  its note's pitch.
+  he's out of the water. A night has each frog that it's given exactly once, and keeps him unchanged.
+  A bigger frog's natural note is never higher, and 4 mm more always makes it lower. He sings that
+  note, or the one below while he's puffed up.
+- Checked as a save is read: that no two of its frogs came from one tadpole.
+- Only tested: that one summer's frogs are the next night's chorus, and that a call has its note's
+  pitch, both in its samples and in the recording.
 
 It's also proved that deeper water never makes a tadpole mature faster or grow more slowly, that a
-fed one grows faster, and that a female approaches only a male that she's heard. Her tastes, the
-notebook, saving, dragging and the figures on the page are only tested. The sound has been measured
-for pitch and level, but nobody has judged it by ear.
+fed one grows faster, and that a female approaches or chooses only a male whose call reached her as
+it began. Her tastes, the notebook, saving, dragging and the figures on the page are only tested.
+Nobody has judged the sound by ear.
 
 ## Where the brief was silent
 
@@ -61,6 +75,11 @@ for pitch and level, but nobody has judged it by ear.
 - Sons take after their father's color and boldness, but their size comes only from their summer.
 - A tadpole who hasn't become a frog by day 90 is lost. If no female pairs, wild spawn drifts in.
 - Early frogs choose their spots first, and have more energy. A worn-out male rests, whoever he hears.
+- A call reaches a listener as it begins, or not at all. Moving reeds away doesn't let a frog hear
+  an earlier call, but moving them in cuts him off at once. The score is a preview: it redraws the
+  last four bars as they'd sound from the present pad, past the present reeds.
+- Mute, a pause and a dialog cut short the calls under way, apart from their echo. Hiding the tab lets
+  them finish. A call that's made while the browser is still starting its sound isn't played.
 - The only sound that isn't a call is the bubble that a tadpole blows as he eats.
 - The pond is saved as each season ends, so a reload starts the current one again. A second tab
   follows whichever tab finishes a season.
@@ -68,7 +87,8 @@ for pitch and level, but nobody has judged it by ear.
 ## The code
 
 In site/src, rules/ is the simulation, and has no vars or views. sound/ makes and plays the samples,
-state/ holds the game in progress, picture/ draws the pond, and panels/ has what's round it.
+state/ holds the game in progress, picture/ draws the pond, and panels/ has what's round it. The
+scripts in test/ are in JavaScript, since they record from inside the browser.
 
 The page uses Stet's look, data table, dialogs, toasts and icons. It leaves out extra/zoomable, since
 a drag on the pond has to move what's under it, and widgets/shortcuts, since every key acts on
