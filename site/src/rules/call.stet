@@ -97,6 +97,9 @@ pub fn remember(edit heard: List<Call>, now: Int, begun: [Call], place: Point, r
   claim heard
     == (old heard).filter(call => call.start > now - voice.beats_per_bar)
       + begun.filter(call => call.is_audible(place, reeds))
+  claim every call in heard {
+    (old heard).has(call) or (begun.has(call) and call.is_audible(place, reeds))
+  }
 
   heard.retain(call => call.start > now - voice.beats_per_bar)
   heard.append(begun.filter(call => call.is_audible(place, reeds)))
