@@ -1,4 +1,4 @@
-import test_tabs { BrowserTab }
+import test_tabs { BrowserTab, css }
 import ../helpers { SilentSpeaker, open_pond, water }
 import ../sound/speaker { Speaker }
 
@@ -17,4 +17,21 @@ test "on a phone that's held sideways, the frogs are in sight as the chorus begi
   tab.resize(844, 390)
   tab.click("Begin the chorus")
   expect_pond_in_sight(tab, 844, 390)
+}
+
+// The widths are on both sides of each of the style sheets' breakpoints.
+test "in a window of any shape, the whole pond stays in sight whichever control is used" {
+  set_time_limit(180s)
+  tab = open_pond()
+  for width in [360, 568, 667, 896, 897, 1280] {
+    for height in [320, 430, 700, 1000] {
+      tab.resize(width, height)
+      for label in ["Mute", "Begin the chorus", "Gus"] {
+        tab.focus(label)
+        expect_pond_in_sight(tab, width, height)
+      }
+
+      expect not tab.overflows_horizontally(css("html"))
+    }
+  }
 }
