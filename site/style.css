@@ -41,7 +41,7 @@ html, body { background: #09131a; }
 .roster tr:has([aria-pressed="true"]) { background: #ffe9a81a; }
 
 /* The drawings shrink on a phone, so their words have to start out larger. */
-@media (max-width: 36rem) {
+@media (max-width: 36rem), (max-width: 56rem) and (orientation: landscape) {
   .name, .name.selected, .strip text { font-size: 21px; }
 }
 

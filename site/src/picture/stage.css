@@ -1,9 +1,18 @@
-.stage { position: relative; overflow: hidden; border-radius: 14px; user-select: none; }
+/* The frogs stay in sight while the panel is scrolled. */
+.stage {
+  position: sticky;
+  top: 0;
+  z-index: 5;
+  width: min(100%, var(--pond-width));
+  margin-inline: auto;
+  overflow: hidden;
+  border-radius: 14px;
+  user-select: none;
+}
 .pond { position: relative; display: block; width: 100%; touch-action: none; }
 
-/* On an upright phone, the frogs stay in sight while the panel below them is scrolled. */
-@media (max-width: 56rem) and (orientation: portrait) {
-  .stage { position: sticky; top: 0; z-index: 5; font-size: 0.8rem; }
+@media (max-width: 56rem) {
+  .stage { font-size: 0.8rem; }
 }
 
 .pad { cursor: pointer; outline: none; }
