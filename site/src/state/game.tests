@@ -96,3 +96,13 @@ test "a double click on Skip ends just one season" {
   tab.click("On to spring")
   expect tab.is_visible("Dusk, year 2")
 }
+
+test "reeds that were moved at dawn are still there after a reload in the summer" {
+  tab = open_tab("/")
+  for label in ["Begin the chorus", "Skip to dawn"] { tab.click(label) }
+  tab.press_in("Reeds 3", "down")
+  tab.click("Raise the tadpoles")
+  tab.reload()
+  for label in ["Start the summer", "Skip to autumn", "On to spring"] { tab.click(label) }
+  expect tab.attribute("Reeds 3", "transform") == "translate(480 134)"
+}
