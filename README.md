@@ -81,8 +81,9 @@ Nobody has judged the sound by ear.
 - Mute, a pause and a dialog cut short the calls under way, apart from their echo. Hiding the tab lets
   them finish. A call that's made while the browser is still starting its sound isn't played.
 - The only sound that isn't a call is the bubble that a tadpole blows as he eats.
-- The pond is saved as each season ends, so a reload starts the current one again. A second tab
-  follows whichever tab finishes a season.
+- Reeds and stones are saved as they're put down. The rest is saved as each season ends, so a reload
+  starts the current one again. A second tab shares the reeds and stones, and follows whichever tab
+  finishes a season.
 
 ## The code
 

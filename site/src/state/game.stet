@@ -141,7 +141,23 @@ fn restore(start: Checkpoint) {
   open_season()
 }
 
-fn follow_other_tab() { restore(@saved.value) }
+// This tab's season goes on if the other one has only moved reeds or stones.
+fn follow_other_tab() {
+  @latest.layout = @saved.value.layout
+  if @latest == @saved.value {
+    @layout = @latest.layout
+    ride_stones()
+  } else {
+    restore(@saved.value)
+  }
+}
+
+pub fn save_layout() {
+  if @layout == @latest.layout { return }
+  arranged = @layout
+  @latest.layout = arranged
+  @saved.change(it => it.layout = arranged)
+}
 
 pub fn start_over() {
   restore(Checkpoint {})
@@ -185,5 +201,9 @@ pub fn move(piece: Piece, to: Point) {
     :tadpole(id) => if edit @season is :summer(brood) { brood.carry(id, to) }
   }
 
+  ride_stones()
+}
+
+fn ride_stones() {
   if edit @season is :spring(evening) { evening.ride_stones(@layout) }
 }

@@ -52,6 +52,14 @@ task let_go_for_new_season {
   @grip = none
 }
 
+// Saving all through a drag could overwrite what another tab saves at that moment.
+task save_once_put_down {
+  run while @grip is none
+  restart on game.layout
+
+  game.save_layout()
+}
+
 const nudge_length = 24
 
 fn nudge(piece: Piece, event: KeyEvent) {
