@@ -101,3 +101,11 @@ test "two tabs share what each of them moves, and neither loses its night" {
     expect tab.is_visible("Night, year 1")
   }
 }
+
+test "the arrow keys take a stone past the lily pads to the outlet" {
+  tab = open_pond()
+  for key in ["right", "right", "down", "down", "down"] { tab.press_in("Stone 3", key) }
+
+  // The second press downward has to clear the pad at (825, 305).
+  expect position(tab, "Stone 3") == "translate(823 397)"
+}
