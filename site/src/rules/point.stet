@@ -26,6 +26,20 @@ pub fn Point.shifted(self, across: Int, down: Int) -> Point {
   Point { x: (@x + across).clamp(0, width), y: (@y + down).clamp(0, height) }
 }
 
+pub table Direction | x: Int | y: Int {
+  left              | -1     | 0
+  right             | 1      | 0
+  up                | 0      | -1
+  down              | 0      | 1
+}
+
+pub const nudge_length = 24
+
+// Where one press of an arrow key leads.
+pub fn Point.nudged(self, way: Direction) -> Point {
+  @shifted(way.x * nudge_length, way.y * nudge_length)
+}
+
 pub fn Point.along(self, angle: F64, length: F64) -> Point {
   Point.nearest(F64(@x) + angle.cos() * length, F64(@y) + angle.sin() * length)
 }

@@ -1,5 +1,5 @@
 // The lily pads, which stay put, and the reeds and stones, which the player moves.
-import ./point { Point }
+import ./point { Direction, Point }
 import ./pond
 
 pub const pad_count = 13
@@ -64,6 +64,11 @@ pub fn Scenery.move_stone(edit self, number: StoneNumber, to: Point) {
   if others.all(perch => @place_of(perch).distance(place) >= elbow_room) { @stones[number] = place }
 }
 
+// Where an arrow key sends a stone.
+pub fn Scenery.next_stop(self, number: StoneNumber, way: Direction) -> Point {
+  @stones[number].nudged(way)
+}
+
 pub fn Scenery.move_reeds(edit self, number: ReedNumber, to: Point) {
   @reeds[number] = pond.afloat(to)
 }
@@ -83,5 +88,33 @@ test "the perches stay apart and in the water" (moves: List<(StoneNumber, Point)
   for i, place in places {
     expect pond.is_water(place)
     expect places[..i].all(other => other.distance(place) >= 64)
+  }
+}
+
+test "the arrow keys can take a stone to within a press of wherever a drag can" {
+  set_time_limit(120s)
+  (number, at_first) = (each(0..stone_count), Scenery {})
+
+  // The search keeps just one place in each square of 6 by 6.
+  var reached: List<Point> = [at_first.stones[number]], squares = Set<(Int, Int)>(), tried = 0
+  while tried < reached.size {
+    for way in Direction.all {
+      var scenery = Scenery {}
+      scenery.move_stone(number, reached[tried])
+      scenery.move_stone(number, scenery.next_stop(number, way))
+      place = scenery.stones[number]
+      if squares.add((place.x / 6, place.y / 6)) { reached.push(place) }
+    }
+
+    tried += 1
+  }
+
+  for x in 0..point.width by 20 {
+    for y in 0..point.height by 20 {
+      var scenery = Scenery {}
+      scenery.move_stone(number, Point { x, y })
+      dropped = scenery.stones[number]
+      expect reached.any(place => place.distance(dropped) <= point.nudge_length)
+    }
   }
 }

@@ -1,5 +1,5 @@
 // Moving things about the pond, by dragging or with the arrow keys.
-import ../rules/point { Point }
+import ../rules/point { Direction, Point }
 import ./game { Piece }
 
 // `offset` goes from the pointer to the piece, so that a piece doesn't jump when it's picked up.
@@ -60,20 +60,21 @@ task save_once_put_down {
   game.save_layout()
 }
 
-const nudge_length = 24
-
 fn nudge(piece: Piece, event: KeyEvent) {
-  (across, down) = match event.key {
-    "ArrowLeft" => (-1, 0)
-    "ArrowRight" => (1, 0)
-    "ArrowUp" => (0, -1)
-    "ArrowDown" => (0, 1)
+  way: Direction = match event.key {
+    "ArrowLeft" => :left
+    "ArrowRight" => :right
+    "ArrowUp" => :up
+    "ArrowDown" => :down
     else => return
   }
 
   event.prevent_default()
-  place = game.place_of(piece) else return
-  game.move(piece, place.shifted(across * nudge_length, down * nudge_length))
+  if piece is :stone(number) {
+    game.move(piece, game.layout.next_stop(number, way))
+  } else if game.place_of(piece) is some(place) {
+    game.move(piece, place.nudged(way))
+  }
 }
 
 // Makes a drawing movable. The piece hears a press first, and then the <svg> round it does.
