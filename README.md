@@ -23,7 +23,7 @@ A year is a night of about 80 seconds and a summer of up to a minute. Either can
   drop a pinch of food, which feeds four. The keyboard under the pond shows next spring's notes.
 - **The notebook** has seven things to try for, and each year's winner.
 - **With keys,** Tab reaches each pad, stone, clump and tadpole. The arrows move it, and Enter listens
-  from a pad or feeds a tadpole.
+  from a pad or feeds a tadpole. A stone jumps any pad that's in its way.
 
 ## The rules that it keeps
 

@@ -57,16 +57,26 @@ pub fn Scenery.place_of(self, perch: Perch) -> Point {
 // The room that a stone leaves round another perch, so that one frog can't hide behind another.
 const elbow_room = 64
 
+fn Scenery.has_room(self, number: StoneNumber, place: Point) -> Bool {
+  others = perches.filter(perch => perch != :stone(number))
+  others.all(perch => @place_of(perch).distance(place) >= elbow_room)
+}
+
 // Moves a stone, unless that would crowd another perch.
 pub fn Scenery.move_stone(edit self, number: StoneNumber, to: Point) {
   place = pond.afloat(to)
-  others = perches.filter(perch => perch != :stone(number))
-  if others.all(perch => @place_of(perch).distance(place) >= elbow_room) { @stones[number] = place }
+  if @has_room(number, place) { @stones[number] = place }
 }
 
-// Where an arrow key sends a stone.
+// Where an arrow key sends a stone. It jumps any perches in its way, as a dragged one does.
 pub fn Scenery.next_stop(self, number: StoneNumber, way: Direction) -> Point {
-  @stones[number].nudged(way)
+  var place = @stones[number]
+  for _ in 0..point.width / point.nudge_length {
+    place = place.nudged(way)
+    if @has_room(number, pond.afloat(place)) { return place }
+  }
+
+  @stones[number]
 }
 
 pub fn Scenery.move_reeds(edit self, number: ReedNumber, to: Point) {
