@@ -85,6 +85,12 @@ class Tab {
   press(label) {
     return this.run(label => probe.press(label), label);
   }
+
+  async hide() {
+    const { windowId } = await this.send("Browser.getWindowForTarget");
+    await this.send("Browser.setWindowBounds", { windowId, bounds: { windowState: "minimized" } });
+    await this.until(() => document.hidden);
+  }
 }
 
 // A dusk with males of these sizes, once they've settled. The browser closes when the test ends.
