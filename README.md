@@ -43,7 +43,8 @@ sound. Those about site/src/state also assume Stet's experimental model of a pag
   its tab is hidden or a dialog is open. That it draws a ring round each caller, and that perches stay
   far enough apart for each frog to be seen.
 - Only tested, by recording the built page in Chromium: that a call comes out, on its frog's side and
-  softer from further off, that Mute cuts it short, and that a throat swells afresh for each one.
+  softer from further off, that a throat swells afresh for each one, and that nothing of it is left a
+  quarter of a second after Mute, a pause, a dialog, a new season or hiding the tab.
 
 **A male adjusts his timing only for rivals he can hear.**
 - Proved: he keeps his beat and his perch, and doesn't puff up, unless he has heard another male
@@ -78,8 +79,8 @@ Nobody has judged the sound by ear.
 - A call reaches a listener as it begins, or not at all. Moving reeds away doesn't let a frog hear
   an earlier call, but moving them in cuts him off at once. The score is a preview: it redraws the
   last four bars as they'd sound from the present pad, past the present reeds.
-- Mute, a pause and a dialog cut short the calls under way, apart from their echo. Hiding the tab lets
-  them finish. A call that's made while the browser is still starting its sound isn't played.
+- Mute, a pause, a dialog, a new season and hiding the tab all cut short the calls under way, and
+  their echo. A call that's made while the browser is still starting its sound isn't played.
 - The only sound that isn't a call is the bubble that a tadpole blows as he eats.
 - Reeds and stones are saved as they're put down. The rest is saved as each season ends, so a reload
   starts the current one again. A second tab shares the reeds and stones, and follows whichever tab

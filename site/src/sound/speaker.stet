@@ -11,17 +11,24 @@ pub port Speaker {
   // `late_ms` is how long ago the sound's beat was due.
   play(mixed: Mixed, late_ms: F64)
 
-  // Cuts short whatever is sounding.
+  // Cuts short whatever is sounding, and its echo.
   hush()
 }
 
 // Every sound starts this long after its beat, which leaves time to even out the frames' jitter.
 const lead_seconds = 0.05
 
-// Sounds go into `inlet`, and from there through `room`, which adds the echo of the banks.
-data Rig { context: AudioContext, inlet: GainNode, room: GainNode }
+// A sound that stopped dead would click.
+const fade_seconds = 0.06
+
+// Sounds go into `inlet`, and come out of `outlet` with the echo of the banks.
+data Room { inlet: GainNode, outlet: GainNode }
+data Rig { context: AudioContext, clap: AudioBuffer, limiter: DynamicsCompressorNode }
 
 var rig: Rig? = none
+
+// There's none from a hush until the next sound.
+var room: Room? = none
 var buffers = Map<Sound, AudioBuffer>()
 
 pub data WebSpeaker {}
@@ -29,7 +36,7 @@ pub data WebSpeaker {}
 pub WebSpeaker is Speaker {
   fn wake(self) { wake_rig() }
   fn play(self, mixed: Mixed, late_ms: F64) { play_on_rig(mixed, late_ms) }
-  fn hush(self) { replace_inlet() }
+  fn hush(self) { close_room() }
 }
 
 action wake_rig() {
@@ -42,14 +49,23 @@ action wake_rig() {
 
 fn new_rig() -> Rig {
   context = AudioContext()
-  (inlet, room) = (GainNode(context), GainNode(context, gain: 0.6))
   limiter = DynamicsCompressorNode(context, threshold: -10, knee: 8, ratio: 12)
-  inlet.connect(room).connect(limiter).connect(context.destination)
-  room
-    .connect(ConvolverNode(context, buffer: echo(context)))
-    .connect(GainNode(context, gain: 0.35))
-    .connect(limiter)
-  Rig { context, inlet, room }
+  limiter.connect(context.destination)
+  Rig { context, clap: echo(context), limiter }
+}
+
+fn open_room(base: Rig) -> Room {
+  if @room is some(open) { return open }
+
+  (inlet, outlet) = (GainNode(base.context, gain: 0.6), GainNode(base.context))
+  inlet.connect(outlet).connect(base.limiter)
+  inlet
+    .connect(ConvolverNode(base.context, buffer: base.clap))
+    .connect(GainNode(base.context, gain: 0.35))
+    .connect(outlet)
+  fresh = Room { inlet, outlet }
+  @room = fresh
+  fresh
 }
 
 // A second of fading noise, which is how a clap would sound across the water.
@@ -77,10 +93,12 @@ fn buffer_for(sound: Sound, context: AudioContext) -> AudioBuffer {
 }
 
 fn play_on_rig(mixed: Mixed, late_ms: F64) {
-  Rig { context, inlet, .. } = @rig else return
+  base = @rig else return
+  context = base.context
 
   // A suspended context would save its sounds up, and play them all when it woke.
   if context.state != :running { return }
+  inlet = open_room(base).inlet
   start = context.current_time + max(0.0, lead_seconds - late_ms / 1000.0)
   source = AudioBufferSourceNode(context, buffer: buffer_for(mixed.sound, context))
 
@@ -93,10 +111,10 @@ fn play_on_rig(mixed: Mixed, late_ms: F64) {
   source.start(start)
 }
 
-fn replace_inlet() {
-  Rig { context, inlet, room } = @rig else return
-  inlet.gain.set_target_at_time(0, context.current_time, 0.02)
-  fresh = GainNode(context)
-  fresh.connect(room)
-  @rig = Rig { context, inlet: fresh, room }
+fn close_room() {
+  Room { outlet, .. } = @room else return
+  now = outlet.context.current_time
+  outlet.gain.set_value_at_time(1, now)
+  outlet.gain.linear_ramp_to_value_at_time(0, now + fade_seconds)
+  @room = none
 }
