@@ -3,38 +3,13 @@
 // puts out.
 import assert from "node:assert/strict";
 import test from "node:test";
-import { openPond } from "./support/chromium.mjs";
-
-const level = wave => Math.sqrt(wave.reduce((sum, sample) => sum + sample ** 2, 0) / wave.length);
-const mono = ({ left, right }) => left.map((sample, i) => (sample + right[i]) / 2);
+import { beginChorus, level, mono, nextCall, record } from "./support/listening.mjs";
 
 // The amplitude of a recording at one frequency, as a Fourier transform would say.
 function strengthAt(recording, hertz) {
   const wave = mono(recording), turn = 2 * Math.PI * hertz / recording.rate;
   const part = shape => wave.reduce((sum, sample, i) => sum + sample * shape(turn * i), 0);
   return 2 * Math.hypot(part(Math.cos), part(Math.sin)) / wave.length;
-}
-
-async function beginChorus(t, sizes) {
-  const tab = await openPond(t, sizes);
-  await tab.press("Begin the chorus");
-  await tab.until(() => probe.isRecording());
-  return tab;
-}
-
-const record = (tab, from, to) => tab.until((from, to) => probe.recording(from, to), from, to);
-
-// Records part of the next call, in seconds from its start, and may press a button as it starts.
-async function nextCall(tab, from, to, label) {
-  const count = await tab.run(label => {
-    probe.onStart = () => {
-      probe.onStart = () => {};
-      if (label) probe.press(label);
-    };
-    return probe.starts.length;
-  }, label);
-  const start = await tab.until(count => probe.starts[count], count);
-  return record(tab, start + from, start + to);
 }
 
 // Each voice has its own pond, since a deep one's overtones would cover a high one's note. The two
@@ -104,26 +79,3 @@ test("sound that the browser has suspended saves up no calls, and Resume starts 
   await tab.press("Resume");
   assert(strengthAt(await nextCall(tab, 0, 0.16), 1046.5) > 0.005);
 });
-
-const pressing = (...labels) => async tab => {
-  for (const label of labels) await tab.press(label);
-};
-
-for (const [cause, interrupt] of Object.entries({
-  "hiding the tab": tab => tab.hide(),
-  "the notebook": pressing("Notebook 0/7"),
-  "asking for a new pond": pressing("New pond"),
-  "the next season": pressing("Skip to dawn", "Raise the tadpoles"),
-  "Pause": pressing("Pause"),
-  "Mute": pressing("Mute"),
-})) {
-  test(`nothing of a call, not even its echo, outlasts ${cause}`, async t => {
-    const tab = await beginChorus(t, [88]);
-    assert(level(mono(await nextCall(tab, 0, 0.1))) > 0.01);
-    await interrupt(tab);
-
-    const now = await tab.run(() => probe.now());
-    const remains = level(mono(await record(tab, now + 0.25, now + 0.5)));
-    assert(remains < 1e-6, `it's still at ${remains}`);
-  });
-}
