@@ -76,3 +76,15 @@ test "however they're treated, tadpoles stay in the water and never shrink" (car
     }
   }
 }
+
+test "one who has just eaten enough to beat the frost isn't warned" {
+  home = Point { x: 432, y: 305 }
+  var nursery = brood_at([home]), rng = random.new(1)
+  expect nursery.is_late(nursery.tadpoles[0])
+  nursery.feed(home)
+  _ = nursery.step(edit rng)
+  is_warned = nursery.is_late(nursery.tadpoles[0])
+
+  while not nursery.is_over() { _ = nursery.step(edit rng) }
+  expect nursery.frogs().size == 1 and not is_warned
+}
