@@ -83,3 +83,18 @@ pub fn Tadpole.grow(edit self, depth: Depth, today: Day) {
 }
 
 pub fn Tadpole.eat(edit self) { @belly += beats_per_bite }
+
+test "left alone, he becomes a frog just when that was forecast" (
+  home: Point,
+  maturity: Maturity,
+  belly: u8,
+) {
+  egg = Egg { name: "Pip", traits: Traits {} }
+  var young = Tadpole { id: 0, egg, swimmer: Swimmer { place: home }, home, maturity, belly }
+  for _ in 0..young.beats_to_go() {
+    expect not young.is_frog()
+    young.grow(pond.depth_at(home), 0)
+  }
+
+  expect young.maturity == full_maturity
+}
