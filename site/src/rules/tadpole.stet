@@ -64,9 +64,12 @@ pub proof fn what_the_water_and_food_do(shallower: Depth, deeper: Depth, is_fed:
   claim growth_rate(deeper, true) > growth_rate(deeper, false)
 }
 
-// About how long he'd take to become a frog if he stayed at home and had no more food.
+// How long he'd take to become a frog if he stayed at home and had no more food.
 pub fn Tadpole.beats_to_go(self) -> Int {
-  (full_maturity - @maturity).ceil_div(maturing_rate(pond.depth_at(@home), false))
+  (depth, left) = (pond.depth_at(@home), full_maturity - @maturity)
+  (fed, unfed) = (maturing_rate(depth, true), maturing_rate(depth, false))
+  if left <= @belly * fed { return left.ceil_div(fed) }
+  @belly + (left - @belly * fed).ceil_div(unfed)
 }
 
 // One beat of growth in water of this depth.
