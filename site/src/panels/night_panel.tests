@@ -1,5 +1,8 @@
-import test_tabs { BrowserTab, becomes_true, css, wait }
+import json
+import test_tabs { BrowserTab, becomes_true, css, open_blank_tab, wait }
 import ../helpers { SilentSpeaker, open_pond, rows }
+import ../rules/checkpoint { Checkpoint }
+import ../rules/samples { frogs_of }
 import ../sound/speaker { Speaker }
 
 with test_tabs, Speaker = SilentSpeaker {}
@@ -91,4 +94,19 @@ test "skipping to dawn is silent, and names the male with the most hearts" {
   expect tab.texts(css(".verdict")) == ["{best_row.cut(' ').0} is the biggest voice downstream."]
   expect tab.is_visible("{hearts.sum(entry => entry.0)} of 6 females paired")
   expect tab.count(css(".heart")) == hearts.sum(entry => entry.0)
+}
+
+fn dawn_after(start: Checkpoint) -> BrowserTab {
+  tab = open_blank_tab()
+  tab.store(:local, "pond", json.encode(start))
+  tab.visit("/")
+  tab.click(css(".primary"))
+  tab.click("Skip to dawn")
+  tab
+}
+
+test "when a racket leaves the females undecided, the verdict doesn't ask for a bigger frog" {
+  tab = dawn_after(Checkpoint { opening: :spring(frogs_of(List.filled(12, 67))) })
+  expect tab.is_visible("No female found a mate.") and tab.count(css(".wake")) == 6
+  expect not tab.has_text(css(".advice"), "Try a bigger frog")
 }
