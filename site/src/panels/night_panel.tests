@@ -2,7 +2,9 @@ import json
 import test_tabs { BrowserTab, becomes_true, css, open_blank_tab, wait }
 import ../helpers { SilentSpeaker, open_pond, rows }
 import ../rules/checkpoint { Checkpoint }
+import ../rules/point { Point }
 import ../rules/samples { frogs_of }
+import ../rules/scenery { Scenery }
 import ../sound/speaker { Speaker }
 
 with test_tabs, Speaker = SilentSpeaker {}
@@ -109,4 +111,21 @@ test "when a racket leaves the females undecided, the verdict doesn't ask for a 
   tab = dawn_after(Checkpoint { opening: :spring(frogs_of(List.filled(12, 67))) })
   expect tab.is_visible("No female found a mate.") and tab.count(css(".wake")) == 6
   expect not tab.has_text(css(".advice"), "Try a bigger frog")
+}
+
+test "each way for a night to end with no pairs has its own verdict" {
+  upstream = [Point { x: 120, y: 260 }, Point { x: 170, y: 400 }, Point { x: 220, y: 300 }]
+  nights = [
+    (Checkpoint { opening: :spring([]) }, "no male to sing"),
+    (
+      Checkpoint { opening: :spring(frogs_of([20])), layout: Scenery { stones: upstream } },
+      "Try a bigger frog",
+    ),
+    (Checkpoint { opening: :spring(frogs_of(List.filled(12, 67))) }, "still making up their minds"),
+  ]
+
+  chosen = each(0..3)
+  tab = dawn_after(nights[chosen].0)
+  expect tab.is_visible("No female found a mate.")
+  for i, (_, advice) in nights { expect tab.has_text(css(".advice"), advice) == (i == chosen) }
 }
