@@ -77,7 +77,13 @@ view Verdict(evening: Night) {
   } else {
     <p class="verdict" role="status">"No female found a mate."</p>
     <p>
-      "A voice has to carry downstream to be chosen. Try a bigger frog, or a stone near the outlet."
+      if evening.chorus.males.is_empty() {
+        "There was no male to sing. Wild spawn will drift in by summer."
+      } else if evening.females.any(female => female.interest is :approaching(_, _)) {
+        "They were still making up their minds at dawn. Help one voice to stand clear of the rest."
+      } else {
+        "A voice has to carry downstream to be chosen. Try a bigger frog, or a stone near the outlet."
+      }
     </p>
   }
 }
