@@ -35,3 +35,8 @@ test "in a window of any shape, the whole pond stays in sight whichever control 
     }
   }
 }
+
+test "Gus hops behind little Pip, and not in front of him" {
+  back_to_front = open_pond().texts(css(".singer .name"))
+  expect back_to_front.filter(name => name == "Gus" or name == "Pip") == ["Gus", "Pip"]
+}
