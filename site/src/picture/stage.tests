@@ -1,5 +1,9 @@
-import test_tabs { BrowserTab, css }
+import json
+import test_tabs { BrowserTab, css, open_blank_tab }
 import ../helpers { SilentSpeaker, open_pond, water }
+import ../rules/checkpoint { Checkpoint }
+import ../rules/frog { Day, Frog, Traits }
+import ../rules/voice { Millimeters }
 import ../sound/speaker { Speaker }
 
 with test_tabs, Speaker = SilentSpeaker {}
@@ -39,4 +43,19 @@ test "in a window of any shape, the whole pond stays in sight whichever control 
 test "Gus hops behind little Pip, and not in front of him" {
   back_to_front = open_pond().texts(css(".singer .name"))
   expect back_to_front.filter(name => name == "Gus" or name == "Pip") == ["Gus", "Pip"]
+}
+
+type Brood = List<(Millimeters, Day)> where it.size <= 12
+
+test "in any chorus, each male is drawn once, and never over a smaller one" (brood: Brood) {
+  set_time_limit(120s)
+  frogs = List.filled_by(brood.size, id => {
+    (size, emerged_on) = brood[id]
+    Frog { id, name: "{size}", traits: Traits {}, size, emerged_on }
+  })
+
+  tab = open_blank_tab()
+  tab.store(:local, "pond", json.encode(Checkpoint { opening: :spring(frogs) }))
+  tab.visit("/")
+  expect tab.texts(css(".singer .name")) == frogs.map(one => one.name).sorted().reversed()
 }
