@@ -47,6 +47,14 @@ action wake_rig() {
   await context.resume() catch e { Log.line("the browser wouldn't start the sound: {e}") }
 }
 
+// No frog can be seen in a hidden tab.
+task hush_when_hidden {
+  loop {
+    await Window.wait_for(["visibilitychange"])
+    if not Window.is_visible() { close_room() }
+  }
+}
+
 fn new_rig() -> Rig {
   context = AudioContext()
   limiter = DynamicsCompressorNode(context, threshold: -10, knee: 8, ratio: 12)

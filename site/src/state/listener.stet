@@ -18,14 +18,6 @@ pub fn toggle_sound() {
   if @is_muted { Speaker.hush() } else { Speaker.wake() }
 }
 
-// No frog can be seen in a hidden tab.
-task hush_when_hidden {
-  loop {
-    await Window.wait_for(["visibilitychange"])
-    if not Window.is_visible() { Speaker.hush() }
-  }
-}
-
 pub fn hear_calls(calls: [Call], reeds: [Point], late_ms: F64) {
   claim before play_calls(_, passed, screens, _) { passed == calls and screens == reeds }
   claim play_calls.calls.size <= 1

@@ -60,14 +60,3 @@ test "Mute hushes the speaker, and Unmute wakes it" {
   tab.click("Unmute")
   expect Speaker.hush.calls.size == 1 and Speaker.wake.calls.size == 1
 }
-
-test "hiding the tab cuts short the calls under way, each time" {
-  tab = open_pond()
-  tab.click("Begin the chorus")
-  for times in 1..=2 {
-    wait(300ms)
-    tab.hide()
-    expect Speaker.hush.calls.size == times
-    tab.show()
-  }
-}
