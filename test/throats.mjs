@@ -20,8 +20,9 @@ for (const motion of ["no-preference", "reduce"]) {
     await tab.press("Begin the chorus");
     const { swells, starts } = await tab.until(() => probe.starts.length >= 14 && probe);
 
-    // In a bar, the peeper calls four times, the ribbiter twice and the boomer once.
-    const bar = ["24 mm", "48 mm", "88 mm", "24 mm", "24 mm", "48 mm", "24 mm"];
+    // In a bar, the peeper calls four times, the ribbiter twice and the boomer once. Those on one
+    // beat are listed as they're drawn.
+    const bar = ["88 mm", "48 mm", "24 mm", "24 mm", "48 mm", "24 mm", "24 mm"];
     assert.deepEqual(swells.slice(0, 14), [...bar, ...bar]);
     assert.equal(swells.length, starts.length);
   });

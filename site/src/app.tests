@@ -5,7 +5,7 @@ with test_tabs, Speaker = SilentSpeaker {}
 
 test "the wild males take their places at dusk, and sing when they're asked" {
   tab = open_pond()
-  expect tab.texts(css(".singer .name")) == ["Pip", "Wick", "Sedge", "Otis", "Moss", "Bruno", "Gus"]
+  expect tab.texts(css(".singer .name")) == ["Gus", "Bruno", "Moss", "Otis", "Sedge", "Wick", "Pip"]
   expect tab.count(css(".hopping")) == 0 and tab.count(css(".ripple")) == 0
   expect Speaker.play.calls.size == 0
 

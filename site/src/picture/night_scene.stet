@@ -30,12 +30,12 @@ pub view NightWater(night: Night) {
   </g>
 }
 
-// The males are drawn last, so that nothing can hide one who's calling.
+// The males are drawn last, and the smallest last of all, so that nothing bigger hides a caller.
 pub view NightLife(night: Night) {
   <g class="scenery-only">
     for female in night.females { <Visitor female={female}/> }
   </g>
-  for male in night.chorus.males { <Singer male={male}/> }
+  for male in night.chorus.males.sorted_by(one => -one.frog.size) { <Singer male={male}/> }
   if night.hour == :dawn and night.winner() is some(male) {
     <path
       class="crown scenery-only"
