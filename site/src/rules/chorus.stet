@@ -79,6 +79,7 @@ pub fn Chorus.take_places(edit self, scenery: Scenery, edit rng: Rng) {
     if was.perch is some(perch) {
       @males[number].perch == perch
         and @males[number].is_seated == (was.place == scenery.place_of(perch))
+        and (not @males[number].is_seated or @males[number].place == was.place)
     }
   }
 
@@ -96,6 +97,7 @@ pub fn Chorus.take_places(edit self, scenery: Scenery, edit rng: Rng) {
 // A male who's sitting on a stone goes wherever it's been moved.
 pub fn Chorus.ride_stones(edit self, scenery: Scenery) {
   claim promises.is_only_moved(old self, self)
+  claim promises.stones_are_ridden(old self, self, scenery)
 
   for edit male in @males {
     if male.is_seated { male.place = scenery.place_of(male.perch else continue) }
@@ -113,6 +115,16 @@ pub fn Chorus.step(edit self, reeds: [Point], edit rng: Rng) -> List<Call> {
   claim promises.only_rivals_are_answered(old self, self, reeds)
   claim promises.beats_are_kept(old self, self, result)
   claim promises.only_the_tired_rest(old self, self)
+  claim promises.only_rest_restores_energy(old self, self)
+  claim promises.puffs_last_until_he_tires(old self, self)
+
+  // Nobody moves, and nobody gets up unless he gives up his perch.
+  claim every number, male in @males {
+    was = (old @males)[number]
+    male.place == was.place
+      and ((male.perch == was.perch and male.is_seated == was.is_seated)
+        or (male.perch is none and not male.is_seated))
+  }
 
   var begun = List<Call>()
   now = @now

@@ -40,6 +40,8 @@ pub fn Male.note(self) -> Note {
 
 pub fn Male.call_at(self, start: Int) -> Call {
   claim result.caller == @number and result.from == @place
+  claim result.start == start and result.voice == voice.voice_of(@frog.size)
+  claim result.is_puffed == (@mood == :puffed)
   claim result.note == voice.natural_note(@frog.size) - (if result.is_puffed { 1 } else { 0 })
 
   is_puffed = @mood == :puffed

@@ -45,6 +45,7 @@ pub fn Night.begin(edit self) {
 
 pub fn Night.ride_stones(edit self, scenery: Scenery) {
   claim promises.is_only_moved(old @chorus, @chorus) and @females == old @females
+  claim promises.stones_are_ridden(old @chorus, @chorus, scenery)
 
   @chorus.ride_stones(scenery)
 }
@@ -58,6 +59,8 @@ pub fn Night.step(edit self, scenery: Scenery, edit rng: Rng) -> List<Call> {
   claim promises.calls_are_heard_as_they_begin(old @chorus, @chorus, result, scenery.reeds)
   claim promises.only_rivals_are_answered(old @chorus, @chorus, scenery.reeds)
   claim promises.only_the_tired_rest(old @chorus, @chorus)
+  claim promises.only_rest_restores_energy(old @chorus, @chorus)
+  claim promises.puffs_last_until_he_tires(old @chorus, @chorus)
   claim if old @hour == :dark {
     promises.calls_are_recorded(old @chorus, @chorus, result)
       and promises.beats_are_kept(old @chorus, @chorus, result)
@@ -70,6 +73,14 @@ pub fn Night.step(edit self, scenery: Scenery, edit rng: Rng) -> List<Call> {
     0 <= made.caller < @chorus.males.size
       and @chorus.males[made.caller].place == made.from
       and @chorus.males[made.caller].energy < old @chorus.males[made.caller].energy
+  }
+
+  // A male who's at his perch and keeps it is seated there, so he can't dodge a call by getting up.
+  claim every number, male in @chorus.males {
+    was = (old @chorus.males)[number]
+    if was.perch is some(perch) and was.place == scenery.place_of(perch) and male.perch == perch {
+      male.is_seated and male.place == was.place
+    }
   }
 
   // A female has heard a call only if it reached her, where she was, on its first beat.

@@ -5,6 +5,7 @@ import ./call { Call }
 import ./chorus { Chorus }
 import ./male { Male }
 import ./point { Point }
+import ./scenery { Scenery }
 
 pub spec fn frogs_are_kept(before: Chorus, after: Chorus) -> Bool {
   after.males.size == before.males.size
@@ -20,6 +21,15 @@ pub spec fn calls_are_paid_for(before: Chorus, after: Chorus, begun: [Call]) -> 
       and after.males[made.caller].call_at(before.now) == made
       and after.males[made.caller].last_call == made
       and after.males[made.caller].energy == before.males[made.caller].energy - made.cost()
+  }
+}
+
+// What he has paid comes back only while he rests, and a beat of rest is worth less than any call.
+pub spec fn only_rest_restores_energy(before: Chorus, after: Chorus) -> Bool {
+  every number, male in after.males {
+    was = before.males[number]
+    male.energy <= was.energy
+      or (was.mood == :resting and male.energy < was.energy + was.call_at(0).cost())
   }
 }
 
@@ -101,6 +111,13 @@ pub spec fn only_the_tired_rest(before: Chorus, after: Chorus) -> Bool {
   every number, male in after.males { male.mood != :resting or is_worn_out(before.males[number]) }
 }
 
+// A male who has puffed himself up stays so until he has to rest.
+pub spec fn puffs_last_until_he_tires(before: Chorus, after: Chorus) -> Bool {
+  every number, male in after.males {
+    before.males[number].mood != :puffed or male.mood != :calling
+  }
+}
+
 // No time has passed, nobody has called, and all that has changed about a male is where he is.
 pub spec fn is_only_moved(before: Chorus, after: Chorus) -> Bool {
   after.now == before.now
@@ -114,4 +131,14 @@ pub spec fn is_only_moved(before: Chorus, after: Chorus) -> Bool {
         is_seated: male.is_seated,
       }
     }
+}
+
+// Moving a stone unseats nobody, and leaves each seated male on his perch.
+pub spec fn stones_are_ridden(before: Chorus, after: Chorus, scenery: Scenery) -> Bool {
+  every number, male in after.males {
+    was = before.males[number]
+    male.perch == was.perch
+      and male.is_seated == was.is_seated
+      and if male.is_seated and male.perch is some(perch) { male.place == scenery.place_of(perch) }
+  }
 }
