@@ -4,7 +4,7 @@ import random { Rng }
 import ./frog { Day, Frog, summer_days }
 import ./point { Point, Swimmer }
 import ./pond
-import ./tadpole { Egg, Tadpole }
+import ./tadpole { Egg, Tadpole, has_grown }
 
 const beats_per_day = 4
 const summer_beats = summer_days * beats_per_day
@@ -111,6 +111,14 @@ pub fn Nursery.step(edit self, edit rng: Rng) -> List<Tadpole> {
     if before.is_frog() { @tadpoles[number].frog() == before.frog() }
   }
 
+  // Until then, he grows by the depth at his home, and by whether he has food in him.
+  claim every number, before in old @tadpoles {
+    after = @tadpoles[number]
+    if not before.is_frog() and not old @is_over() {
+      has_grown(before, after, pond.depth_at(before.home), before.belly > 0 or after.belly > 0)
+    }
+  }
+
   var eaters = List<Tadpole>()
   is_growing = not @is_over()
   if is_growing {
@@ -119,7 +127,14 @@ pub fn Nursery.step(edit self, edit rng: Rng) -> List<Tadpole> {
   }
 
   (now, today) = (@beat, @day())
-  for edit tadpole in @tadpoles {
+  for at, edit tadpole in @tadpoles {
+    invariant every number in 0..at {
+      (before, after) = ((old @tadpoles)[number], @tadpoles[number])
+      if not before.is_frog() and is_growing {
+        has_grown(before, after, pond.depth_at(before.home), before.belly > 0 or after.belly > 0)
+      }
+    }
+
     if swim(edit tadpole, edit @food, edit rng) { eaters.push(tadpole) }
     if is_growing { tadpole.grow(pond.depth_at(tadpole.home), today) }
   }
@@ -131,6 +146,8 @@ pub fn Nursery.step(edit self, edit rng: Rng) -> List<Tadpole> {
 // A frog makes for the bank, and a hungry tadpole for food. Returns whether he took a bite.
 fn swim(edit tadpole: Tadpole, edit food: [Food], edit rng: Rng) -> Bool {
   claim tadpole.id == old tadpole.id and tadpole.frog() == old tadpole.frog()
+  claim tadpole == Tadpole { ..old tadpole, swimmer: tadpole.swimmer, belly: tadpole.belly }
+  claim if result { tadpole.belly > 1 } else { tadpole.belly == old tadpole.belly }
 
   if tadpole.is_frog() {
     tadpole.swimmer.swim(spot_on_bank(tadpole.id), 22)

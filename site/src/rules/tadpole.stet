@@ -28,7 +28,7 @@ pub data Tadpole {
   home: Point,
   growth: Growth = 0,
   maturity: Maturity = 0,
-  belly: Int = 0,
+  belly: Size = 0,
   emerged_on: Day? = none,
 }
 
@@ -64,6 +64,13 @@ pub proof fn what_the_water_and_food_do(shallower: Depth, deeper: Depth, is_fed:
   claim growth_rate(deeper, true) > growth_rate(deeper, false)
 }
 
+// A beat has added just those rates, up to the largest size and full maturity.
+pub spec fn has_grown(before: Tadpole, after: Tadpole, depth: Depth, is_fed: Bool) -> Bool {
+  after.growth == min(most_growth, before.growth + growth_rate(depth, is_fed))
+    and after.maturity == min(full_maturity, before.maturity + maturing_rate(depth, is_fed))
+    and after.is_frog() == (after.maturity == full_maturity)
+}
+
 // How long he'd take to become a frog if he stayed at home and had no more food.
 pub fn Tadpole.beats_to_go(self) -> Int {
   (depth, left) = (pond.depth_at(@home), full_maturity - @maturity)
@@ -75,7 +82,11 @@ pub fn Tadpole.beats_to_go(self) -> Int {
 // One beat of growth in water of this depth.
 pub fn Tadpole.grow(edit self, depth: Depth, today: Day) {
   claim @id == old @id and @size() >= old @size()
-  claim if old @is_frog() { self == old self }
+  claim if old @is_frog() {
+    self == old self
+  } else {
+    has_grown(old self, self, depth, old @belly > 0)
+  }
 
   if @is_frog() { return }
   is_fed = @belly > 0
