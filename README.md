@@ -11,6 +11,31 @@ It's written in Stet, whose pages are experimental, and it has been tried only i
     stet test --scripts  # also listens to the built page, and watches it, in real time
     stet prove           # proves the claims
 
+## Open questions for the owner
+
+The brief settles none of these. Each says what the page does today, and then what it could do.
+
+1. **Should a reload keep the season under way?** It starts that season again, so up to a minute of
+   carrying and feeding is lost. The same happens when another tab finishes the season first. The
+   tadpoles could be saved as they grow.
+2. **Should a female always choose in the end?** She turns to whoever sounded best in the last bar. Among
+   twelve large males of about one size, nearly a third never settle, and on a few nights none does.
+   She could grow less choosy toward dawn.
+3. **Should reeds that are put right on a frog muffle him all round?** A clump counts only if its middle
+   is between him and the listener, so one that's centered on him does nothing. It could count
+   whenever either is inside it.
+4. **Should a male choose his spot by ear too?** He keeps away from males of his own size by sight,
+   even through reeds. So once a rival that he hears has driven him off, one that he can't hear may
+   decide how far he hops, and so how long he's silent. He could go by those that he has heard.
+5. **Should the score show what was played?** It redraws the last four bars as they'd sound from the
+   present pad, past the present reeds. So after a move it can show calls that the player never heard.
+   It could keep each mark as it sounded, and take ten seconds to catch up.
+6. **Should the chorus wait for the sound?** Calls that are made while the browser is still starting its
+   sound aren't played, so a slow device loses the opening chord. The night could wait a moment for it.
+7. **How should a damaged save be treated?** One that can't be read gives a new pond, without a word.
+   One that's been edited to stack two stones is read, and then one frog can hide another. The page
+   could say so, and put the stones back.
+
 ## How to play
 
 A year is a night of about 80 seconds and a summer of up to a minute. Either can be paused or skipped.
@@ -34,14 +59,17 @@ sound. Those about site/src/state also assume Stet's experimental model of a pag
 **Every call you hear belongs to one visible frog and costs it energy.**
 - Proved: each call comes from one seated male, at his place inside the picture, and no two males have
   the same perch. It takes its cost from him, which is never nothing, and he makes at most one on a
-  beat. He loses energy only for a call that's handed to the page.
+  beat. He loses energy only for a call that's handed to the page. He gets it back only by resting,
+  and less in a beat than any call costs.
 - Proved: the record that the rings and the score go by starts empty, gains just those calls, and
   keeps each for four bars. No male or female hears any other call.
 - Proved: the page asks the speaker only for calls that began on this beat, each at most once, in its
   own voice and note.
 - Only tested: that it asks for just those that reach the player's pad, and for none while it's muted,
   its tab is hidden or a dialog is open. That it draws a ring round each caller, and that perches stay
-  far enough apart for each frog to be seen.
+  far enough apart for each frog to be seen. That no male is drawn over a smaller one, though two of
+  about one size can overlap as one hops past. That the whole pond stays in the window as the page is
+  scrolled, at 25 sizes of window.
 - Only tested, by recording the built page in Chromium: that a call comes out, on its frog's side and
   softer from further off, that a throat swells afresh for each one, and that nothing of it is left a
   quarter of a second after Mute, a pause, a dialog, a new season or hiding the tab.
@@ -52,7 +80,8 @@ sound. Those about site/src/state also assume Stet's experimental model of a pag
   reeds were then, and has to be one that would still reach him as he answers. Taking away every other
   call leaves his answer exactly the same. No call is heard beyond its reach.
 - Proved: he calls only on his own beat. While he's seated in the dark, he misses it only if he can't
-  pay for a call, or is resting because he couldn't.
+  pay for a call, or is resting because he couldn't. He stays seated for as long as he's at his perch
+  and keeps it, and rides it if it's moved. Once he's puffed up, he stays so until he has to rest.
 - Only tested: which reeds are in the way and how much they muffle, that the page gives the night the
   reeds that the player sees, how long a rest lasts, and that males do find the gaps.
 
@@ -65,9 +94,13 @@ sound. Those about site/src/state also assume Stet's experimental model of a pag
 - Only tested: that one summer's frogs are the next night's chorus, and that a call has its note's
   pitch, both in its samples and in the recording.
 
-It's also proved that deeper water never makes a tadpole mature faster or grow more slowly, that a
-fed one grows faster, and that a female approaches or chooses only a male whose call reached her as
-it began. Her tastes, the notebook, saving, dragging and the figures on the page are only tested.
+It's also proved that on each beat a tadpole grows and matures at the rates for the depth at his home
+and the food in him, up to 90 mm. Deeper water never makes him mature faster or grow more slowly, and
+food makes him grow faster. How deep each place is, who gets a bite, the size that he ends up and the
+warning of frost are only tested.
+
+It's proved that a female approaches or chooses only a male whose call reached her as it began. Her
+tastes, the notebook, saving, dragging, the keys and the figures on the page are only tested.
 Nobody has judged the sound by ear.
 
 ## Where the brief was silent
@@ -77,10 +110,9 @@ Nobody has judged the sound by ear.
 - A tadpole who hasn't become a frog by day 90 is lost. If no female pairs, wild spawn drifts in.
 - Early frogs choose their spots first, and have more energy. A worn-out male rests, whoever he hears.
 - A call reaches a listener as it begins, or not at all. Moving reeds away doesn't let a frog hear
-  an earlier call, but moving them in cuts him off at once. The score is a preview: it redraws the
-  last four bars as they'd sound from the present pad, past the present reeds.
+  an earlier call, but moving them in cuts him off at once.
 - Mute, a pause, a dialog, a new season and hiding the tab all cut short the calls under way, and
-  their echo. A call that's made while the browser is still starting its sound isn't played.
+  their echo.
 - The only sound that isn't a call is the bubble that a tadpole blows as he eats.
 - Reeds and stones are saved as they're put down. The rest is saved as each season ends, so a reload
   starts the current one again. A second tab shares the reeds and stones, and follows whichever tab
