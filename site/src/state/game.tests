@@ -106,3 +106,14 @@ test "reeds that were moved at dawn are still there after a reload in the summer
   for label in ["Start the summer", "Skip to autumn", "On to spring"] { tab.click(label) }
   expect tab.attribute("Reeds 3", "transform") == "translate(480 134)"
 }
+
+test "moving reeds doesn't undo a season that couldn't be saved" {
+  tab = open_summer()
+  tab.set_storage_full(true)
+  for label in ["Start the summer", "Skip to autumn", "On to spring"] { tab.click(label) }
+  tab.set_storage_full(each(true, false))
+  for _ in 0..2 { tab.press_in("Reeds 3", "down") }
+  wait(1s)
+  expect tab.is_visible("Dusk, year 2")
+  expect tab.attribute("Reeds 3", "transform") == "translate(480 158)"
+}
