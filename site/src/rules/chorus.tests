@@ -1,4 +1,5 @@
 import ./samples { frogs_of }
+import ./voice { Millimeters }
 
 fn seated(frogs: [Frog], edit rng: Rng) -> Chorus {
   var chorus = Chorus(frogs)
@@ -88,4 +89,59 @@ test "a call counts just if it's unscreened both as it begins and as he answers"
   }
 
   expect chorus.males.all(male => (male.clashes == 1) == (is_open[0] and is_open[2]))
+}
+
+// Males of these sizes on these perches, who have just sung the opening chord.
+fn after_opening(seats: [(Millimeters, Perch)], reeds: [Point]) -> Chorus {
+  var chorus = Chorus(frogs_of(seats.map(seat => seat.0))), rng = random.new(1)
+  for number, (_, perch) in seats {
+    place = Scenery {}.place_of(perch)
+    chorus.males[number] = Male { ..chorus.males[number], perch, place, is_seated: true }
+  }
+
+  _ = chorus.step(reeds, edit rng)
+  chorus
+}
+
+fn Chorus.unseat(edit self, number: Int) {
+  @males[number] = Male { ..@males[number], perch: none, is_seated: false }
+}
+
+// Where a male would go if he gave up his perch now.
+fn Chorus.next_perch(self, number: Int, scenery: Scenery, seed: Int) -> Perch? {
+  var chorus = copy self, rng = random.new(seed)
+  chorus.unseat(number)
+  chorus.take_places(scenery, edit rng)
+  chorus.males[number].perch
+}
+
+test "the size of a male who's out of earshot doesn't change where another moves to" {
+  (big, small) = (
+    after_opening([(80, :pad(0)), (80, :pad(12))], Scenery {}.reeds),
+    after_opening([(80, :pad(0)), (24, :pad(12))], Scenery {}.reeds),
+  )
+
+  for seed in 0..100 {
+    perch = big.next_perch(0, Scenery {}, seed)
+    expect perch == small.next_perch(0, Scenery {}, seed)
+    expect perch is not none and perch != :pad(12)
+  }
+}
+
+// How often, in 300 tries, the first male moves to the stone at (775, 205).
+fn Chorus.moves_to_third_stone(self, scenery: Scenery) -> Int {
+  List.filled_by(300, seed => @next_perch(0, scenery, seed)).count(perch => perch == :stone(2))
+}
+
+test "a male who moves keeps away from a rival, unless reeds keep him from hearing that rival" {
+  seats: List<(Millimeters, Perch)> = [(80, :pad(10)), (80, :pad(12))]
+  (open, screened) = (Scenery {}, Scenery { reeds: [Point { x: 748, y: 308 }; 5] })
+  expect after_opening(seats, open.reeds).moves_to_third_stone(open)
+    < after_opening(seats, screened.reeds).moves_to_third_stone(screened)
+}
+
+test "a male doesn't wait his turn to move behind one who's out of earshot" {
+  var chorus = after_opening([(80, :pad(12)), (80, :pad(0))], Scenery {}.reeds)
+  chorus.unseat(0)
+  expect chorus.next_perch(1, Scenery {}, 1) is not none
 }
