@@ -145,3 +145,41 @@ test "a male doesn't wait his turn to move behind one who's out of earshot" {
   chorus.unseat(0)
   expect chorus.next_perch(1, Scenery {}, 1) is not none
 }
+
+// From two to twelve males, who are near enough in size for many to be rivals.
+fn drawn_chorus(edit rng: Rng) -> Chorus {
+  taken = rng.sample(perches, 2 + rng.below(11))
+  seats: List<(Millimeters, Perch)> = taken.map(perch => (rng.between(60, 80), perch))
+  after_opening(seats, Scenery {}.reeds)
+}
+
+test "a mover's choice depends only on the rivals that he hears, and on which perches are taken" (
+  reeds: [Point; 5],
+  seed: u8,
+) {
+  var rng = random.new(seed)
+  chorus = drawn_chorus(edit rng)
+  for mover in chorus.males {
+    // The others change size and trade perches, and he forgets the calls that shouldn't count.
+    others = chorus.males.filter(male => male.number != mover.number)
+    var disguised = copy chorus
+    for i, other in others {
+      disguised.males[other.number].frog.size = rng.between(20, 90)
+      disguised.males[other.number].perch = others[(i + 1) % others.size].perch
+    }
+
+    disguised.males[mover.number].heard.retain(made => mover.hears_rival(made, reeds))
+    expect disguised.next_perch(mover.number, Scenery { reeds }, seed)
+      == chorus.next_perch(mover.number, Scenery { reeds }, seed)
+  }
+}
+
+test "however many males give up their perches together, each chooses another at once" (seed: u8) {
+  var rng = random.new(seed), chorus = drawn_chorus(edit rng)
+  for number in 0..chorus.males.size {
+    if rng.chance(0.5) { chorus.unseat(number) }
+  }
+
+  chorus.take_places(Scenery {}, edit rng)
+  expect chorus.males.all(male => male.perch is not none)
+}
