@@ -11,31 +11,6 @@ It's written in Stet, whose pages are experimental, and it has been tried only i
     stet test --scripts  # also listens to the built page, and watches it, in real time
     stet prove           # proves the claims
 
-## Open questions for the owner
-
-The brief settles none of these. Each says what the page does today, and then what it could do.
-
-1. **Should a reload keep the season under way?** It starts that season again, so up to a minute of
-   carrying and feeding is lost. The same happens when another tab finishes the season first. The
-   tadpoles could be saved as they grow.
-2. **Should a female always choose in the end?** She turns to whoever sounded best in the last bar. Among
-   twelve large males of about one size, nearly a third never settle, and on a few nights none does.
-   She could grow less choosy toward dawn.
-3. **Should reeds that are put right on a frog muffle him all round?** A clump counts only if its middle
-   is between him and the listener, so one that's centered on him does nothing. It could count
-   whenever either is inside it.
-4. **Should a male choose his spot by ear too?** He keeps away from males of his own size by sight,
-   even through reeds. So once a rival that he hears has driven him off, one that he can't hear may
-   decide how far he hops, and so how long he's silent. He could go by those that he has heard.
-5. **Should the score show what was played?** It redraws the last four bars as they'd sound from the
-   present pad, past the present reeds. So after a move it can show calls that the player never heard.
-   It could keep each mark as it sounded, and take ten seconds to catch up.
-6. **Should the chorus wait for the sound?** Calls that are made while the browser is still starting its
-   sound aren't played, so a slow device loses the opening chord. The night could wait a moment for it.
-7. **How should a damaged save be treated?** One that can't be read gives a new pond, without a word.
-   One that's been edited to stack two stones is read, and then one frog can hide another. The page
-   could say so, and put the stones back.
-
 ## How to play
 
 A year is a night of about 80 seconds and a summer of up to a minute. Either can be paused or skipped.
@@ -67,14 +42,15 @@ sound. Those about site/src/state also assume Stet's experimental model of a pag
   own voice and note.
 - Only tested: that it asks for just those that reach the player's pad, and for none while it's muted,
   its tab is hidden or a dialog is open. That it draws a ring round each caller, and that perches stay
-  far enough apart for each frog to be seen. That no male is drawn over a smaller one, though two of
-  about one size can overlap as one hops past. That the whole pond stays in the window as the page is
-  scrolled, at 25 sizes of window.
+  far enough apart for each frog to be seen. That no male is drawn over a smaller one. That the whole
+  pond stays in the window as the page is scrolled, at 25 sizes of window.
 - Only tested, by recording the built page in Chromium: that a call comes out, on its frog's side and
   softer from further off, that a throat swells afresh for each one, and that nothing of it is left a
   quarter of a second after Mute, a pause, a dialog, a new season or hiding the tab.
 
-**A male adjusts his timing only for rivals he can hear.**
+**A male adjusts his timing only for rivals he can hear.** That has two limits. He chooses his first
+perch of the night by sight, keeping away from males of about his size. And he can't move to a perch
+that another male has taken, whether he hears that male or not.
 - Proved: he keeps his beat and his perch, and doesn't puff up, unless he has heard another male
   within two notes of him. That call has to have reached him on its first beat, given where he and the
   reeds were then, and has to be one that would still reach him as he answers. Taking away every other
@@ -109,6 +85,12 @@ Nobody has judged the sound by ear.
 - Sons take after their father's color and boldness, but their size comes only from their summer.
 - A tadpole who hasn't become a frog by day 90 is lost. If no female pairs, wild spawn drifts in.
 - Early frogs choose their spots first, and have more energy. A worn-out male rests, whoever he hears.
+- A male who gives up his perch chooses the next on the following beat. He keeps away from each rival
+  that he hears then, going by where the last call that he hears of that rival's came from.
+- Two males of about one size may overlap as one hops past.
+- A female may stay unpaired in a noisy chorus, which is the price of raising twelve alike.
+- The score is a preview for the present pad and reeds, so after a move it can show calls that weren't
+  played.
 - A call reaches a listener as it begins, or not at all. Moving reeds away doesn't let a frog hear
   an earlier call, but moving them in cuts him off at once.
 - Mute, a pause, a dialog, a new season and hiding the tab all cut short the calls under way, and

@@ -76,6 +76,11 @@ pub fn Call.clashes_with(self, other: Call) -> Bool {
     and other.start < @end()
 }
 
+// Each caller's last call, out of calls that are in order of time.
+pub fn latest_of_each(calls: [Call]) -> List<Call> {
+  Map.of(calls, call => (call.caller, call)).values()
+}
+
 // A call as it sounds from one place.
 pub data Heard { call: Call, loudness: Int, is_clear: Bool }
 

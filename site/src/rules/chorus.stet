@@ -50,27 +50,34 @@ pub fn Chorus.new(frogs: [Frog]) -> Chorus {
   Chorus { males }
 }
 
-// A male likes a stone, a spot near the outlet, and room between himself and others of his size.
-fn appeal_of(perch: Perch, chooser: Male, males: [Male], scenery: Scenery) -> Int {
+// A male likes a stone, a spot near the outlet, and room between himself and his rivals.
+fn appeal_of(perch: Perch, rivals: [Point], scenery: Scenery) -> Int {
   place = scenery.place_of(perch)
-  var appeal = (if perch is :stone(_) { 220 } else { 0 }) - place.distance(pond.outlet) / 5
-  for other in males {
-    taken = other.perch else continue
-    if voice.are_similar(other.frog.note(), chooser.frog.note()) {
-      appeal -= max(0, 200 - place.distance(scenery.place_of(taken)))
-    }
+  crowding = rivals.sum(rival => max(0, 200 - place.distance(rival)))
+  (if perch is :stone(_) { 220 } else { 0 }) - place.distance(pond.outlet) / 5 - crowding
+}
+
+// Where a male takes his rivals to be. He goes by sight for his first perch, and by ear after that.
+fn rival_places(chooser: Male, males: [Male], scenery: Scenery) -> List<Point> {
+  if chooser.has_left_perch() {
+    heard = chooser.heard.filter(call => chooser.hears_rival(call, scenery.reeds))
+    return call.latest_of_each(heard).map(call => call.from)
   }
 
-  appeal
+  males
+    .filter(other => voice.are_similar(other.frog.note(), chooser.frog.note()))
+    .filter_map(other => other.perch.map(perch => scenery.place_of(perch)))
 }
 
 fn choose_perch(chooser: Male, males: [Male], scenery: Scenery, edit rng: Rng) -> Perch? {
+  rivals = rival_places(chooser, males, scenery)
   free = perches.filter(perch => males.all(male => male.perch != perch))
-  rated = free.map(perch => (perch, appeal_of(perch, chooser, males, scenery) + rng.below(160)))
+  rated = free.map(perch => (perch, appeal_of(perch, rivals, scenery) + rng.below(160)))
   rated.max_by(((_, rating)) => rating).map(((perch, _)) => perch)
 }
 
-// One more male chooses a spot, and those who have one take a hop toward it.
+// One more male chooses his first spot, and those who have one take a hop toward it. A male who has
+// left his perch doesn't queue for the next, or one that he can't hear could keep him waiting.
 pub fn Chorus.take_places(edit self, scenery: Scenery, edit rng: Rng) {
   claim promises.is_only_moved(old self, self)
 
@@ -83,8 +90,11 @@ pub fn Chorus.take_places(edit self, scenery: Scenery, edit rng: Rng) {
     }
   }
 
-  if @males.find_where(male => male.perch is none) is some(number) {
-    @males[number].perch = choose_perch(@males[number], @males, scenery, edit rng)
+  newcomer = @males.find_where(male => male.perch is none and not male.has_left_perch())
+  for number in 0..@males.size {
+    if number == newcomer or @males[number].has_left_perch() {
+      @males[number].perch = choose_perch(@males[number], @males, scenery, edit rng)
+    }
   }
 
   for edit male in @males {

@@ -183,3 +183,18 @@ test "however many males give up their perches together, each chooses another at
   chorus.take_places(Scenery {}, edit rng)
   expect chorus.males.all(male => male.perch is not none)
 }
+
+test "a mover counts a rival once, at the place where he last heard him" {
+  var chorus = after_opening([(80, :pad(10)), (80, :pad(12))], [])
+  first = chorus.calls[1]
+  chorus.males[0].heard.push(Call { ..first, start: 4, from: Point { x: 700, y: 200 } })
+  chorus.unseat(0)
+  expect rival_places(chorus.males[0], chorus.males, Scenery {}) == [Point { x: 700, y: 200 }]
+}
+
+test "for his first perch, a male keeps away from those of his size that he sees, however far off" {
+  var chorus = Chorus(frogs_of([80, 24, 80]))
+  chorus.males[0].perch = :pad(12)
+  chorus.males[1].perch = :pad(0)
+  expect rival_places(chorus.males[2], chorus.males, Scenery {}) == [Point { x: 825, y: 305 }]
+}

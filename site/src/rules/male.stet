@@ -38,6 +38,9 @@ pub fn Male.note(self) -> Note {
   if @mood == :puffed { @frog.note() - 1 } else { @frog.note() }
 }
 
+// He gives up a perch only after calling from it, so one who hasn't called has yet to have any.
+pub fn Male.has_left_perch(self) -> Bool { @perch is none and @last_call is not none }
+
 pub fn Male.call_at(self, start: Int) -> Call {
   claim result.caller == @number and result.from == @place
   claim result.start == start and result.voice == voice.voice_of(@frog.size)
@@ -150,9 +153,7 @@ fn Male.answer(self, now: Int, rivals: [Call], whim: Whim) -> Answer {
   if @frog.traits.is_bold and @energy > rested_energy { return :puff_up }
 
   // Only a rival's latest call says which beat he's on, and one who's fallen silent has none.
-  latest = Map
-    .of(rivals.filter(other => other.start >= now - beats_per_bar), other => (other.caller, other))
-    .values()
+  latest = call.latest_of_each(rivals.filter(other => other.start >= now - beats_per_bar))
   noise = List.filled_by(@frog.voice().period, cue => @noise_at(cue, latest))
 
   // With no clear gap anywhere in the bar, he may give up this spot and look for another.
