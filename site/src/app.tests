@@ -1,5 +1,5 @@
 import test_tabs { becomes_true, css, open_tab, wait }
-import ./helpers { SilentSpeaker, open_pond }
+import ./helpers { SilentSpeaker, drag_on_pond, open_pond }
 
 with test_tabs, Speaker = SilentSpeaker {}
 
@@ -87,4 +87,23 @@ test "each call's ring spreads from its own frog" {
     expect tab.texts(css(".singer[style*='{x}px {y}px']")) == [name]
     expect tab.count(css("[transform='translate({x} {y})'] > .ripple")) == 1
   }
+}
+
+test "reeds that are dropped on Gus change his sound, his glow, his rivals and the score" {
+  set_time_limit(120s)
+  tab = open_pond()
+  drag_on_pond(tab, (695.0, 510.0), (410.0, 490.0))
+  tab.press_in("Listen from lily pad 11", "enter")
+  for label in ["Gus", "Begin the chorus"] { tab.click(label) }
+  wait(300ms)
+  expect tab.attribute("Reeds 5", "transform") == "translate(410 490)"
+  expect tab.texts(css(".rivals")) == ["He hears no rival."]
+  expect tab.has_text(css(".summary"), "You hear 6 of 7 males")
+
+  sounds = Speaker.play.calls.map(played => played.args.mixed.sound)
+  expect sounds.size == 6 and not sounds.has(:call(:boom, 5, false))
+
+  // He has 185 of his reach left, on every side.
+  scale = tab.bounding_box(css("svg.pond")).width / 960.0
+  expect (tab.bounding_box(css(".earshot")).width / scale).is_near(370.0, 4.0)
 }

@@ -1,5 +1,5 @@
 // What the page tests share.
-import test_tabs { BrowserTab, css, open_tab, wait }
+import test_tabs { BrowserTab, css, open_blank_tab, open_tab, wait }
 import ./sound/mix { Mixed }
 import ./sound/speaker { Speaker }
 
@@ -16,6 +16,15 @@ pub fn open_pond() -> BrowserTab {
   tab = open_tab("/")
   tab.set_frame_rate(10)
   wait(8s)
+  tab
+}
+
+// The page as it opens, with this text for its save.
+pub fn open_saved(save: Str) -> BrowserTab {
+  tab = open_blank_tab()
+  tab.store(:local, "pond", save)
+  tab.visit("/")
+  tab.set_frame_rate(10)
   tab
 }
 

@@ -20,6 +20,23 @@ test "reeds beside, behind or beyond its path don't" {
   expect ribbit.loudness(at(200), [at(150, y: 342), at(90), at(210)]) == 400
 }
 
+// Gus, who is 75 mm, on the middle pad.
+const boom = Call { ..ribbit, from: at(490, y: 345), voice: :boom, note: 5, reach: 515 }
+
+test "reeds on a caller muffle him all round, and even on his own pad" {
+  reeds = [at(each(490, 485), y: 345)]
+  expect boom.loudness(boom.from, reeds) == 185
+  expect boom.loudness(at(520, y: 215), reeds) == 52
+  expect boom.loudness(at(825, y: 305), reeds) == 0
+  expect heard_from(at(825, y: 305), [boom], reeds).is_empty()
+}
+
+test "reeds count within 42 of either end of a call's path" {
+  ear = at(520, y: 215)
+  expect boom.loudness(ear, [at(490, y: 386)]) == 52 and boom.loudness(ear, [ear]) == 52
+  expect boom.loudness(ear, [at(490, y: 387)]) == 382
+}
+
 test "a call's earshot ends at its reach, in the shadow of reeds, or at the picture's edge" {
   expect ribbit.last_heard(0.0, []) == at(599)
   expect ribbit.last_heard(0.0, [at(150)]) == at(269)
