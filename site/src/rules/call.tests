@@ -16,8 +16,9 @@ test "each clump of reeds in the way muffles a call" {
   expect not ribbit.is_audible(at(200), [at(130), at(170)])
 }
 
-test "reeds beside, behind or beyond its path don't" {
-  expect ribbit.loudness(at(200), [at(150, y: 342), at(90), at(210)]) == 400
+test "reeds that are 42 beside, behind or beyond its path don't" {
+  expect ribbit.loudness(at(200), [at(150, y: 342), at(58), at(242)]) == 400
+  expect ribbit.loudness(at(200), [at(each(59, 90, 210, 241))]) == 70
 }
 
 // Gus, who is 75 mm, on the middle pad.
@@ -67,26 +68,28 @@ test "size, a stone and puffing up each carry a voice further" {
 
 expect ribbit.cost() == 16 and Call { ..ribbit, voice: :boom, is_puffed: true }.cost() == 96
 
-// The examples above all run from left to right. This finds the way by angles instead, and leaves
-// out only a clump so near an edge of the path that rounding could decide it.
-test "reeds muffle a call in any direction just if they're in its way" (
+// This finds the nearest part of the path by angles, and leaves out only a clump so nearly 42 from
+// it that rounding could decide it.
+test "reeds muffle a call in any direction just if some part of its path is within 42 of them" (
   from: Point,
-  to: Point,
+  elsewhere: Point,
   seed: u8,
 ) {
   var rng = random.new(seed)
   made = Call { ..ribbit, from, reach: 2000 }
-  length = F64(to.x - from.x).hypot(F64(to.y - from.y))
-  for _ in 0..20 {
-    near_path = from.along(from.angle_to(to), length * rng.float())
-    clump = near_path.shifted(rng.between(-60, 60), rng.between(-60, 60))
-    turn = from.angle_to(clump) - from.angle_to(to)
-    out = F64(clump.x - from.x).hypot(F64(clump.y - from.y))
-    (ahead, aside) = (out * turn.cos(), (out * turn.sin()).abs())
-    depth_in_path = min(min(ahead, length - ahead), 42.0 - aside)
-    if depth_in_path.abs() < 0.000001 { continue }
+  for to in [elsewhere, from.toward(elsewhere, 30), from] {
+    length = F64(to.x - from.x).hypot(F64(to.y - from.y))
+    for step in 0..=20 {
+      on_path = from.along(from.angle_to(to), length * F64(step) / 20.0)
+      clump = on_path.shifted(rng.between(-60, 60), rng.between(-60, 60))
+      turn = from.angle_to(clump) - from.angle_to(to)
+      out = F64(clump.x - from.x).hypot(F64(clump.y - from.y))
+      (ahead, aside) = (out * turn.cos(), out * turn.sin())
+      gap = aside.hypot(ahead - ahead.clamp(0.0, length))
+      if gap.is_near(42.0, 0.000001) { continue }
 
-    muffling = made.loudness(to, []) - made.loudness(to, [clump])
-    expect muffling == (if depth_in_path > 0.0 { 330 } else { 0 })
+      muffling = made.loudness(to, []) - made.loudness(to, [clump])
+      expect muffling == (if gap < 42.0 { 330 } else { 0 })
+    }
   }
 }
