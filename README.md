@@ -91,6 +91,9 @@ Nobody has judged the sound by ear.
 - A female may stay unpaired in a noisy chorus, which is the price of raising twelve alike.
 - The score is a preview for the present pad and reeds, so after a move it can show calls that weren't
   played.
+- A clump muffles a call, once, if any part of the straight line from caller to listener, ends
+  included, is less than 42 from its middle. That goes for males, females and the player alike. So a
+  frog in the reeds is muffled all round, even on his own pad, and hears less too.
 - A call reaches a listener as it begins, or not at all. Moving reeds away doesn't let a frog hear
   an earlier call, but moving them in cuts him off at once.
 - Mute, a pause, a dialog, a new season and hiding the tab all cut short the calls under way, and

@@ -33,8 +33,10 @@ pub fn Call.cost(self) -> Int {
 // The first beat after the call.
 pub fn Call.end(self) -> Int { @start + @voice.beats }
 
-// Whether the straight line between two places goes through a clump.
+// Whether the straight line between two places, ends included, goes through a clump.
 fn passes_through(from: Point, to: Point, clump: Point) -> Bool {
+  if from.distance(clump) < reed_radius or to.distance(clump) < reed_radius { return true }
+
   (line_x, line_y) = (to.x - from.x, to.y - from.y)
   (clump_x, clump_y) = (clump.x - from.x, clump.y - from.y)
   length_squared = line_x * line_x + line_y * line_y
