@@ -109,3 +109,15 @@ test "the arrow keys take a stone past the lily pads to the outlet" {
   // The second press downward has to clear the pad at (825, 305).
   expect position(tab, "Stone 3") == "translate(823 397)"
 }
+
+test "reeds that were dropped on Gus can be dragged off him again" {
+  set_time_limit(120s)
+  tab = open_pond()
+  drag_on_pond(tab, (695.0, 510.0), (410.0, 490.0))
+  drag_on_pond(tab, (410.0, 490.0), (420.0, 260.0))
+  expect position(tab, "Reeds 5") == "translate(420 260)"
+
+  // He's in front of the reeds, so the press reached him too.
+  expect tab.texts(css(".name.selected")) == ["Gus"]
+  expect tab.attribute("Listen from lily pad 6", "aria-pressed") == "true"
+}
