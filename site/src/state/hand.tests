@@ -1,5 +1,6 @@
 import test_tabs { BrowserTab, css, open_tab }
 import ../helpers { SilentSpeaker, drag_on_pond, open_pond, water }
+import ../rules/scenery { Scenery, perches }
 import ../sound/speaker { Speaker }
 
 with test_tabs, Speaker = SilentSpeaker {}
@@ -120,4 +121,19 @@ test "reeds that were dropped on Gus can be dragged off him again" {
   // He's in front of the reeds, so the press reached him too.
   expect tab.texts(css(".name.selected")) == ["Gus"]
   expect tab.attribute("Listen from lily pad 6", "aria-pressed") == "true"
+}
+
+test "a clump can be dragged from each male to the next, on a pad or a stone, and nothing else moves" {
+  set_time_limit(180s)
+  (tab, off_center) = (open_pond(), each(0, 20))
+  at_first = arrangement(tab)
+  var held_at = (695.0 + F64(off_center), 510.0)
+  for perch in perches {
+    place = Scenery {}.place_of(perch)
+    drag_on_pond(tab, held_at, (F64(place.x), F64(place.y)))
+    held_at = (F64(place.x), F64(place.y))
+    expect position(tab, "Reeds 5") == "translate({place.x - off_center} {place.y})"
+  }
+
+  expect arrangement(tab)[..7] == at_first[..7]
 }
