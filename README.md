@@ -17,6 +17,7 @@ A year is a night of about 80 seconds and a summer of up to a minute. Either can
 
 - **At night,** press a lily pad to listen from it, or a frog to see his earshot and his rivals. Drag
   reeds to muffle a voice. A stone makes its singer carry further, and he rides it when it's dragged.
+  Dragging a frog who's in the reeds takes the clump off him, and leaves his stone where it is.
   Six females come up the stream. They like a clear call, a loud one and a puffed one, and each has a
   favorite pitch. The males that they choose father the next twelve tadpoles.
 - **In summer,** drag tadpoles between the warm shallows and the cold deep, and press the water to

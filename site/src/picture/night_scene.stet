@@ -97,6 +97,10 @@ view Singer(male: Male) {
       :pad(number) => listener.listen_from(number)
       :stone(number) => hand.pick_up(:stone(number), event)
     }
+
+    // He covers any reeds that he's in too, and those lie over his stone.
+    topmost = game.layout.reeds.find_last_where(clump => call.is_in_clump(male.place, clump))
+    if topmost is some(number) { hand.pick_up(:reeds(number), event) }
   }
 
   <g

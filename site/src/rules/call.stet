@@ -33,9 +33,11 @@ pub fn Call.cost(self) -> Int {
 // The first beat after the call.
 pub fn Call.end(self) -> Int { @start + @voice.beats }
 
+pub fn is_in_clump(place: Point, clump: Point) -> Bool { place.distance(clump) < reed_radius }
+
 // Whether the straight line between two places, ends included, goes through a clump.
 fn passes_through(from: Point, to: Point, clump: Point) -> Bool {
-  if from.distance(clump) < reed_radius or to.distance(clump) < reed_radius { return true }
+  if is_in_clump(from, clump) or is_in_clump(to, clump) { return true }
 
   (line_x, line_y) = (to.x - from.x, to.y - from.y)
   (clump_x, clump_y) = (clump.x - from.x, clump.y - from.y)
