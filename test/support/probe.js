@@ -9,6 +9,8 @@
     starts: [],
     // The frog's name, for each time that a throat has swelled.
     swells: [],
+    // How long the browser takes to start its sound, which may be Infinity.
+    soundDelay: 0,
     onStart() {},
     now: () => context.currentTime,
     isRecording: () => blocks.length > 0,
@@ -43,12 +45,19 @@
     constructor(options) {
       super(options);
       context = this;
+      if (probe.soundDelay > 0) this.suspend();
       this.#tap.connect(super.destination);
       this.audioWorklet.addModule("/recorder.js").then(() => {
         const recorder = new AudioWorkletNode(this, "recorder");
         recorder.port.onmessage = ({ data }) => blocks.push(data);
         this.#tap.connect(recorder).connect(super.destination);
       });
+    }
+
+    async resume() {
+      if (probe.soundDelay === Infinity) await new Promise(() => {});
+      if (probe.soundDelay > 0) await new Promise(done => setTimeout(done, 1000 * probe.soundDelay));
+      return super.resume();
     }
 
     get destination() {
