@@ -7,6 +7,7 @@ pub data SilentSpeaker {}
 
 pub SilentSpeaker is Speaker {
   fn wake(self) {}
+  fn is_starting(self) -> Bool { false }
   fn play(self, _mixed: Mixed, _late_ms: F64) {}
   fn hush(self) {}
 }

@@ -8,6 +8,9 @@ pub port Speaker {
   // A browser allows sound only after a click or a key press, so call this from one.
   wake()
 
+  // Whether it's been woken but can't play yet. That's never so in a browser that has no sound.
+  is_starting() -> Bool
+
   // `late_ms` is how long ago the sound's beat was due.
   play(mixed: Mixed, late_ms: F64)
 
@@ -35,6 +38,7 @@ pub data WebSpeaker {}
 
 pub WebSpeaker is Speaker {
   fn wake(self) { wake_rig() }
+  fn is_starting(self) -> Bool { is_rig_starting() }
   fn play(self, mixed: Mixed, late_ms: F64) { play_on_rig(mixed, late_ms) }
   fn hush(self) { close_room() }
 }
@@ -46,6 +50,8 @@ action wake_rig() {
   context = @rig?.context else return
   await context.resume() catch e { Log.line("the browser wouldn't start the sound: {e}") }
 }
+
+fn is_rig_starting() -> Bool { @rig is some(base) and base.context.state != :running }
 
 // No frog can be seen in a hidden tab.
 task hush_when_hidden {
