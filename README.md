@@ -97,6 +97,9 @@ Nobody has judged the sound by ear.
   frog in the reeds is muffled all round, even on his own pad, and hears less too.
 - A call reaches a listener as it begins, or not at all. Moving reeds away doesn't let a frog hear
   an earlier call, but moving them in cuts him off at once.
+- After "Begin the chorus", dusk goes on until the sound is running, for two seconds at most. Those
+  are counted from that press, even through a pause. There's no wait if the page is muted, the browser
+  has no sound or there are no males. A call that can't be played on its beat is never played.
 - Mute, a pause, a dialog, a new season and hiding the tab all cut short the calls under way, and
   their echo.
 - The only sound that isn't a call is the bubble that a tadpole blows as he eats.

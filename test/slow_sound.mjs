@@ -12,3 +12,30 @@ test("when the sound takes 400 ms to start, all seven opening calls are played t
   assert.equal(starts.length, swells.length);
   assert(starts[6] - starts[0] < 0.005, `they began at ${starts.slice(0, 7)}`);
 });
+
+test("when the sound never starts, the night goes on without it", async t => {
+  const tab = await openPond(t, [24]);
+  await tab.run(() => { probe.soundDelay = Infinity; });
+  await tab.press("Begin the chorus");
+  assert.deepEqual(await tab.until(() => probe.swells.length >= 2 && probe.starts), []);
+});
+
+for (const [cause, prepare] of Object.entries({
+  "the browser has no sound": tab => tab.run(() => { delete window.AudioContext; }),
+  "the sound is already running": async tab => {
+    await tab.press("Mute");
+    await tab.press("Unmute");
+    await tab.until(() => probe.isRecording());
+  },
+})) {
+  test(`there's no wait when ${cause}`, async t => {
+    const tab = await openPond(t, [24]);
+    await prepare(tab);
+    const title = await tab.run(async () => {
+      probe.press("Begin the chorus");
+      await new Promise(requestAnimationFrame);
+      return document.querySelector(".controls h2").textContent;
+    });
+    assert.equal(title, "Night, year 1");
+  });
+}

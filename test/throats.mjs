@@ -11,10 +11,6 @@ for (const motion of ["no-preference", "reduce"]) {
       features: [{ name: "prefers-reduced-motion", value: motion }],
     });
 
-    // A call isn't played while the browser is still starting its sound, so start that first.
-    await tab.press("Mute");
-    await tab.press("Unmute");
-    await tab.until(() => probe.isRecording());
     assert.deepEqual(await tab.run(() => probe.swells), []);
 
     await tab.press("Begin the chorus");

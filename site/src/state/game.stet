@@ -47,6 +47,11 @@ pub var progress = Progress.ready
 pub var layout: Scenery = @latest.layout
 var rng = random.new(Random.below(1_000_000_000))
 
+const longest_wait_for_sound = 2s
+
+// When the player asked for this season to begin.
+var asked_at = Clock.monotonic()
+
 // The beats follow the frames, so a hidden tab, in which no frog can be seen, falls silent.
 task keep_time {
   run while @progress != :paused
@@ -54,6 +59,7 @@ task keep_time {
   var due = await Window.next_frame()
   loop {
     now = await Window.next_frame()
+    if begin_night_if_ready() { due = now }
     if now < due { continue }
 
     // After a long gap, carry on from here rather than rush through the missed beats.
@@ -61,6 +67,22 @@ task keep_time {
     pass_beat(now - due)
     due += F64(beat_ms)
   }
+}
+
+// Dusk goes on while the sound is starting, so that the opening chord isn't lost. This is true if
+// it has just ended.
+fn begin_night_if_ready() -> Bool {
+  if @progress == :running and edit @season is :spring(evening) and evening.hour == :dusk {
+    is_worth_waiting = not evening.chorus.males.is_empty()
+      and not listener.is_muted
+      and Clock.monotonic() - @asked_at < longest_wait_for_sound
+    if is_worth_waiting and Speaker.is_starting() { return false }
+
+    evening.begin()
+    return true
+  }
+
+  false
 }
 
 fn pass_beat(late_ms: F64) {
@@ -86,8 +108,9 @@ pub fn go_on() {
   Speaker.wake()
   match @progress {
     :ready | :paused => {
-      if edit @season is :spring(evening) { evening.begin() }
+      if @progress == :ready { @asked_at = Clock.monotonic() }
       @progress = :running
+      _ = begin_night_if_ready()
     }
     :running => pause()
     :over => open_season()
@@ -167,7 +190,10 @@ pub fn start_over() {
 // Plays out the rest of the season at once, in silence.
 pub fn skip() {
   match edit @season {
-    :spring(evening) => while evening.hour == :dark { _ = evening.step(@layout, edit @rng) }
+    :spring(evening) => {
+      evening.begin()
+      while evening.hour == :dark { _ = evening.step(@layout, edit @rng) }
+    }
     :summer(brood) => while not brood.is_over() { _ = brood.step(edit @rng) }
   }
 
