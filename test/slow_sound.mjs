@@ -13,6 +13,22 @@ test("when the sound takes 400 ms to start, all seven opening calls are played t
   assert(starts[6] - starts[0] < 0.005, `they began at ${starts.slice(0, 7)}`);
 });
 
+test("however long their samples take to make, the calls of each beat start together", async t => {
+  const tab = await openPond(t, [24, 48, 88]);
+  await tab.run(() => {
+    const { createBuffer } = BaseAudioContext.prototype;
+    BaseAudioContext.prototype.createBuffer = function (...sizes) {
+      for (const end = performance.now() + 30; performance.now() < end;);
+      return createBuffer.apply(this, sizes);
+    };
+  });
+  await tab.press("Begin the chorus");
+
+  // All three open the bar. The peeper calls three times more, once with the ribbiter.
+  const starts = await tab.until(() => probe.starts.length >= 7 && probe.starts);
+  assert(starts[2] - starts[0] < 0.005 && starts[5] - starts[4] < 0.005, `they began at ${starts}`);
+});
+
 test("when the sound never starts, the night goes on without it", async t => {
   const tab = await openPond(t, [24]);
   await tab.run(() => { probe.soundDelay = Infinity; });
