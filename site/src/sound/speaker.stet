@@ -34,6 +34,9 @@ var rig: Rig? = none
 var room: Room? = none
 var buffers = Map<Sound, AudioBuffer>()
 
+// This beat's sounds that are ready to start, each with how many seconds it's to wait.
+var cued = List<(AudioBufferSourceNode, F64)>()
+
 pub data WebSpeaker {}
 
 pub WebSpeaker is Speaker {
@@ -113,7 +116,6 @@ fn play_on_rig(mixed: Mixed, late_ms: F64) {
   // A suspended context would save its sounds up, and play them all when it woke.
   if context.state != :running { return }
   inlet = open_room(base).inlet
-  start = context.current_time + max(0.0, lead_seconds - late_ms / 1000.0)
   source = AudioBufferSourceNode(context, buffer: buffer_for(mixed.sound, context))
 
   // A faint sound has lost its high overtones too.
@@ -122,7 +124,16 @@ fn play_on_rig(mixed: Mixed, late_ms: F64) {
     .connect(GainNode(context, gain: mixed.volume))
     .connect(StereoPannerNode(context, pan: mixed.pan))
     .connect(inlet)
-  source.start(start)
+  @cued.push((source, max(0.0, lead_seconds - late_ms / 1000.0)))
+}
+
+// The audio clock runs on while samples are being made, so a chord waits until it has them all.
+task start_together {
+  run while not @cued.is_empty()
+
+  now = @rig?.context.current_time else return
+  for (source, lead) in @cued { source.start(now + lead) }
+  @cued.clear()
 }
 
 fn close_room() {
