@@ -1,5 +1,8 @@
-import test_tabs { css, open_blank_tab, open_tab, wait }
-import ../helpers { SilentSpeaker, open_pond, open_summer, rows }
+import json
+import test_tabs { BrowserTab, css, open_blank_tab, open_tab, wait }
+import ../helpers { SilentSpeaker, open_pond, open_saved, open_summer, rows }
+import ../rules/notebook { Champion }
+import ../rules/samples { frogs_of }
 import ../sound/speaker { Speaker }
 
 with test_tabs, Speaker = SilentSpeaker {}
@@ -116,4 +119,54 @@ test "moving reeds doesn't undo a season that couldn't be saved" {
   wait(1s)
   expect tab.is_visible("Dusk, year 2")
   expect tab.attribute("Reeds 3", "transform") == "translate(480 158)"
+}
+
+const unreadable = "Your saved pond couldn't be read, so this is a new pond."
+const put_back = "Your saved pond had a stone out of place, so all three stones were put back."
+const cut_short = `{"year": 4, "opening": {"spr`
+
+fn notices(tab: BrowserTab) -> List<Text> {
+  words: List<Text> = [unreadable, put_back]
+  words.filter(notice => tab.is_visible(notice))
+}
+
+fn expect_layout(tab: BrowserTab, expected: Scenery) {
+  for i, place in expected.stones {
+    expect tab.attribute("Stone {i + 1}", "transform") == "translate({place.x} {place.y})"
+  }
+
+  for i, place in expected.reeds {
+    expect tab.attribute("Reeds {i + 1}", "transform") == "translate({place.x} {place.y})"
+  }
+}
+
+const first_stones = [Point { x: 300, y: 165 }, Point { x: 505, y: 520 }, Point { x: 775, y: 205 }]
+const piled = [Point { x: 775, y: 205 }; 3]
+
+fn fourth_year(stones: [Point; 3]) -> Checkpoint {
+  var start = Checkpoint { year: 4, opening: :spring(frogs_of([30, 50, 80])) }
+  start.layout.stones = stones
+  start.layout.reeds[2] = Point { x: 420, y: 260 }
+  start.book.feats[:giant] = 2
+  start.book.feats[:din] = 3
+  start.book.champions.push(Champion { year: 3, name: "Burl", size: 88, mates: 4 })
+  start
+}
+
+test "a save that's cut short has a notice until the chorus begins" {
+  tab = open_saved(cut_short)
+  expect tab.is_visible("Dusk, year 1") and notices(tab) == [unreadable]
+  tab.press_in("Reeds 3", "down")
+  wait(1m)
+  expect notices(tab) == [unreadable]
+  tab.click("Begin the chorus")
+  expect notices(tab).is_empty()
+}
+
+test "three stones on one spot are put back, with a notice, and the rest is kept" {
+  tab = open_saved(json.encode(fourth_year(piled)))
+  expect tab.is_visible("Dusk, year 4") and tab.is_visible("Notebook 2/7")
+  expect tab.texts(css(".singer .name")) == ["Frog 2", "Frog 1", "Frog 0"]
+  expect_layout(tab, fourth_year(first_stones).layout)
+  expect notices(tab) == [put_back]
 }
