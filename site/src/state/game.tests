@@ -170,3 +170,39 @@ test "three stones on one spot are put back, with a notice, and the rest is kept
   expect_layout(tab, fourth_year(first_stones).layout)
   expect notices(tab) == [put_back]
 }
+
+// A save reaches a page as that opens, or else is stored while it's open.
+fn given_save(save: Str) -> BrowserTab {
+  if each(true, false) { return open_saved(save) }
+
+  tab = open_saved(`{"year": 2}`)
+  tab.store(:local, "pond", save)
+  tab
+}
+
+test "any save that can't be read has a notice, whenever it comes" {
+  set_time_limit(120s)
+  whole = json.encode(fourth_year(first_stones))
+  tab = given_save(each("", "frogs", "[]", `{"year": 0}`, whole[..whole.size - 1]))
+  expect tab.is_visible("Dusk, year 1") and notices(tab) == [unreadable]
+}
+
+test "a save's stones are put back, with a notice, just if one is ashore or within 64 of a perch" {
+  set_time_limit(120s)
+  (x, y, is_misplaced) = each(
+    (60, 305, false),
+    (45, 305, true),
+    (420, 314, false),
+    (420, 313, true),
+    (554, 345, false),
+    (553, 345, true),
+  )
+
+  var stones = [Point { x, y }, Point { x: 420, y: 250 }, Point { x: 775, y: 205 }]
+  stones.swap(0, each(0, 2))
+  tab = given_save(json.encode(fourth_year(stones)))
+  expected = fourth_year(if is_misplaced { first_stones } else { stones })
+  expect notices(tab) == (if is_misplaced { [put_back] } else { [] })
+  expect_layout(tab, expected.layout)
+  expect tab.is_visible("Dusk, year 4") and tab.stored(:local, "pond") == json.encode(expected)
+}
