@@ -106,6 +106,11 @@ Nobody has judged the sound by ear.
 - Reeds and stones are saved as they're put down. The rest is saved as each season ends, so a reload
   starts the current one again. A second tab shares the reeds and stones, and follows whichever tab
   finishes a season.
+- A save that can't be read gives a new pond. That includes one with a stone outside the picture. If a
+  readable save has a stone out of the water, or less than 64 from another perch, all three stones go
+  back to where a new pond has them, and that's saved. Either way a notice says so, until it's
+  dismissed or the season is begun or replaced. If a save becomes unreadable while the page is open,
+  that page keeps its game.
 
 ## The code
 

@@ -26,6 +26,20 @@ pub data Checkpoint {
 
 pub Checkpoint is Json
 
+// If any stone is out of place, this has all three where a new pond does.
+pub fn Checkpoint.mended(self) -> Checkpoint {
+  // Putting the stones back loses nothing else.
+  claim identical(self, Checkpoint {
+    ..result,
+    layout: Scenery { ..result.layout, stones: @layout.stones },
+  })
+  claim result.layout.stones == @layout.stones or result.layout.stones == Scenery {}.stones
+
+  var whole = copy self
+  if not @layout.are_stones_in_place() { whole.layout.stones = Scenery {}.stones }
+  whole
+}
+
 test "a save reads back, unless two of its frogs came from one tadpole" {
   saved = json.encode(Checkpoint {})
   expect json.try_decode<Checkpoint>(saved) == Checkpoint {}

@@ -62,6 +62,15 @@ fn Scenery.has_room(self, number: StoneNumber, place: Point) -> Bool {
   others.all(perch => @place_of(perch).distance(place) >= elbow_room)
 }
 
+// Every move keeps this true, so only a damaged save can break it.
+pub fn Scenery.are_stones_in_place(self) -> Bool {
+  for number, place in @stones {
+    if not pond.is_water(place) or not @has_room(number, place) { return false }
+  }
+
+  true
+}
+
 // Moves a stone, unless that would crowd another perch.
 pub fn Scenery.move_stone(edit self, number: StoneNumber, to: Point) {
   place = pond.afloat(to)
@@ -93,6 +102,7 @@ test "a stone goes to open water, but not onto a lily pad" {
 test "the perches stay apart and in the water" (moves: List<(StoneNumber, Point)>) {
   var scenery = Scenery {}
   for (number, to) in moves { scenery.move_stone(number, to) }
+  expect scenery.are_stones_in_place()
 
   places = perches.map(perch => scenery.place_of(perch))
   for i, place in places {

@@ -34,11 +34,27 @@ fn Season.is_over(self) -> Bool {
 // Something that the player can move.
 pub type Piece = reeds(ReedNumber) | stone(StoneNumber) | tadpole(id: Int)
 
+table Damage      | notice: Str {
+  unreadable      | "Your saved pond couldn't be read, so this is a new pond."
+  misplaced_stone | "Your saved pond had a stone out of place, so all three stones were put back."
+}
+
 live saved = storage.slot("pond", Checkpoint {}, on.outside_change: follow_other_tab())
+
+live damage: Damage? = if @saved.is_unreadable {
+  :unreadable
+} else if not @saved.value.layout.are_stones_in_place() {
+  :misplaced_stone
+} else {
+  none
+}
+
+// The player is told of this until they dismiss it or begin, even once it's been saved over.
+var reported: Damage? = @damage
 
 // The start of this season, or of the next once this one is over. The game goes by this copy, so
 // that it can be played where nothing can be saved.
-var latest: Checkpoint = @saved.value
+var latest: Checkpoint = @saved.value.mended()
 
 pub live book = @latest.book
 pub var year: Int = @latest.year
@@ -51,6 +67,22 @@ const longest_wait_for_sound = 2s
 
 // When the player asked for this season to begin.
 var asked_at = Clock.monotonic()
+
+task report_damage {
+  restart on @reported
+
+  found = @reported else return
+
+  // Only a toast with a button goes when its task does.
+  _ = await toasts.show_with_button(found.notice, "OK", kind: :warning, duration: 0s)
+  @reported = none
+}
+
+task mend_save {
+  run while @damage == :misplaced_stone
+
+  @saved.change(it => it = it.mended())
+}
 
 // The beats follow the frames, so a hidden tab, in which no frog can be seen, falls silent.
 task keep_time {
@@ -108,7 +140,11 @@ pub fn go_on() {
   Speaker.wake()
   match @progress {
     :ready | :paused => {
-      if @progress == :ready { @asked_at = Clock.monotonic() }
+      if @progress == :ready {
+        @asked_at = Clock.monotonic()
+        @reported = none
+      }
+
       @progress = :running
       _ = begin_night_if_ready()
     }
@@ -161,18 +197,22 @@ fn open_season() {
 fn restore(start: Checkpoint) {
   @latest = start
   @layout = start.layout
+  @reported = none
   open_season()
 }
 
 // This tab's season goes on if the other one has only moved reeds or stones.
 fn follow_other_tab() {
-  @latest.layout = @saved.value.layout
-  if @latest == @saved.value {
+  theirs = @saved.value.mended()
+  @latest.layout = theirs.layout
+  if @latest == theirs {
     @layout = @latest.layout
     ride_stones()
   } else {
-    restore(@saved.value)
+    restore(theirs)
   }
+
+  if @damage is not none { @reported = @damage }
 }
 
 pub fn save_layout() {

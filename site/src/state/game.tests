@@ -171,6 +171,16 @@ test "three stones on one spot are put back, with a notice, and the rest is kept
   expect notices(tab) == [put_back]
 }
 
+test "any save that can't be read has a notice as it's opened, but a page that's open plays on" {
+  set_time_limit(120s)
+  whole = json.encode(fourth_year(first_stones))
+  tab = open_saved(whole)
+  tab.store(:local, "pond", each("", "frogs", "[]", `{"year": 0}`, whole[..whole.size - 1]))
+  expect tab.is_visible("Dusk, year 4") and notices(tab).is_empty()
+  tab.reload()
+  expect tab.is_visible("Dusk, year 1") and notices(tab) == [unreadable]
+}
+
 // A save reaches a page as that opens, or else is stored while it's open.
 fn given_save(save: Str) -> BrowserTab {
   if each(true, false) { return open_saved(save) }
@@ -178,13 +188,6 @@ fn given_save(save: Str) -> BrowserTab {
   tab = open_saved(`{"year": 2}`)
   tab.store(:local, "pond", save)
   tab
-}
-
-test "any save that can't be read has a notice, whenever it comes" {
-  set_time_limit(120s)
-  whole = json.encode(fourth_year(first_stones))
-  tab = given_save(each("", "frogs", "[]", `{"year": 0}`, whole[..whole.size - 1]))
-  expect tab.is_visible("Dusk, year 1") and notices(tab) == [unreadable]
 }
 
 test "a save's stones are put back, with a notice, just if one is ashore or within 64 of a perch" {
@@ -205,4 +208,42 @@ test "a save's stones are put back, with a notice, just if one is ashore or with
   expect notices(tab) == (if is_misplaced { [put_back] } else { [] })
   expect_layout(tab, expected.layout)
   expect tab.is_visible("Dusk, year 4") and tab.stored(:local, "pond") == json.encode(expected)
+}
+
+test "a notice can be dismissed, and doesn't outlast the pond that it's about" {
+  tab = open_saved(each(Text(cut_short), json.encode(fourth_year(piled))))
+  expect notices(tab).size == 1
+  for label in each("OK", "Dismiss", "New pond, Start over").split_text(", ") { tab.click(label) }
+  wait(1s)
+  expect notices(tab).is_empty()
+}
+
+test "a first visit has no notice, and nor has any save that the page wrote" {
+  set_time_limit(120s)
+  (tab, other) = (open_tab("/"), open_tab("/"))
+  expect notices(tab).is_empty()
+
+  // This pushes a stone against the shore.
+  for _ in 0..6 { tab.press_in("Stone 3", "right") }
+  for presses in [
+    "Begin the chorus",
+    "Begin the chorus, Skip to dawn",
+    "Start the summer, Skip to autumn",
+  ] {
+    for label in presses.split_text(", ") { tab.click(label) }
+    tab.reload()
+    expect notices(tab).is_empty() and notices(other).is_empty()
+  }
+
+  expect tab.is_visible("Dusk, year 2")
+  expect tab.attribute("Stone 3", "transform") != "translate(775 205)"
+}
+
+test "stones are put back, with a notice, even where that can't be saved" {
+  tab = open_blank_tab()
+  tab.store(:local, "pond", json.encode(fourth_year(piled)))
+  tab.set_storage_full(true)
+  tab.visit("/")
+  expect tab.is_visible("Dusk, year 4") and notices(tab) == [put_back]
+  expect_layout(tab, fourth_year(first_stones).layout)
 }
