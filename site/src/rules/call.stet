@@ -49,6 +49,17 @@ fn passes_through(from: Point, to: Point, clump: Point) -> Bool {
 
 // How much of the call's reach is left when it gets to a place. It's 0 where it can't be heard.
 pub fn Call.loudness(self, place: Point, reeds: [Point]) -> Int {
+  spec in_the_open = @reach - @from.distance(place)
+
+  // Reeds on the caller or the listener always muffle it, and no clump counts twice.
+  claim every clump in reeds {
+    if @from.distance(clump) < 42 or place.distance(clump) < 42 {
+      result <= max(0, in_the_open - 330)
+    }
+  }
+
+  claim result >= in_the_open - 330 * reeds.size
+
   clumps = reeds.count(clump => passes_through(@from, place, clump))
   max(0, @reach - @from.distance(place) - clumps * reed_muffling)
 }

@@ -33,6 +33,7 @@ pub fn Checkpoint.mended(self) -> Checkpoint {
     ..result,
     layout: Scenery { ..result.layout, stones: @layout.stones },
   })
+
   claim result.layout.stones == @layout.stones or result.layout.stones == Scenery {}.stones
 
   var whole = copy self

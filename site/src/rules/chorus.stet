@@ -69,11 +69,53 @@ fn rival_places(chooser: Male, males: [Male], scenery: Scenery) -> List<Point> {
     .filter_map(other => other.perch.map(perch => scenery.place_of(perch)))
 }
 
-fn choose_perch(chooser: Male, males: [Male], scenery: Scenery, edit rng: Rng) -> Perch? {
-  rivals = rival_places(chooser, males, scenery)
-  free = perches.filter(perch => males.all(male => male.perch != perch))
+fn best_of(free: [Perch], rivals: [Point], scenery: Scenery, edit rng: Rng) -> Perch? {
+  claim if result is some(perch) { free.has(perch) } else { free.is_empty() }
+
   rated = free.map(perch => (perch, appeal_of(perch, rivals, scenery) + rng.below(160)))
   rated.max_by(((_, rating)) => rating).map(((perch, _)) => perch)
+}
+
+fn choose_perch(chooser: Male, males: [Male], scenery: Scenery, edit rng: Rng) -> Perch? {
+  claim if result is some(perch) {
+    every male in males { male.perch != perch }
+  }
+
+  free = perches.filter(perch => males.all(male => male.perch != perch))
+  best_of(free, rival_places(chooser, males, scenery), scenery, edit rng)
+}
+
+// This is only for the proof below, to which it's none if `choose_perch` panics.
+fn after_choosing(chooser: Male, males: [Male], scenery: Scenery, luck: Rng) -> Male? {
+  var rng = copy luck
+  Male { ..chooser, perch: choose_perch(chooser, males, scenery, edit rng) }
+}
+
+// With the same luck, a mover would choose the same among any other males who took up the same
+// perches, and if he remembered no calls but those of the rivals that he hears.
+pub proof fn unheard_males_only_take_perches(
+  mover: Male,
+  males: [Male],
+  others: [Male],
+  scenery: Scenery,
+  luck: Rng,
+) {
+  require mover.has_left_perch()
+  require every perch: Perch {
+    males.all(male => male.perch != perch) == others.all(male => male.perch != perch)
+  }
+
+  spec heard = mover.heard.filter(call => mover.hears_rival(call, scenery.reeds))
+  spec with_all = after_choosing(mover, males, scenery, luck)
+  spec with_heard = after_choosing(Male { ..mover, heard }, others, scenery, luck)
+  claim if with_all is some(one) and with_heard is some(other) { one.perch == other.perch }
+
+  proof filter_all(heard, call => Male { ..mover, heard }.hears_rival(call, scenery.reeds))
+  proof filter_same(
+    perches,
+    perch => males.all(male => male.perch != perch),
+    perch => others.all(male => male.perch != perch),
+  )
 }
 
 // One more male chooses his first spot, and those who have one take a hop toward it. A male who has
@@ -87,6 +129,15 @@ pub fn Chorus.take_places(edit self, scenery: Scenery, edit rng: Rng) {
       @males[number].perch == perch
         and @males[number].is_seated == (was.place == scenery.place_of(perch))
         and (not @males[number].is_seated or @males[number].place == was.place)
+    }
+  }
+
+  // Nothing keeps a mover from his next perch, unless they're all taken.
+  claim every number, was in old @males {
+    if was.has_left_perch() and @males[number].perch is none {
+      every perch in perches {
+        any other in @males { other.perch == perch }
+      }
     }
   }
 
@@ -133,7 +184,7 @@ pub fn Chorus.step(edit self, reeds: [Point], edit rng: Rng) -> List<Call> {
     was = (old @males)[number]
     male.place == was.place
       and ((male.perch == was.perch and male.is_seated == was.is_seated)
-        or (male.perch is none and not male.is_seated))
+        or (male.has_left_perch() and not male.is_seated))
   }
 
   var begun = List<Call>()

@@ -93,3 +93,10 @@ test "when the reeds are moved away, she has to wait for his next call" {
   _ = night.step(Scenery {}, edit rng)
   expect night.females[0].interest == :approaching(0, 0)
 }
+
+test "reeds on a female keep her from hearing a call" {
+  var rng = random.new(1), night = boomer_until(48, Scenery {}, edit rng), scenery = Scenery {}
+  for number in 0..2 { scenery.reeds[number] = night.females[0].swimmer.place }
+  _ = night.step(scenery, edit rng)
+  expect night.females[0].heard.is_empty() and night.females[0].interest == :listening
+}
