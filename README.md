@@ -48,6 +48,7 @@ sound. Those about site/src/state also assume Stet's experimental model of a pag
 - Only tested, by recording the built page in Chromium: that a call comes out, on its frog's side and
   softer from further off, that a throat swells afresh for each one, and that nothing of it is left a
   quarter of a second after Mute, a pause, a dialog, a new season or hiding the tab.
+- Only tested: that the chorus waits for slow sound, and that a beat's calls start together.
 
 **A male adjusts his timing only for rivals he can hear.** That has two limits. He chooses his first
 perch of the night by sight, keeping away from males of about his size. And he can't move to a perch
@@ -59,8 +60,14 @@ that another male has taken, whether he hears that male or not.
 - Proved: he calls only on his own beat. While he's seated in the dark, he misses it only if he can't
   pay for a call, or is resting because he couldn't. He stays seated for as long as he's at his perch
   and keeps it, and rides it if it's moved. Once he's puffed up, he stays so until he has to rest.
-- Only tested: which reeds are in the way and how much they muffle, that the page gives the night the
-  reeds that the player sees, how long a rest lasts, and that males do find the gaps.
+- Proved: with the same luck, a male who has given up his perch would choose the same one next among
+  any other males who took up the same perches, and if he remembered only the calls of rivals that he
+  hears. Nobody keeps him waiting while a perch is free.
+- Proved: a clump that's less than 42 from the caller or the listener takes at least 330 off a call, or
+  silences it.
+- Only tested: which other reeds are in the way and exactly how much they muffle, that the page gives
+  the night the reeds that the player sees, that a mover does keep away from the rivals that he hears,
+  how long a rest lasts, and that males do find the gaps.
 
 **Each tadpole becomes at most one frog, whose natural pitch follows its size.**
 - Proved: each frog comes from a different tadpole, has that tadpole's size, and doesn't change once
@@ -78,7 +85,9 @@ warning of frost are only tested.
 
 It's proved that a female approaches or chooses only a male whose call reached her as it began. Her
 tastes, the notebook, saving, dragging, the keys and the figures on the page are only tested.
-Nobody has judged the sound by ear.
+
+It's proved that putting a save's stones back changes nothing else in it. Which saves need that, and
+the notices, are only tested. Nobody has judged the sound by ear.
 
 ## Where the brief was silent
 
@@ -87,7 +96,7 @@ Nobody has judged the sound by ear.
 - A tadpole who hasn't become a frog by day 90 is lost. If no female pairs, wild spawn drifts in.
 - Early frogs choose their spots first, and have more energy. A worn-out male rests, whoever he hears.
 - A male who gives up his perch chooses the next on the following beat. He keeps away from each rival
-  that he hears then, going by where the last call that he hears of that rival's came from.
+  that he hears then, going by where he last heard that rival call from.
 - Two males of about one size may overlap as one hops past.
 - A female may stay unpaired in a noisy chorus, which is the price of raising twelve alike.
 - The score is a preview for the present pad and reeds, so after a move it can show calls that weren't
