@@ -104,17 +104,17 @@ task keep_time {
 // Dusk goes on while the sound is starting, so that the opening chord isn't lost. This is true if
 // it has just ended.
 fn begin_night_if_ready() -> Bool {
-  if @progress == :running and edit @season is :spring(evening) and evening.hour == :dusk {
-    is_worth_waiting = not evening.chorus.males.is_empty()
-      and not listener.is_muted
-      and Clock.monotonic() - @asked_at < longest_wait_for_sound
-    if is_worth_waiting and Speaker.is_starting() { return false }
+  if @progress != :running { return false }
+  :spring(dusk) = @season else return false
+  if dusk.hour != :dusk { return false }
 
-    evening.begin()
-    return true
-  }
+  is_worth_waiting = not dusk.chorus.males.is_empty()
+    and not listener.is_muted
+    and Clock.monotonic() - @asked_at < longest_wait_for_sound
+  if is_worth_waiting and Speaker.is_starting() { return false }
 
-  false
+  if edit @season is :spring(evening) { evening.begin() }
+  true
 }
 
 fn pass_beat(late_ms: F64) {
