@@ -19,12 +19,41 @@ A year is a night of about 80 seconds and a summer of up to a minute. Either can
   reeds to muffle a voice. A stone makes its singer carry further, and he rides it when it's dragged.
   Dragging a frog who's in the reeds takes the clump off him, and leaves his stone where it is.
   Six females come up the stream. They like a clear call, a loud one and a puffed one, and each has a
-  favorite pitch. The males that they choose father the next twelve tadpoles.
+  name and a favorite note. Press one, in the pond or the list, to see whom she likes best and why.
+- **At dawn,** the males that they chose father the next twelve tadpoles. Each female who chose also
+  leaves a daughter, who takes her place next spring. A stranger takes any other place.
 - **In summer,** drag tadpoles between the warm shallows and the cold deep, and press the water to
-  drop a pinch of food, which feeds four. The keyboard under the pond shows next spring's notes.
-- **The notebook** has seven things to try for, and each year's winner.
-- **With keys,** Tab reaches each pad, stone, clump and tadpole. The arrows move it, and Enter listens
-  from a pad or feeds a tadpole. A stone jumps any pad that's in its way.
+  drop a pinch of food, which feeds four. The keyboard under the pond marks the favorites of next
+  spring's females, and has a bead over the note that each tadpole is heading for.
+- **The notebook** has eight things to try for, and each year's winner.
+- **With keys,** Tab reaches each pad, female, stone, clump and tadpole. The arrows move the last
+  three, and Enter listens from a pad, shows a female's mind or feeds a tadpole. A stone jumps any pad
+  that's in its way.
+
+## The females, and the forecast
+
+- A new pond has Ivy (A3), Wren (D5), Hazel (C3), Fern (A4), Iris (G3) and Poppy (A5), who arrive in
+  that order. So does a save from before the females had names, with no notice.
+- Her taste for a call is 12 at her favorite, 3 less for each key away, and never below 2. It goes by
+  the note as sung. Her liking for a male adds up his calls that she has heard in the last bar.
+- Her ranking has the three males that she liked best on the latest beat, and she makes for the first.
+  A tie goes to the one whom she heard first in that bar. Each share is of her liking for all that she
+  hears, to the nearest percent, so they needn't add up to 100. He's marked as sung over, or puffed,
+  if any of those calls was. Once she has chosen, her ranking stays as it was.
+- A daughter's favorite is halfway, in keys, from her mother's to her father's natural note, and a
+  half step goes toward him. A stranger's is the lower of two keys drawn from A2 to D6. Nobody has the
+  name of another of her six, or of one of last spring's. Daughters aren't among the tadpoles.
+- Next spring's six are settled, shown and saved at dawn, and nothing after that changes them.
+- A female never takes a press from a male, reeds or a stone, but she does from a lily pad that she's
+  over. Looking at her changes nothing in the night.
+- She pairs in the water. If her side of a male is on the bank, she goes round to the other.
+- A tadpole is heading for the note that he'd have if he stayed at his home and took no more bites.
+  The keyboard, its summary and the table's Note all go by that, while the table's mm is his size
+  today. One whom the frost would catch, or has caught, is shown apart, has no note and isn't counted.
+- A female has somebody heading for her note only if it's exactly her favorite. A frog counts too.
+- "Made for each other" takes all six choosing a male whose natural note is their favorite.
+- The score runs from the lowest note that tonight's males can sing to the highest. That includes the
+  note that a bold one reaches by puffing up.
 
 ## The rules that it keeps
 
