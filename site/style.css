@@ -35,10 +35,14 @@ html, body { background: #09131a; }
 .verdict { color: #ffe9a8; font: italic 1.25rem var(--font-heading); }
 .hearts { color: #ff8fb1; }
 
-/* The table of animals is dense, so that all twelve fit beside the pond. */
-.roster { margin: 0; --row-background: var(--panel); border: 0; border-radius: 14px; background: var(--panel); padding: 0.2rem 0.5rem; }
-.roster :is(td, th) { height: auto; padding: 0.17rem 0.35rem; border-color: #ffffff0d; background: none; }
-.roster tr:has([aria-pressed="true"]) { background: #ffe9a81a; }
+/* The tables of animals are dense, so that they fit beside the pond. */
+.roster, .females { margin: 0; --row-background: var(--panel); border: 0; border-radius: 14px; background: var(--panel); padding: 0.2rem 0.5rem; }
+:is(.roster, .females) :is(td, th) { height: auto; padding: 0.17rem 0.35rem; border-color: #ffffff0d; background: none; }
+:is(.roster, .females) tr:has([aria-pressed="true"]) { background: #ffe9a81a; }
+
+/* The columns stay put as the females change their minds. */
+.females table { table-layout: fixed; }
+.females th:last-child { width: 55%; }
 
 /* The drawings shrink on a phone, so their words have to start out larger. */
 @media (max-width: 36rem), (max-width: 56rem) and (orientation: landscape) {

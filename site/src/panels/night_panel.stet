@@ -1,14 +1,16 @@
 // What's beside the pond from dusk to dawn.
 import fields
 import extra/data_table { column }
+import ../rules/daughters { female_count }
 import ../rules/frog { full_energy }
 import ../rules/male { Male }
-import ../rules/night { Night, female_count, night_beats }
+import ../rules/night { Night, night_beats }
 import ../rules/voice { Note }
 import ../state/game
 import ../state/selection
 import ./cells { Gauge, NameCell, NoteCell }
 import ./controls { Controls }
+import ./females { Tonight }
 
 pub view NightPanel(evening: Night) {
   live title = match evening.hour {
@@ -29,6 +31,7 @@ pub view NightPanel(evening: Night) {
       <Advice evening={evening}/>
     }
   </Controls>
+  <Tonight evening={evening}/>
   <Roster evening={evening}/>
 }
 

@@ -1,5 +1,6 @@
 // All that's carried from one season into the next, which is also all that's saved.
 import json { Json }
+import ./daughters { Six }
 import ./frog { Frog }
 import ./lineage { clutch_size }
 import ./notebook { Notebook }
@@ -17,11 +18,13 @@ fn are_from_one_clutch(frogs: [Frog]) -> Bool {
 
 pub type Opening = spring(Frogs) | summer(Eggs)
 
+// `females` are those of this spring, or in summer those of the next.
 pub data Checkpoint {
   year: Year = 1,
   opening: Opening = :spring(lineage.founders),
   layout: Scenery = Scenery {},
   book: Notebook = Notebook {},
+  females: Six = daughters.first_six,
 }
 
 pub Checkpoint is Json
@@ -45,4 +48,9 @@ test "a save reads back, unless two of its frogs came from one tadpole" {
   saved = json.encode(Checkpoint {})
   expect json.try_decode<Checkpoint>(saved) == Checkpoint {}
   expect json.try_decode<Checkpoint>(saved.replace(`"id":1`, `"id":0`)) is none
+}
+
+test "nor does it if two females have one name, or a favorite isn't on the keyboard" {
+  (was, edited) = each(("Wren", "Ivy"), (`"favorite":2`, `"favorite":0`))
+  expect json.try_decode<Checkpoint>(json.encode(Checkpoint {}).replace(was, edited)) is none
 }

@@ -1,9 +1,10 @@
 // A female, who comes up the stream and chooses a male by ear alone.
 import ./call { Call, Heard }
+import ./daughters { Profile }
 import ./male { Male }
 import ./point { Point, Swimmer }
 import ./pond
-import ./voice { Note, beats_per_bar }
+import ./voice { beats_per_bar }
 
 const downstream = Point { x: 960, y: 545 }
 const stroke = 6
@@ -14,7 +15,7 @@ pub type Interest = listening | approaching(male: Int, beats_beside: Int) | chos
 // `heard` has the calls of the last bar that reached her as they began.
 pub data Female {
   key number: Int,
-  favorite: Note,
+  profile: Profile,
   swimmer: Swimmer = Swimmer { place: downstream, heading: 215 },
   interest: Interest = :listening,
   heard: List<Call> = [],
@@ -22,7 +23,7 @@ pub data Female {
 
 // A slow rhythm counts for as much as a quick one, since each call stands for its whole period.
 fn Female.appeal_of(self, heard: Heard) -> Int {
-  taste = max(2, 12 - (heard.call.note - @favorite).abs())
+  taste = max(2, 12 - (heard.call.note - @profile.favorite).abs())
   clarity = if heard.is_clear { 4 } else { 1 }
   effort = if heard.call.is_puffed { 2 } else { 1 }
   taste * clarity * effort * (250 + heard.loudness) * heard.call.voice.period

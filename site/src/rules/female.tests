@@ -1,3 +1,5 @@
+import ./voice { Note }
+
 fn ribbit(
   caller: Int,
   note: Note,
@@ -11,7 +13,7 @@ fn ribbit(
 }
 
 test "she prefers her own pitch, a louder call and a puffed one, but most of all a clear one" {
-  female = Female { number: 0, favorite: 5 }
+  female = Female { number: 0, profile: Profile { name: "Iris", favorite: 5 } }
   expect female.pick([ribbit(0, 11), ribbit(1, 6), ribbit(2, 1)]) == 1
   expect female.pick([ribbit(0, 5), ribbit(1, 5, loudness: 300), ribbit(2, 5)]) == 1
   expect female.pick([ribbit(0, 5, loudness: 300), ribbit(1, 5, is_puffed: true)]) == 1

@@ -2,6 +2,7 @@
 import random { Rng }
 import ./call { Call }
 import ./chorus { Chorus }
+import ./daughters { Six, female_count }
 import ./female { Female }
 import ./frog { Frog }
 import ./male { Male }
@@ -10,14 +11,15 @@ import ./scenery { Scenery }
 import ./voice { beats_per_bar }
 
 pub const night_beats = 32 * beats_per_bar
-pub const female_count = 6
 const beats_between_females = 3 * beats_per_bar
 
 // The males take their places at dusk, but don't sing until the player is ready.
 pub type Hour = dusk | dark | dawn
 
+// `females` has those of `expected` who have arrived.
 pub type Night {
   pub readonly chorus: Chorus,
+  pub readonly expected: Six,
   pub readonly females: List<Female> = [],
   pub readonly hour: Hour = :dusk,
 }
@@ -27,11 +29,11 @@ pub type Night {
     }
   }
 
-pub fn Night.new(frogs: [Frog]) -> Night {
+pub fn Night.new(frogs: [Frog], expected: Six) -> Night {
   claim is_permutation(result.chorus.males.map(male => male.frog), frogs)
   claim result.chorus.calls.is_empty() and result.females.is_empty()
 
-  Night { chorus: Chorus(frogs) }
+  Night { chorus: Chorus(frogs), expected }
 }
 
 // With no males there's nothing to stay up for.
@@ -85,7 +87,7 @@ pub fn Night.step(edit self, scenery: Scenery, edit rng: Rng) -> List<Call> {
 
   // A female has heard a call only if it reached her, where she was, on its first beat.
   claim every number, listener in @females {
-    was = (old @females).get(number) else Female { number, favorite: 0 }
+    was = (old @females).get(number) else Female { number, profile: listener.profile }
     every made in listener.heard {
       was.heard.has(made)
         or (result.has(made) and made.is_audible(was.swimmer.place, scenery.reeds))
@@ -106,7 +108,7 @@ pub fn Night.step(edit self, scenery: Scenery, edit rng: Rng) -> List<Call> {
   now = @chorus.now
   begun = @chorus.step(scenery.reeds, edit rng)
   if @chorus.now % beats_between_females == 0 and @females.size < female_count {
-    @females.push(arrival(@females.size, edit rng))
+    @females.push(Female { number: @females.size, profile: @expected[@females.size] })
   }
 
   for edit female in @females {
@@ -117,14 +119,6 @@ pub fn Night.step(edit self, scenery: Scenery, edit rng: Rng) -> List<Call> {
 
   if @chorus.now >= night_beats { @hour = :dawn }
   begun
-}
-
-// Her favorite note is the lower of two draws, so most like a deep voice and a few a high one.
-fn arrival(number: Int, edit rng: Rng) -> Female {
-  Female {
-    number,
-    favorite: min(rng.below(voice.highest_note + 1), rng.below(voice.highest_note + 1)),
-  }
 }
 
 pub fn Night.mates_of(self, male: Male) -> Int {

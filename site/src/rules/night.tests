@@ -1,9 +1,10 @@
+import ./daughters { first_six }
 import ./point { Point }
 import ./samples { frogs_of, whole_night }
 import ./voice { Millimeters, Note }
 
 test "nobody sings before the night is begun, or after dawn" {
-  var dusk = Night(frogs_of([24])), dawn = whole_night([24], 1), rng = random.new(1)
+  var dusk = Night(frogs_of([24]), first_six), dawn = whole_night([24], 1), rng = random.new(1)
   dawn.begin()
   for _ in 0..100 {
     expect dusk.step(Scenery {}, edit rng).is_empty() and dawn.step(Scenery {}, edit rng).is_empty()
@@ -25,9 +26,13 @@ test "a voice that doesn't carry downstream draws none" {
 }
 
 test "the winner has the most mates, and size only breaks a tie" {
-  var night = Night(frogs_of([30, 60, 45, 90]))
+  var night = Night(frogs_of([30, 60, 45, 90]), first_six)
   for male in [0, 0, 1, 1, 2, 2, 3] {
-    night.females.push(Female { number: night.females.size, favorite: 0, interest: :chose(male) })
+    night.females.push(Female {
+      number: night.females.size,
+      profile: first_six[0],
+      interest: :chose(male),
+    })
   }
 
   expect night.winner()?.number == 1
@@ -42,7 +47,7 @@ test "in any chorus, no male sings over himself or shares a perch" (
   is_bold: Bool,
   seed: u8,
 ) {
-  var night = Night(frogs_of(sizes, is_bold: is_bold)), rng = random.new(seed)
+  var night = Night(frogs_of(sizes, is_bold: is_bold), first_six), rng = random.new(seed)
   var quiet_from = List.filled(sizes.size, 0)
   night.begin()
   while night.hour == :dark {
@@ -68,7 +73,7 @@ test "males who are screened by reeds hear no rival, and draw no female" {
 // A lone boomer on the third stone, who calls on beats 0, 16, 32, 48 and so on. The first female
 // arrives on beat 47.
 fn boomer_until(beat: Int, scenery: Scenery, edit rng: Rng) -> Night {
-  var night = Night(frogs_of([90]))
+  var night = Night(frogs_of([90]), first_six)
   for _ in 0..50 { _ = night.step(scenery, edit rng) }
   night.begin()
   for _ in 0..beat { _ = night.step(scenery, edit rng) }

@@ -1,5 +1,6 @@
 // The player's field notebook: things to try for, and each year's winner.
-import ./night { Night, female_count }
+import ./daughters { female_count }
+import ./night { Night }
 import ./voice { Millimeters, Voice }
 
 pub table Feat | title: Str             | challenge: Str {

@@ -1,5 +1,6 @@
 // Frogs and nights for the other tests to use.
 import random
+import ./daughters { first_six }
 import ./frog { Frog, Traits }
 import ./night { Night }
 import ./scenery { Scenery }
@@ -16,7 +17,7 @@ pub fn frogs_of(sizes: [Millimeters], is_bold: Bool = false) -> List<Frog> {
 }
 
 pub fn whole_night(sizes: [Millimeters], seed: u8, scenery: Scenery = Scenery {}) -> Night {
-  var night = Night(frogs_of(sizes)), rng = random.new(seed)
+  var night = Night(frogs_of(sizes), first_six), rng = random.new(seed)
   night.begin()
   while night.hour == :dark { _ = night.step(scenery, edit rng) }
   night

@@ -8,6 +8,9 @@ pub type Note = Int where 0 <= it <= highest_note
 
 pub const highest_note = 18
 
+// A note on the keyboard, which has just those that a frog can sing without puffing up.
+pub type Key = Int where 1 <= it <= highest_note
+
 // The chorus keeps time in beats, and every voice's rhythm fits into a bar of them.
 pub const beat_ms = 160
 pub const beats_per_bar = 16

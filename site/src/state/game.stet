@@ -2,7 +2,7 @@
 import random
 import storage
 import widgets/toasts
-import ../rules/checkpoint { Checkpoint, Opening }
+import ../rules/checkpoint { Checkpoint }
 import ../rules/lineage
 import ../rules/night { Night }
 import ../rules/nursery { Nursery, Refusal }
@@ -17,9 +17,9 @@ import ./selection
 pub type Season = spring(Night) | summer(Nursery)
 pub type Progress = ready | running | paused | over
 
-fn season_from(opening: Opening) -> Season {
-  match opening {
-    :spring(frogs) => :spring(Night(frogs))
+fn season_from(start: Checkpoint) -> Season {
+  match start.opening {
+    :spring(frogs) => :spring(Night(frogs, start.females))
     :summer(eggs) => :summer(Nursery(eggs))
   }
 }
@@ -58,7 +58,7 @@ var latest: Checkpoint = @saved.value.mended()
 
 pub live book = @latest.book
 pub var year: Int = @latest.year
-pub var season = season_from(@latest.opening)
+pub var season = season_from(@latest)
 pub var progress = Progress.ready
 pub var layout: Scenery = @latest.layout
 var rng = random.new(Random.below(1_000_000_000))
@@ -186,7 +186,7 @@ fn finish_season() {
 
 fn open_season() {
   @year = @latest.year
-  @season = season_from(@latest.opening)
+  @season = season_from(@latest)
   @progress = :ready
   selection.clear()
 
