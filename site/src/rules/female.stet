@@ -23,7 +23,7 @@ pub data Female {
 
 // A slow rhythm counts for as much as a quick one, since each call stands for its whole period.
 fn Female.appeal_of(self, heard: Heard) -> Int {
-  taste = max(2, 12 - (heard.call.note - @profile.favorite).abs())
+  taste = max(2, 12 - 3 * (heard.call.note - @profile.favorite).abs())
   clarity = if heard.is_clear { 4 } else { 1 }
   effort = if heard.call.is_puffed { 2 } else { 1 }
   taste * clarity * effort * (250 + heard.loudness) * heard.call.voice.period
@@ -45,10 +45,13 @@ fn Female.pick(self, heard: [Heard]) -> Int? {
   best.call.caller
 }
 
-// Each female stops on a different side of a male, so that they don't hide one another.
+// Each female stops on a different side of a male, so that they don't hide one another. If the bank
+// leaves no room on hers, she goes to the far side, behind any others.
 fn Female.spot_beside(self, male: Male) -> Point {
   degrees = [15.0, 165.0, 62.0, 118.0, -32.0, 212.0]
-  male.place.along(degrees[@number % degrees.size].to_radians(), 60.0)
+  side = degrees[@number % degrees.size].to_radians()
+  near = male.place.along(side, 60.0)
+  if pond.afloat(near) == near { near } else { pond.afloat(male.place.along(side, -105.0)) }
 }
 
 // `heard` has the calls that she remembers, as they sound from where she is now.

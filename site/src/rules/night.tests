@@ -2,6 +2,7 @@ import ./daughters { first_six }
 import ./point { Point }
 import ./samples { frogs_of, whole_night }
 import ./voice { Millimeters, Note }
+import ./pond
 
 test "nobody sings before the night is begun, or after dawn" {
   var dusk = Night(frogs_of([24]), first_six), dawn = whole_night([24], 1), rng = random.new(1)
@@ -104,4 +105,23 @@ test "reeds on a female keep her from hearing a call" {
   for number in 0..2 { scenery.reeds[number] = night.females[0].swimmer.place }
   _ = night.step(scenery, edit rng)
   expect night.females[0].heard.is_empty() and night.females[0].interest == :listening
+}
+
+test "with a male on each favorite, over three quarters of the females take theirs" {
+  set_time_limit(120s)
+  nights = List.filled_by(20, seed => whole_night([68, 40, 84, 48, 72, 28], u8(seed)))
+  matches = nights.sum(
+    night => night.females.count(
+      female => female.interest is :chose(male)
+        and night.chorus.males[male].frog.note() == female.profile.favorite
+    )
+  )
+  expect matches > 90
+}
+
+test "females who pair with a male at the water's edge stay in the water" {
+  shore = [Point { x: 505, y: 530 }, Point { x: 700, y: 495 }, Point { x: 860, y: 370 }]
+  night = whole_night([90], u8(each(0..4)), scenery: Scenery { stones: shore })
+  expect night.fathers().size == 6
+  expect night.females.all(female => pond.is_water(female.swimmer.place))
 }

@@ -13,6 +13,7 @@ test "a spread of sizes sings like clockwork, and a crowd of one size makes a ra
   spread = whole_night([23, 28, 34, 40, 46, 52, 58, 64, 70, 76, 83, 90], 1)
   crowd = whole_night(List.filled(12, 30), 1)
   feats = [Feat.quartet, Feat.clockwork, Feat.din, Feat.underdog]
+  expect is_achieved(:variety, spread)
   expect feats.filter(feat => is_achieved(feat, spread)) == [:quartet, :clockwork]
   expect feats.filter(feat => is_achieved(feat, crowd)) == [:din]
 }
@@ -23,9 +24,6 @@ test "the feats that take some luck can be achieved, but aren't every night" {
     List.filled_by(20, seed => whole_night([34, 80, 80, 80, 80, 80, 80, 80, 80, 80], u8(seed)))
   expect 0 < crowded_boomers.count(evening => is_achieved(:underdog, evening)) < 20
 
-  spreads = List.filled_by(
-    20,
-    seed => whole_night([23, 28, 34, 40, 46, 52, 58, 64, 70, 76, 83, 90], u8(seed)),
-  )
-  expect 0 < spreads.count(evening => is_achieved(:variety, evening)) < 20
+  wild = List.filled_by(20, seed => whole_night([24, 30, 41, 44, 49, 68, 75], u8(seed)))
+  expect 0 < wild.count(evening => is_achieved(:variety, evening)) < 20
 }
