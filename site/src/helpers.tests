@@ -31,6 +31,7 @@ pub fn open_saved(save: Str) -> BrowserTab {
 
 pub const rows = css(".roster tbody tr")
 pub const tonight = css(".tonight tbody tr")
+pub const coming = css(".coming tbody tr")
 pub const water = css("svg.pond")
 
 pub fn drag_on_pond(tab: BrowserTab, from: (F64, F64), to: (F64, F64)) {

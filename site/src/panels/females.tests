@@ -1,5 +1,8 @@
-import test_tabs { becomes_true, css, wait }
-import ../helpers { SilentSpeaker, open_pond, open_saved, tonight }
+import json
+import test_tabs { BrowserTab, becomes_true, css, open_tab, wait }
+import ../helpers { SilentSpeaker, coming, open_pond, open_saved, tonight }
+import ../rules/checkpoint { Checkpoint }
+import ../rules/samples { frogs_of }
 import ../sound/speaker { Speaker }
 
 with test_tabs, Speaker = SilentSpeaker {}
@@ -27,4 +30,89 @@ test "a spring that was saved before the females had names gets the same six" {
     "Ivy A3 didn't come", "Wren D5 didn't come", "Hazel C3 didn't come", "Fern A4 didn't come",
     "Iris G3 didn't come", "Poppy A5 didn't come",
   ]
+}
+
+// The name and the favorite in each row.
+fn who(rows: [Text]) -> List<Text> { rows.map(row => row.words().list()[..2].join(" ")) }
+
+const first_six: List<Text> = ["Ivy A3", "Wren D5", "Hazel C3", "Fern A4", "Iris G3", "Poppy A5"]
+
+test "at dawn, each who chose has a daughter in her place, with a favorite halfway to her mate" {
+  tab = open_saved(json.encode(Checkpoint { opening: :spring(frogs_of([68])) }))
+  tab.click("Begin the chorus")
+  expect tab.count(coming) == 0
+  tab.click("Skip to dawn")
+  expect who(tab.texts(tonight)) == first_six
+  expect tab.texts(coming).map(row => row.cut(' ').1 else "") == [
+    "A3 daughter of Ivy and Frog 0", "E4 daughter of Wren and Frog 0",
+    "E3 daughter of Hazel and Frog 0", "D4 daughter of Fern and Frog 0",
+    "A3 daughter of Iris and Frog 0", "A4 daughter of Poppy and Frog 0",
+  ]
+}
+
+test "a night with no males gives six strangers, and shows nobody else even for a moment" {
+  tab = open_saved(`{"opening": {"spring": []}}`)
+  for label in ["Wait for dawn", "Pause"] { tab.click(label) }
+  expect tab.is_visible("Dawn, year 1") and tab.count(coming) == 0
+  tab.click("Resume")
+  wait(1s)
+  expect tab.texts(coming).count(row => row.ends_with(" a stranger")) == 6
+}
+
+fn click_all(tab: BrowserTab, labels: Str) {
+  for label in labels.split_text(", ") { tab.click(label) }
+}
+
+test "the six shown at dawn are those who come, through reloads, a second tab and a skipped summer" {
+  set_time_limit(120s)
+
+  // Twelve alike leave some of the places to strangers.
+  first = open_saved(json.encode(Checkpoint { opening: :spring(frogs_of(List.filled(12, 56))) }))
+  click_all(first, "Begin the chorus, Skip to dawn")
+  settled = first.texts(coming)
+  expect 0 < settled.count(row => row.ends_with("a stranger")) < 6
+
+  first.reload()
+  second = open_tab("/")
+  expect first.texts(coming) == settled and second.texts(coming) == settled
+  click_all(second, "Start the summer, Skip to autumn")
+  expect second.texts(coming) == settled and who(first.texts(tonight)) == who(settled)
+
+  second.reload()
+  click_all(second, "Begin the chorus")
+  expect second.is_visible("Night, year 2") and who(second.texts(tonight)) == who(settled)
+  click_all(second, "Skip to dawn")
+  expect second.count(css(".visitor")) == 6 and who(second.texts(tonight)) == who(settled)
+
+  click_all(first, "New pond, Start over")
+  for tab in [first, second] { expect who(tab.texts(tonight)) == first_six }
+}
+
+test "two tabs that reach dawn together show the same six" {
+  set_time_limit(120s)
+  first = open_saved(`{"opening": {"spring": []}}`)
+  second = open_tab("/")
+  second.set_frame_rate(10)
+  for tab in [first, second] { tab.click("Wait for dawn") }
+
+  var shown = Set<List<Text>>()
+  for _ in 0..50 {
+    wait(10ms)
+    for tab in [first, second] {
+      if tab.count(coming) > 0 { shown.add(tab.texts(coming)) }
+    }
+  }
+
+  first.reload()
+  expect shown.size == 1 and shown.has(first.texts(coming))
+}
+
+test "the six shown at dawn still come where nothing can be saved" {
+  tab = open_tab("/")
+  tab.set_storage_full(true)
+  click_all(tab, "Begin the chorus, Skip to dawn")
+  settled = who(tab.texts(coming))
+  tab.press_in("Reeds 3", "down")
+  click_all(tab, "Raise the tadpoles, Start the summer, Skip to autumn, On to spring")
+  expect who(tab.texts(tonight)) == settled and settled != first_six
 }

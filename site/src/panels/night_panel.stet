@@ -10,7 +10,7 @@ import ../state/game
 import ../state/selection
 import ./cells { Gauge, NameCell, NoteCell }
 import ./controls { Controls }
-import ./females { Tonight }
+import ./females { NextSpring, Tonight }
 
 pub view NightPanel(evening: Night) {
   live title = match evening.hour {
@@ -32,6 +32,7 @@ pub view NightPanel(evening: Night) {
     }
   </Controls>
   <Tonight evening={evening}/>
+  if game.coming is some(six) { <NextSpring six={six}/> }
   <Roster evening={evening}/>
 }
 

@@ -6,9 +6,11 @@ import ../rules/nursery { Nursery }
 import ../rules/pond
 import ../rules/tadpole { Tadpole }
 import ../rules/voice { Note }
+import ../state/game
 import ../state/selection
 import ./cells { Gauge, NameCell, NoteCell }
 import ./controls { Controls }
+import ./females { NextSpring }
 
 pub view SummerPanel(brood: Nursery) {
   <Controls
@@ -29,6 +31,7 @@ pub view SummerPanel(brood: Nursery) {
   if brood.tadpoles.first_where(young => selection.id == young.id) is some(young) {
     <Portrait brood={brood} young={young}/>
   }
+  if game.coming is some(six) { <NextSpring six={six}/> }
 }
 
 const labels = controls.Labels {

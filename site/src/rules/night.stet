@@ -125,13 +125,17 @@ pub fn Night.mates_of(self, male: Male) -> Int {
   @females.count(female => female.interest == :chose(male.number))
 }
 
+// The male that the female in this place has chosen.
+pub fn Night.mate_of(self, number: Int) -> Frog? {
+  female = try @females.get(number)
+  if female.interest is :chose(male) { @chorus.males[male].frog } else { none }
+}
+
 // The male that each female chose, for those who did.
-pub fn Night.fathers(self) -> List<Frog> {
-  @females.filter_map(female => if female.interest is :chose(male) {
-    @chorus.males[male].frog
-  } else {
-    none
-  })
+pub fn Night.fathers(self) -> List<Frog> { @females.filter_map(female => @mate_of(female.number)) }
+
+pub fn Night.next_females(self, edit rng: Rng) -> Six {
+  daughters.next_six(@expected, List.filled_by(female_count, number => @mate_of(number)), edit rng)
 }
 
 // The male whom most females chose. A tie goes to the bigger one.

@@ -1,4 +1,5 @@
-import ./daughters { first_six }
+import ./daughters { Parents, first_six }
+import ./lineage
 import ./point { Point }
 import ./samples { frogs_of, whole_night }
 import ./voice { Millimeters, Note }
@@ -124,4 +125,28 @@ test "females who pair with a male at the water's edge stay in the water" {
   night = whole_night([90], u8(each(0..4)), scenery: Scenery { stones: shore })
   expect night.fathers().size == 6
   expect night.females.all(female => pond.is_water(female.swimmer.place))
+}
+
+test "five who chose leave daughters in their places, and one who's still approaching doesn't" {
+  (wick, otis, bruno, gus) = (1, 3, 5, 6)
+  var frogs = lineage.founders, rng = random.new(1)
+  frogs[bruno].traits.is_bold = true
+  var night = Night(frogs, first_six)
+  night.begin()
+  while night.hour == :dark and night.chorus.males[bruno].mood != :puffed {
+    _ = night.step(Scenery {}, edit rng)
+  }
+
+  expect night.chorus.males[bruno].note() == 5
+
+  night.females.clear()
+  for number, male in [wick, bruno, gus, otis, gus] {
+    night.females.push(Female { number, profile: first_six[number], interest: :chose(male) })
+  }
+
+  night.females.push(Female { number: 5, profile: first_six[5], interest: :approaching(wick, 15) })
+  next = night.next_females(edit rng)
+  expect next[..5].map(one => voice.note_name(one.favorite)) == ["A4", "E4", "E3", "C5", "G3"]
+  expect next[1].parents == Parents { mother: "Wren", father: "Bruno" } and next[5].parents is none
+  expect lineage.spawn(night.fathers(), edit rng).size == 12
 }

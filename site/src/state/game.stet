@@ -3,6 +3,7 @@ import random
 import storage
 import widgets/toasts
 import ../rules/checkpoint { Checkpoint }
+import ../rules/daughters { Six }
 import ../rules/lineage
 import ../rules/night { Night }
 import ../rules/nursery { Nursery, Refusal }
@@ -61,6 +62,10 @@ pub var year: Int = @latest.year
 pub var season = season_from(@latest)
 pub var progress = Progress.ready
 pub var layout: Scenery = @latest.layout
+
+// Next spring's females, once they're settled. With no males, that's a beat after dawn breaks.
+pub live coming: Six? = if @season is :summer(_) or @progress == :over { @latest.females } else { none }
+
 var rng = random.new(Random.below(1_000_000_000))
 
 const longest_wait_for_sound = 2s
@@ -163,6 +168,7 @@ fn finish_season() {
   match @season {
     :spring(evening) => {
       @latest.opening = :summer(lineage.spawn(evening.fathers(), edit @rng))
+      @latest.females = evening.next_females(edit @rng)
       @latest.book.record(@year, evening)
       for feat, achieved_in in @latest.book.feats {
         if achieved_in == @year {
