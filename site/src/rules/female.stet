@@ -12,13 +12,19 @@ const stroke = 6
 // She makes up her mind once she's spent a bar beside the male that she likes best.
 pub type Interest = listening | approaching(male: Int, beats_beside: Int) | chose(male: Int)
 
-// `heard` has the calls of the last bar that reached her as they began.
+// `percent` is a male's share of her liking for all that she hears. He's sung over, or puffed, if
+// any of the calls that she remembers was.
+pub data Rating { male: Int, percent: Int, is_sung_over: Bool, is_puffed: Bool }
+
+// `heard` has the calls of the last bar that reached her as they began. `ranking` is what she went
+// by on the latest beat, or on the one when she chose.
 pub data Female {
   key number: Int,
   profile: Profile,
   swimmer: Swimmer = Swimmer { place: downstream, heading: 215 },
   interest: Interest = :listening,
   heard: List<Call> = [],
+  ranking: List<Rating> = [],
 }
 
 // A slow rhythm counts for as much as a quick one, since each call stands for its whole period.
@@ -29,20 +35,35 @@ fn Female.appeal_of(self, heard: Heard) -> Int {
   taste * clarity * effort * (250 + heard.loudness) * heard.call.voice.period
 }
 
-// The male who sounds best to her.
-fn Female.pick(self, heard: [Heard]) -> Int? {
-  claim (result is none) == heard.is_empty()
-  claim if result is some(male) {
-    any one in heard { one.call.caller == male }
+fn Female.liking_for(self, male: Int, heard: [Heard]) -> Int {
+  heard.sum(one => if one.call.caller == male { @appeal_of(one) } else { 0 })
+}
+
+fn Female.rate(self, male: Int, heard: [Heard]) -> Rating {
+  total = heard.sum(one => @appeal_of(one))
+  Rating {
+    male,
+    percent: (200 * @liking_for(male, heard) + total) / (2 * total),
+    is_sung_over: heard.any(one => one.call.caller == male and not one.is_clear),
+    is_puffed: heard.any(one => one.call.caller == male and one.call.is_puffed),
+  }
+}
+
+// The three males who sound best to her, best first. A tie goes to the one that she heard first.
+fn Female.rank(self, heard: [Heard]) -> List<Rating> {
+  claim result.is_empty() == heard.is_empty()
+  claim every rated in result {
+    any one in heard { one.call.caller == rated.male }
   }
 
-  best = try heard.max_by(one => heard.sum(other => if other.call.caller == one.call.caller {
-    @appeal_of(other)
-  } else {
-    0
-  }))
+  var males = List<Int>()
+  for one in heard {
+    if not males.has(one.call.caller) { males.push(one.call.caller) }
+  }
 
-  best.call.caller
+  males.sort_by(male => -@liking_for(male, heard))
+  males.truncate(3)
+  males.map(male => @rate(male, heard))
 }
 
 // Each female stops on a different side of a male, so that they don't hide one another. If the bank
@@ -62,7 +83,8 @@ pub fn Female.step(edit self, heard: [Heard], males: [Male]) {
   }
 
   if @interest is :chose(_) { return }
-  picked = @pick(heard) else {
+  @ranking = @rank(heard)
+  picked = @ranking.first()?.male else {
     @interest = :listening
     @swimmer.swim(pond.outlet.along(F64(@number), 28.0), stroke)
     return

@@ -1,3 +1,4 @@
+import ./chorus { Chorus }
 import ./lineage
 import ./voice { Note }
 
@@ -12,6 +13,8 @@ fn ribbit(
 
   Heard { call: made, loudness, is_clear }
 }
+
+fn Female.pick(self, heard: [Heard]) -> Int { @rank(heard)[0].male }
 
 test "she prefers her own pitch, a louder call, a puffed one, and a clear one that's near her pitch" {
   female = Female { number: 0, profile: Profile { name: "Iris", favorite: 5 } }
@@ -51,4 +54,59 @@ test "wherever a male sits, the six have places of their own in the water beside
       }
     }
   }
+}
+
+const ivy = Female { number: 0, profile: daughters.first_six[0] }
+const wild_males = Chorus(lineage.founders).males
+
+// One call by a wild male.
+fn call_by(name: Str, loudness: Int, is_clear: Bool = true, is_puffed: Bool = false) -> Heard {
+  male = wild_males.first_where(one => one.frog.name == name) else panic("he isn't wild")
+  made = Male { ..male, mood: if is_puffed { :puffed } else { :calling } }.call_at(0)
+  Heard { call: made, loudness, is_clear }
+}
+
+// Ivy's ranking after a beat on which she hears these, once it's seen that she makes for the first.
+fn ivys_mind(heard: [Heard]) -> List<Text> {
+  var female = ivy
+  female.step(heard, wild_males)
+  expect female.interest == :approaching(female.ranking[0].male, 0)
+  female.ranking.map(
+    rated => "{wild_males[rated.male].frog.name} {rated.percent}%"
+      + (if rated.is_sung_over { " sung over" } else { "" })
+      + (if rated.is_puffed { " puffed" } else { "" })
+  )
+}
+
+test "Ivy likes Bruno better than a louder Gus, unless Gus is puffed or Bruno is sung over" {
+  (bruno, gus) = (call_by("Bruno", 150), call_by("Gus", 250))
+  expect ivys_mind([bruno, gus]) == ["Bruno 52%", "Gus 48%"]
+  expect ivys_mind([bruno, call_by("Gus", 350, is_puffed: true)]) == ["Gus 60% puffed", "Bruno 40%"]
+  expect ivys_mind([call_by("Bruno", 150, is_clear: false), gus])
+    == ["Gus 79%", "Bruno 21% sung over"]
+}
+
+test "a fourth male isn't listed, but he counts in the shares" {
+  heard = List.filled(4, call_by("Pip", 50, is_clear: false))
+    + List.filled(2, call_by("Moss", 100))
+    + [call_by("Gus", 250), call_by("Bruno", 150)]
+  expect ivys_mind(heard) == ["Bruno 47%", "Gus 44%", "Moss 7%"]
+}
+
+test "a tie goes to the male she heard first, and one call that's sung over or puffed marks him" {
+  (pip, wick) = (call_by("Pip", 100), call_by("Wick", 100))
+  expect ivys_mind([wick, pip, pip, wick]) == ["Wick 50%", "Pip 50%"]
+  expect ivys_mind([
+    pip,
+    call_by("Pip", 9, is_clear: false),
+    call_by("Pip", 9, is_puffed: true),
+    pip,
+  ]) == ["Pip 100% sung over puffed"]
+}
+
+test "her ranking empties when she no longer hears anyone" {
+  var female = ivy
+  female.step([call_by("Gus", 250)], wild_males)
+  female.step([], wild_males)
+  expect female.ranking.is_empty() and female.interest == :listening
 }

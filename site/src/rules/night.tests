@@ -150,3 +150,15 @@ test "five who chose leave daughters in their places, and one who's still approa
   expect next[1].parents == Parents { mother: "Wren", father: "Bruno" } and next[5].parents is none
   expect lineage.spawn(night.fathers(), edit rng).size == 12
 }
+
+test "once she has chosen, reeds on her mate leave her ranking as it was" {
+  var night = Night(lineage.founders, first_six), rng = random.new(1)
+  night.begin()
+  while night.hour == :dark and night.mate_of(0) is none { _ = night.step(Scenery {}, edit rng) }
+
+  ranking = copy night.females[0].ranking
+  mate = copy night.chorus.males[ranking[0].male]
+  for _ in 0..32 { _ = night.step(Scenery { reeds: [mate.place; 5] }, edit rng) }
+  expect night.females[0].heard.all(made => made.caller != mate.number)
+  expect night.females[0].ranking == ranking and ranking.size == 3
+}
