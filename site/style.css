@@ -42,7 +42,9 @@ html, body { background: #09131a; }
 
 /* The columns stay put as the females change their minds. */
 .females table { table-layout: fixed; }
-.females th:last-child { width: 55%; }
+.females th:first-child { width: 27%; }
+.females th:nth-child(2) { width: 15%; }
+.females :is(td, th) { white-space: normal; }
 
 /* The drawings shrink on a phone, so their words have to start out larger. */
 @media (max-width: 36rem), (max-width: 56rem) and (orientation: landscape) {

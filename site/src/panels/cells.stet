@@ -1,13 +1,13 @@
-// The cells that the tables of frogs and of tadpoles share.
+// The cells that the tables of animals share.
 import ../picture/shapes { hue_of }
 import ../rules/voice { Note }
 import ../state/selection
 
-pub view NameCell(id: Int, name: Str) {
+pub view NameCell(name: Str, is_followed: Bool, on.follow) {
   <button
     class="plain"
-    aria-pressed={selection.id == id}
-    on.click={if selection.id == id { selection.clear() } else { selection.select(id) }}
+    aria-pressed={is_followed}
+    on.click={if is_followed { selection.clear() } else { on.follow() }}
   >
     {name}
   </button>

@@ -1,8 +1,10 @@
 import json
 import test_tabs { BrowserTab, becomes_true, css, open_tab, wait }
-import ../helpers { SilentSpeaker, coming, open_pond, open_saved, tonight }
+import ../helpers { SilentSpeaker, coming, drag_on_pond, open_pond, open_saved, tonight, water }
 import ../rules/checkpoint { Checkpoint }
+import ../rules/point { Point }
 import ../rules/samples { frogs_of }
+import ../rules/scenery { Scenery }
 import ../sound/speaker { Speaker }
 
 with test_tabs, Speaker = SilentSpeaker {}
@@ -33,7 +35,7 @@ test "a spring that was saved before the females had names gets the same six" {
 }
 
 // The name and the favorite in each row.
-fn who(rows: [Text]) -> List<Text> { rows.map(row => row.words().list()[..2].join(" ")) }
+fn who(lines: [Text]) -> List<Text> { lines.map(row => row.words().list()[..2].join(" ")) }
 
 const first_six: List<Text> = ["Ivy A3", "Wren D5", "Hazel C3", "Fern A4", "Iris G3", "Poppy A5"]
 
@@ -115,4 +117,122 @@ test "the six shown at dawn still come where nothing can be saved" {
   tab.press_in("Reeds 3", "down")
   click_all(tab, "Raise the tadpoles, Start the summer, Skip to autumn, On to spring")
   expect who(tab.texts(tonight)) == settled and settled != first_six
+}
+
+fn mind(tab: BrowserTab) -> List<Text> { tab.texts(css(".mind p, .mind li")) }
+
+const about_shares = "Each has his share of her liking for all she hears."
+
+test "her mind shows her favorite, then whom she likes best, and then her daughter's favorite" {
+  set_time_limit(120s)
+  tab = open_pond()
+  tab.click("Ivy")
+  expect mind(tab) == ["Ivy likes A3 best.", "She hasn't arrived yet."]
+
+  tab.click("Begin the chorus")
+  wait(11s)
+  expect mind(tab) == [
+    "Ivy likes A3 best.",
+    "Bruno 70% clear",
+    "Otis 18% clear, puffed",
+    "Wick 12% clear",
+    about_shares,
+  ]
+
+  expect becomes_true(30s, () => tab.count(css(".heart")) == 1)
+  as_she_chose = mind(tab)
+  expect as_she_chose[1].starts_with("Bruno ") and as_she_chose.size == 5
+  expect as_she_chose[4] == "She chose Bruno. Her daughter will like A3."
+
+  for label in ["Skip to dawn", "Ivy"] { tab.click(label) }
+  expect mind(tab) == as_she_chose
+}
+
+test "a daughter's mind names her parents, and one who hears nobody says so" {
+  upstream = [Point { x: 120, y: 260 }, Point { x: 170, y: 400 }, Point { x: 220, y: 300 }]
+  var six: [Profile; 6] = daughters.first_six
+  six[1] = Profile {
+    name: "Lark",
+    favorite: 9,
+    parents: daughters.Parents { mother: "Wren", father: "Bruno" },
+  }
+
+  start = Checkpoint {
+    opening: :spring(frogs_of([20])),
+    layout: Scenery { stones: upstream },
+    females: six,
+  }
+
+  tab = open_saved(json.encode(start))
+  click_all(tab, "Begin the chorus, Skip to dawn, Lark")
+  expect mind(tab) == ["Lark, daughter of Wren and Bruno, likes E4 best.", "She hears nobody."]
+  expect tab.texts(tonight)[1] == "Lark E4 listening"
+}
+
+test "her mind says who was sung over, and who was puffed" {
+  set_time_limit(120s)
+  tab = open_saved(json.encode(Checkpoint { opening: :spring(frogs_of([88, 88], is_bold: true)) }))
+  wait(8s)
+  click_all(tab, "Begin the chorus, Ivy")
+  wait(11s)
+  expect tab.texts(css(".mind li"))
+    == ["Frog 0 68% sung over, puffed", "Frog 1 32% sung over, puffed"]
+}
+
+test "a female can be picked in the pond or the list by keys, in place of a male" {
+  tab = open_pond()
+  click_all(tab, "Begin the chorus, Skip to dawn, Gus")
+  tab.press_in(each("Female Wren", "Wren"), each("enter", "space"))
+  expect mind(tab)[0] == "Wren likes D5 best." and tab.texts(css(".name.selected")) == ["Wren"]
+  expect tab.count(css(".earshot")) == 0
+
+  tab.click("Gus")
+  expect mind(tab).is_empty() and tab.texts(css(".name.selected")) == ["Gus"]
+}
+
+fn press_pond(tab: BrowserTab, x: F64, y: F64) {
+  tab.point_at(water, x, y)
+  tab.pointer_down()
+  tab.pointer_up()
+}
+
+test "a press on a female shows her mind, unless a male, reeds or a stone is there too" {
+  set_time_limit(120s)
+  tab = open_pond()
+  click_all(tab, "Begin the chorus, Skip to dawn")
+  wait(1s)
+
+  // Ivy is at (728, 326), beside Bruno, whose foot is within her ring.
+  press_pond(tab, 728.0, 326.0)
+  expect mind(tab)[0] == "Ivy likes A3 best."
+  expect tab.attribute("Listen from lily pad 7", "aria-pressed") == "true"
+  press_pond(tab, 699.0, 316.0)
+  expect tab.texts(css(".name.selected")) == ["Bruno"]
+
+  (label, start) = each(("Reeds 5", (695.0, 510.0)), ("Stone 3", (775.0, 205.0)))
+  drag_on_pond(tab, start, (740.0, 326.0))
+  expect tab.attribute(label, "transform") == "translate(740 326)"
+  drag_on_pond(tab, (728.0, 340.0), (408.0, 274.0))
+  expect tab.attribute(label, "transform") == "translate(420 260)" and mind(tab).is_empty()
+}
+
+// Gives every tab the same seed.
+data SameLuck {}
+
+SameLuck is Random {
+  fn below(self, _n: Int) -> Int { 0 }
+  fn bytes(self, n: Int) -> List<u8> { List.filled(n, u8(7)) }
+}
+
+test "looking at the females changes nothing in the night" with Random = SameLuck {} {
+  set_time_limit(120s)
+  (watched, ignored) = (open_tab("/"), open_tab("/", browser: "another"))
+  for tab in [watched, ignored] { tab.set_frame_rate(10) }
+  for tab in [watched, ignored] { tab.click("Begin the chorus") }
+  wait(9s)
+  click_all(watched, "Ivy, Wren")
+  watched.press_in("Female Ivy", "enter")
+  wait(2s)
+  for tab in [watched, ignored] { tab.click("Skip to dawn") }
+  expect watched.screen() == ignored.screen()
 }

@@ -10,7 +10,7 @@ import ../state/game
 import ../state/selection
 import ./cells { Gauge, NameCell, NoteCell }
 import ./controls { Controls }
-import ./females { NextSpring, Tonight }
+import ./females { Mind, NextSpring, Tonight }
 
 pub view NightPanel(evening: Night) {
   live title = match evening.hour {
@@ -27,6 +27,8 @@ pub view NightPanel(evening: Night) {
   >
     if evening.chorus.males.first_where(male => selection.id == male.frog.id) is some(male) {
       <Portrait evening={evening} male={male}/>
+    } else if selection.female is some(number) {
+      <Mind evening={evening} number={number}/>
     } else {
       <Advice evening={evening}/>
     }
@@ -56,16 +58,18 @@ view Advice(evening: Night) {
       <p>
         "Press a "
         <b>"lily pad"</b>
-        " to listen from it, or a "
-        <b>"frog"</b>
-        " to see his rivals. Drag "
+        " to listen from it, a "
+        <b>"male"</b>
+        " to see his rivals, or a "
+        <b>"female"</b>
+        " to read her mind. Drag "
         <b>"reeds"</b>
         " to muffle a voice, or a "
         <b>"stone"</b>
         " to carry its singer."
       </p>
       <p class="muted">
-        "Females come from downstream. They like a clear call, and most like a deep one."
+        "Females come from downstream. They like a clear call, close to their favorite note."
       </p>
     }
     :dawn => <Verdict evening={evening}/>
@@ -142,7 +146,11 @@ view Roster(evening: Night) {
   >
     view cell(row, field) {
       match field {
-        "name" => <NameCell id={row.id} name={row.name}/>
+        "name" => <NameCell
+          name={row.name}
+          is_followed={selection.id == row.id}
+          on.follow={selection.select(row.id)}
+        />
         "note" => <NoteCell note={row.note}/>
         "energy" => <Gauge percent={row.energy}/>
         "mates" => <span class="hearts" role="img" aria-label="{row.mates}">

@@ -115,7 +115,11 @@ view Roster(brood: Nursery) {
   <data_table.Table table={@table} label="The tadpoles" class="roster" cards={false}>
     view cell(row, field) {
       match field {
-        "name" => <NameCell id={row.id} name={row.name}/>
+        "name" => <NameCell
+          name={row.name}
+          is_followed={selection.id == row.id}
+          on.follow={selection.select(row.id)}
+        />
         "note" => <NoteCell note={row.note}/>
         "grown" => <Gauge percent={row.grown}/>
         "outlook" => <span

@@ -5,8 +5,12 @@
 .heart { fill: #ff8fb1; stroke: #fff; animation: spread 0.5s; }
 .crown { fill: #ffd75e; stroke: #a87716; stroke-linejoin: round; }
 
-.singer { cursor: pointer; }
-.hopping, .visitor { transition: translate var(--beat) linear; }
+.singer, .her-button { cursor: pointer; }
+.her-button { fill: transparent; stroke-width: 2; outline: none; }
+.her-button[aria-pressed="true"] { stroke: #ffe9a8; }
+.her-button:focus-visible { stroke: white; stroke-width: 4; }
+.visitor .name:not(.selected) { fill: #ffd2b0; font-style: italic; }
+.hopping, .visitor, .her-button { transition: translate var(--beat) linear; }
 .hopping .body { animation: hop var(--beat) ease-out infinite alternate; }
 .snore { fill: #dfe8ff; font: italic 16px var(--font-heading); }
 

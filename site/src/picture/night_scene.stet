@@ -30,6 +30,25 @@ pub view NightWater(night: Night) {
   </g>
 }
 
+// Where the females can be pressed. This lies under the stones, the reeds and the males, so that
+// she never takes a press from one of those, though she's drawn over some.
+pub view FemaleButtons(night: Night) {
+  for female in night.females {
+    <circle
+      class="her-button"
+      r="32"
+      style.translate="{female.swimmer.place.x}px {female.swimmer.place.y}px"
+      role="button"
+      tabindex="0"
+      aria-label="Female {female.profile.name}"
+      aria-pressed={selection.female == female.number}
+      on.pointerdown={selection.select_female(female.number)}
+      on.keydown.enter={selection.select_female(female.number)}
+      on.keydown.space.prevent={selection.select_female(female.number)}
+    />
+  }
+}
+
 // The males are drawn last, and the smallest last of all, so that nothing bigger hides a caller.
 pub view NightLife(night: Night) {
   <g class="scenery-only">
@@ -84,6 +103,9 @@ view Visitor(female: Female) {
     if female.interest is :chose(_) {
       <path class="heart" d="M 0 -16 c -15 -10 -7 -21 0 -13 c 7 -8 15 3 0 13"/>
     }
+    <text class="name" class.selected={selection.female == female.number} y="32">
+      {female.profile.name}
+    </text>
   </g>
 }
 

@@ -8,7 +8,7 @@ import ../state/hand { Handle }
 import ../state/listener
 import ../state/selection
 import ./backdrop { Backdrop }
-import ./night_scene { NightLife, NightWater }
+import ./night_scene { FemaleButtons, NightLife, NightWater }
 import ./props { LilyPad, Reeds, Stone }
 import ./shapes { translate }
 import ./summer_scene { SummerScene }
@@ -53,6 +53,7 @@ view SpringScene(evening: Night) {
   />
   <NightWater night={evening}/>
   for number in 0..pad_count { <ListeningPad number={number}/> }
+  <FemaleButtons night={evening}/>
   <StonesAndReeds/>
   <NightLife night={evening}/>
 }

@@ -64,7 +64,11 @@ pub var progress = Progress.ready
 pub var layout: Scenery = @latest.layout
 
 // Next spring's females, once they're settled. With no males, that's a beat after dawn breaks.
-pub live coming: Six? = if @season is :summer(_) or @progress == :over { @latest.females } else { none }
+pub live coming: Six? = if @season is :summer(_) or @progress == :over {
+  @latest.females
+} else {
+  none
+}
 
 var rng = random.new(Random.below(1_000_000_000))
 
