@@ -48,7 +48,7 @@ html, body { background: #09131a; }
 
 /* The drawings shrink on a phone, so their words have to start out larger. */
 @media (max-width: 36rem), (max-width: 56rem) and (orientation: landscape) {
-  .name, .name.selected, .strip text { font-size: 21px; }
+  .name, .name.selected, .strip > svg[viewBox] text { font-size: 21px; }
 }
 
 @media (prefers-reduced-motion: reduce) {

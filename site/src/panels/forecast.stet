@@ -1,17 +1,18 @@
-// A keyboard with each of the brood stacked over the note that his size would give him today.
+// A keyboard with each of the brood stacked over the note that he's heading for.
 import ../picture/shapes { hue_of }
 import ../rules/nursery { Nursery }
 import ../rules/tadpole { Tadpole }
-import ../rules/voice { Note, Voice, highest_note }
+import ../rules/voice { Millimeters, Note, Voice, highest_note }
 import ../state/selection
 
-const key_width = 52
+// Places across are percentages and all else is in pixels, so that nothing shrinks on a phone.
+const key_width = 100.0 / F64(highest_note)
 
-fn x_of(note: Note) -> Int { note * key_width - 24 }
+fn x_of(note: Note) -> F64 { (F64(note) - 0.5) * key_width }
 
-fn summary(singers: [Tadpole]) -> Text {
+fn summary(sizes: [Millimeters]) -> Text {
   parts = Voice.all.filter_map(kind => {
-    count = singers.count(young => voice.voice_of(young.size()) == kind)
+    count = sizes.count(size => voice.voice_of(size) == kind)
     if count > 0 { count.with_noun(kind.singer, "{kind.singer}s") } else { none }
   })
 
@@ -19,34 +20,62 @@ fn summary(singers: [Tadpole]) -> Text {
 }
 
 pub view Forecast(brood: Nursery) {
-  live singers = brood.tadpoles.filter(young => young.is_frog() or not brood.is_over())
+  live sizes = brood.tadpoles.filter_map(young => brood.forecast(young))
+  live notes = brood.tadpoles.map(young => brood.forecast_note(young))
+  live late = brood.tadpoles.filter(young => brood.forecast(young) is none)
 
   <figure class="strip">
     <figcaption>
-      <span class="summary">"Next spring, at today's sizes: {summary(@singers)}."</span>
+      <span class="summary">"Next spring, if they're left alone: {summary(@sizes)}."</span>
       <span class="wide-only">"Males within two keys of each other are rivals"</span>
     </figcaption>
-    <svg viewBox="0 0 940 124" role="img" aria-label="The notes that the brood would sing">
+    <svg height="104" role="img" aria-label="The notes that the brood is heading for">
       for note in 1..=highest_note {
-        <g transform="translate({x_of(note)} 98)" style.--hue={hue_of(note)}>
-          <rect class="key" x="-24" width="48" height="24" rx="5"/>
+        <g style.translate="{x_of(note)}% 80px" style.--hue={hue_of(note)}>
+          <rect
+            class="key"
+            x="{-0.46 * key_width}%"
+            width="{0.92 * key_width}%"
+            height="24"
+            rx="4"
+          />
           <text y="17">{voice.note_name(note)}</text>
         </g>
       }
-      for young in @singers key young.id {
-        unison = @singers.filter(other => other.note() == young.note())
-        height = unison.count(other => other.id < young.id) * min(19, 84 / unison.size)
-        <circle
-          class="bead"
-          class.grown={young.is_frog()}
-          class.followed={selection.id == young.id}
-          r="8"
-          style.translate="{x_of(young.note())}px {87 - height}px"
-          style.--hue={hue_of(young.note())}
-        >
-          <title>{young.egg.name}</title>
-        </circle>
+      for young in brood.tadpoles key young.id {
+        note = @notes[young.id] else continue
+        spacing = min(17, 66 / @notes.count(other => other == note))
+        <Bead
+          young={young}
+          note={note}
+          height={spacing * @notes[..young.id].count(other => other == note)}
+        />
       }
     </svg>
+    if not @late.is_empty() { <Latecomers late={@late} are_lost={brood.is_over()}/> }
   </figure>
+}
+
+view Bead(young: Tadpole, note: Note, height: Int) {
+  <circle
+    class="bead"
+    class.grown={young.is_frog()}
+    class.followed={selection.id == young.id}
+    r="7"
+    style.translate="{x_of(note)}% {70 - height}px"
+    style.--hue={hue_of(note)}
+  >
+    <title>"{young.egg.name}, {voice.note_name(note)}"</title>
+  </circle>
+}
+
+view Latecomers(late: [Tadpole], are_lost: Bool) {
+  <p class="late">
+    <span>
+      if are_lost { "Lost to the frost:" } else { "The frost would catch:" }
+    </span>
+    for young in late key young.id {
+      <span class="stray" class.followed={selection.id == young.id}>{young.egg.name}</span>
+    }
+  </p>
 }

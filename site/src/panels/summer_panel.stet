@@ -93,7 +93,7 @@ fn outlook(brood: Nursery, young: Tadpole) -> Text {
   if brood.is_late(young) { "late" } else { "on time" }
 }
 
-data Row { id: Int, name: Text, size: Int, note: Note, grown: Int, outlook: Text }
+data Row { id: Int, name: Text, size: Int, note: Note?, grown: Int, outlook: Text }
 Row is fields.Fields
 
 view Roster(brood: Nursery) {
@@ -101,7 +101,7 @@ view Roster(brood: Nursery) {
     id: young.id,
     name: young.egg.name,
     size: young.size(),
-    note: young.note(),
+    note: brood.forecast_note(young),
     grown: young.percent_mature(),
     outlook: outlook(brood, young),
   })
@@ -120,7 +120,11 @@ view Roster(brood: Nursery) {
           is_followed={selection.id == row.id}
           on.follow={selection.select(row.id)}
         />
-        "note" => <NoteCell note={row.note}/>
+        "note" => if row.note is some(note) {
+          <NoteCell note={note}/>
+        } else {
+          <span class="muted">"none"</span>
+        }
         "grown" => <Gauge percent={row.grown}/>
         "outlook" => <span
           class={if brood.is_late(brood.tadpoles[row.id]) { "warning" } else { "muted" }}

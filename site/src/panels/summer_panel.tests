@@ -81,23 +81,24 @@ test "food goes only on water and only from the pouch, and dragging a tadpole dr
   expect tab.count(css(".pouch .full")) == 1
 }
 
-test "the table and the keyboard follow each tadpole's growth" {
+test "the table follows each tadpole's growth, and one who's late has no note" {
   set_time_limit(120s)
   tab = open_summer()
-  expect tab.texts(rows).count(row => row.ends_with(" 20 D6 0% on time")) == 12
-  expect tab.texts(css(".summary")) == ["Next spring, at today's sizes: 12 peepers."]
+  for i, note in ["C6", "C6", "C6", "C6", "A5", "A5", "A5", "G5", "G5", "E5", "D5", "D5"] {
+    expect tab.texts(rows)[i].ends_with(" 20 {note} 0% on time")
+  }
+
   name = sink_first(tab)
-  expect tab.texts(rows)[0] == "{name} 20 D6 0% late"
+  expect tab.texts(rows)[0] == "{name} 20 none 0% late"
   expect tab.has_text(css(".portrait"), "in the cold deep, and needs food or warmer water")
 
   // Unfed in the deepest water, he gains 0.08 mm and 0.24% in each beat. This is 106 of them.
   tab.click("Start the summer")
   wait(17s)
-  expect tab.texts(rows)[0] == "{name} 28 A5 25% late"
-  expect tab.attribute(css(".bead.followed"), "style")?.contains("808px") == true
-  expect tab.texts(css(`g[transform="translate(808 98)"] text`)) == ["A5"]
+  expect tab.texts(rows)[0] == "{name} 28 none 25% late"
 
   tab.click("Skip to autumn")
-  expect tab.texts(rows)[0] == "{name} 48 A4 86% lost"
+  expect tab.texts(rows)[0] == "{name} 48 none 86% lost"
   expect tab.count(css(".bead")) == 11 and tab.count(css(".bead.grown")) == 11
+  expect tab.texts(css(".late span")) == ["Lost to the frost:", name]
 }

@@ -5,6 +5,7 @@ import ./frog { Day, Frog, summer_days }
 import ./point { Point, Swimmer }
 import ./pond
 import ./tadpole { Egg, Tadpole, has_grown }
+import ./voice { Millimeters, Note }
 
 const beats_per_day = 4
 const summer_beats = summer_days * beats_per_day
@@ -55,6 +56,17 @@ pub fn Nursery.is_over(self) -> Bool {
 // Whether the frost would catch him, if he were left where he is and not fed.
 pub fn Nursery.is_late(self, tadpole: Tadpole) -> Bool {
   @beat + tadpole.beats_to_go() > summer_beats
+}
+
+// The size of frog that he's heading for, if he stays at his home and takes no more bites. It's
+// none if the frost would come first.
+pub fn Nursery.forecast(self, tadpole: Tadpole) -> Millimeters? {
+  if tadpole.is_frog() { return tadpole.size() }
+  if @is_late(tadpole) { none } else { tadpole.size_to_be() }
+}
+
+pub fn Nursery.forecast_note(self, tadpole: Tadpole) -> Note? {
+  voice.natural_note(try @forecast(tadpole))
 }
 
 // Next year's males. Those that are still tadpoles at the frost aren't among them.

@@ -1,3 +1,5 @@
+import ./lineage
+
 const shallows = Point { x: 100, y: 305 }
 const middle = Point { x: 280, y: 305 }
 
@@ -87,4 +89,50 @@ test "one who has just eaten enough to beat the frost isn't warned" {
 
   while not nursery.is_over() { _ = nursery.step(edit rng) }
   expect nursery.frogs().size == 1 and not is_warned
+}
+
+fn notes(nursery: Nursery) -> List<Text> {
+  nursery.tadpoles.map(young => nursery.forecast_note(young).map(voice.note_name) else "none")
+}
+
+test "an untouched summer has the same forecast on every day" {
+  var rng = random.new(1), nursery = Nursery(lineage.spawn([], edit rng))
+  for _ in 0..=summer_beats {
+    expect notes(nursery).sorted().join(" ") == "A5 A5 A5 C6 C6 C6 C6 D5 D5 E5 G5 G5"
+    _ = nursery.step(edit rng)
+  }
+}
+
+test "the forecast follows a move at once, and one bite in the first month, and then comes true" {
+  var nursery = brood_at([Point { x: 575, y: 305 }]), rng = random.new(1)
+  expect notes(nursery) == ["none"]
+  nursery.carry(0, Point { x: 400, y: 305 })
+  expect notes(nursery) == ["D5"]
+
+  for _ in 0..each(0, 57, 119) { _ = nursery.step(edit rng) }
+  nursery.feed(nursery.tadpoles[0].swimmer.place)
+  expect notes(nursery) == ["D5"] and nursery.step(edit rng).size == 1
+  expect notes(nursery) == ["C5"]
+
+  nursery.food.clear()
+  while not nursery.is_over() { _ = nursery.step(edit rng) }
+  expect nursery.frogs() is [Frog { size: 47, emerged_on: 75, .. }]
+}
+
+test "after any care, each who's left alone becomes the frog forecast, or is lost as forecast" (
+  care: List<Care>,
+) {
+  var nursery = brood_at([shallows, middle, pond.deepest]), rng = random.new(1)
+  for act in care {
+    match act {
+      :carry(id, to) => nursery.carry(id, to)
+      :feed(place) => nursery.feed(place) catch _ { continue }
+      :leave(beats) => for _ in 0..beats / 4 { _ = nursery.step(edit rng) }
+    }
+  }
+
+  forecasts = nursery.tadpoles.map(young => nursery.forecast(young))
+  nursery.food.clear()
+  while not nursery.is_over() { _ = nursery.step(edit rng) }
+  expect nursery.tadpoles.map(young => young.frog()?.size) == forecasts
 }

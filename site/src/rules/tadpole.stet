@@ -79,6 +79,14 @@ pub fn Tadpole.beats_to_go(self) -> Int {
   @belly + (left - @belly * fed).ceil_div(unfed)
 }
 
+// How big he'd be by then.
+pub fn Tadpole.size_to_be(self) -> Millimeters {
+  (depth, beats) = (pond.depth_at(@home), @beats_to_go())
+  fed_beats = min(@belly, beats)
+  to_come = fed_beats * growth_rate(depth, true) + (beats - fed_beats) * growth_rate(depth, false)
+  20 + min(most_growth, @growth + to_come) / 1000
+}
+
 // One beat of growth in water of this depth.
 pub fn Tadpole.grow(edit self, depth: Depth, today: Day) {
   claim @id == old @id and @size() >= old @size()
@@ -98,17 +106,28 @@ pub fn Tadpole.grow(edit self, depth: Depth, today: Day) {
 
 pub fn Tadpole.eat(edit self) { @belly += beats_per_bite }
 
-test "left alone, he becomes a frog just when that was forecast" (
+test "left alone, he becomes a frog just when that was forecast, and of just that size" (
   home: Point,
+  growth: Growth,
   maturity: Maturity,
   belly: u8,
 ) {
   egg = Egg { name: "Pip", traits: Traits {} }
-  var young = Tadpole { id: 0, egg, swimmer: Swimmer { place: home }, home, maturity, belly }
+  var young = Tadpole {
+    id: 0,
+    egg,
+    swimmer: Swimmer { place: home },
+    home,
+    growth,
+    maturity,
+    belly,
+  }
+
+  forecast = young.size_to_be()
   for _ in 0..young.beats_to_go() {
     expect not young.is_frog()
     young.grow(pond.depth_at(home), 0)
   }
 
-  expect young.maturity == full_maturity
+  expect young.maturity == full_maturity and young.size() == forecast
 }
