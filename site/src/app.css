@@ -1,7 +1,7 @@
 /* The pond is as wide as it can be while it and the strip below it still fit the window's height.
    In a short window, only the pond has to. */
 main {
-  --pond-width: max(min(36rem, (100dvh - 4rem) * 1.6), (100dvh - 14rem) * 1.6);
+  --pond-width: max(min(36rem, (100dvh - 4rem) * 1.6), (100dvh - 17rem) * 1.6);
 
   display: grid;
   grid-template-columns: minmax(0, var(--pond-width)) 22.5rem;

@@ -28,7 +28,7 @@ view Page() {
       <Stage/>
       match game.season {
         :spring(evening) => <Score chorus={evening.chorus}/>
-        :summer(brood) => <Forecast brood={brood}/>
+        :summer(brood) => if game.coming is some(six) { <Forecast brood={brood} females={six}/> }
       }
     </div>
     <aside>

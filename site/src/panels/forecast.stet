@@ -1,5 +1,7 @@
-// A keyboard with each of the brood stacked over the note that he's heading for.
+// A keyboard with each of the brood stacked over the note that he's heading for, and each of next
+// spring's females marked under her favorite.
 import ../picture/shapes { hue_of }
+import ../rules/daughters { Profile, Six }
 import ../rules/nursery { Nursery }
 import ../rules/tadpole { Tadpole }
 import ../rules/voice { Millimeters, Note, Voice, highest_note }
@@ -19,21 +21,23 @@ fn summary(sizes: [Millimeters]) -> Text {
   if parts.is_empty() { "silence" } else { parts.join(", ") }
 }
 
-pub view Forecast(brood: Nursery) {
+pub view Forecast(brood: Nursery, females: Six) {
   live sizes = brood.tadpoles.filter_map(young => brood.forecast(young))
   live notes = brood.tadpoles.map(young => brood.forecast_note(young))
   live late = brood.tadpoles.filter(young => brood.forecast(young) is none)
+  live unmatched = females.filter(female => not @notes.has(female.favorite))
 
   <figure class="strip">
     <figcaption>
       <span class="summary">"Next spring, if they're left alone: {summary(@sizes)}."</span>
       <span class="wide-only">"Males within two keys of each other are rivals"</span>
     </figcaption>
-    <svg height="104" role="img" aria-label="The notes that the brood is heading for">
+    <svg height="105" role="img" aria-label="The notes that the brood is heading for">
       for note in 1..=highest_note {
         <g style.translate="{x_of(note)}% 80px" style.--hue={hue_of(note)}>
           <rect
             class="key"
+            class.wanted={females.any(female => female.favorite == note)}
             x="{-0.46 * key_width}%"
             width="{0.92 * key_width}%"
             height="24"
@@ -52,7 +56,21 @@ pub view Forecast(brood: Nursery) {
         />
       }
     </svg>
-    if not @late.is_empty() { <Latecomers late={@late} are_lost={brood.is_over()}/> }
+    <ul aria-label="The favorite notes of next spring's females">
+      for female in females key female.name {
+        <Wish female={female} is_unmatched={@unmatched.has(female)}/>
+      }
+    </ul>
+    <div class="remarks">
+      <p class="outlook">
+        if @unmatched.is_empty() {
+          "Each female has somebody heading for her note."
+        } else {
+          "△ Nobody is heading for her note: {@unmatched.map(female => female.name).join(", ")}."
+        }
+      </p>
+      if not @late.is_empty() { <Latecomers late={@late} are_lost={brood.is_over()}/> }
+    </div>
   </figure>
 }
 
@@ -67,6 +85,22 @@ view Bead(young: Tadpole, note: Note, height: Int) {
   >
     <title>"{young.egg.name}, {voice.note_name(note)}"</title>
   </circle>
+}
+
+// Near the top of the keyboard there's no room to the right of her mark, so her name goes to its
+// left.
+view Wish(female: Profile, is_unmatched: Bool) {
+  <li
+    class="wish"
+    class.unmatched={is_unmatched}
+    class.leftward={female.favorite > highest_note - 3}
+    style.--key={female.favorite}
+  >
+    <span class="pointer" role="img" aria-label={voice.note_name(female.favorite)}>
+      if is_unmatched { "△" } else { "▲" }
+    </span>
+    <span class="whose">{female.name}</span>
+  </li>
 }
 
 view Latecomers(late: [Tadpole], are_lost: Bool) {

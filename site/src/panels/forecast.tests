@@ -1,5 +1,9 @@
+import json
+import random
 import test_tabs { BrowserTab, css, wait }
-import ../helpers { SilentSpeaker, drag_on_pond, open_summer, rows }
+import ../helpers { SilentSpeaker, coming, drag_on_pond, open_saved, open_summer, rows }
+import ../rules/checkpoint { Checkpoint }
+import ../rules/lineage
 import ../sound/speaker { Speaker }
 
 with test_tabs, Speaker = SilentSpeaker {}
@@ -57,4 +61,74 @@ test "a bead follows a move at once, before the start or in a pause, and then a 
   tab.click(css(".primary"))
   wait(1s)
   expect key_at(tab, ".bead.followed") == "C5"
+}
+
+// Each female's name, and the key that her mark points to.
+fn wishes(tab: BrowserTab) -> List<Text> {
+  names = tab.texts(css(".whose"))
+  List.filled_by(names.size, i => "{names[i]} {key_at(tab, ".wish:nth-child({i + 1}) .pointer")}")
+}
+
+fn summer_for(females: Six) -> BrowserTab {
+  var rng = random.new(1)
+  open_saved(json.encode(Checkpoint { opening: :summer(lineage.spawn([], edit rng)), females }))
+}
+
+test "the keyboard marks each favorite by name, and shows who has nobody heading for hers" {
+  set_time_limit(120s)
+  tab = summer_for(daughters.first_six)
+  expect wishes(tab) == ["Ivy A3", "Wren D5", "Hazel C3", "Fern A4", "Iris G3", "Poppy A5"]
+  expect tab.texts(css(".unmatched .whose")) == ["Ivy", "Hazel", "Fern", "Iris"]
+  expect tab.texts(css(".outlook")) == ["△ Nobody is heading for her note: Ivy, Hazel, Fern, Iris."]
+
+  // One whom the frost would catch at 48 mm doesn't count for Fern, and those who have grown do
+  // count.
+  drag_on_pond(tab, (135.0, 305.0), (575.0, 305.0))
+  for label in ["Start the summer", "Skip to autumn"] { tab.click(label) }
+  expect tab.texts(css(".unmatched .whose")) == ["Ivy", "Hazel", "Fern", "Iris"]
+}
+
+test "after a night, the marks are those of the six who were shown at dawn" {
+  set_time_limit(120s)
+  tab = open_saved("\{}")
+  for label in ["Begin the chorus", "Skip to dawn"] { tab.click(label) }
+  settled = tab.texts(coming).map(row => row.words().list()[..2].join(" "))
+  tab.click("Raise the tadpoles")
+  expect wishes(tab) == settled and settled.size == 6
+}
+
+fn six_who_like(favorites: [voice.Key; 6]) -> Six {
+  var six: [Profile; 6] = daughters.first_six
+  for i, name in ["Willow", "Bryony", "Myrtle", "Dahlia", "Clover", "Zinnia"] {
+    six[i] = Profile { name, favorite: favorites[i] }
+  }
+
+  six
+}
+
+test "the keyboard says so when every female has somebody" {
+  tab = summer_for(six_who_like([13, 14, 15, 16, 17, 17]))
+  expect tab.texts(css(".outlook")) == ["Each female has somebody heading for her note."]
+  expect tab.count(css(".unmatched")) == 0
+}
+
+test "on a phone or a desk, the keys and marks are at full size, and no two overlap" {
+  set_time_limit(180s)
+  six = six_who_like(each([1, 1, 2, 3, 5, 9], [12, 14, 15, 16, 18, 18]))
+  tab = summer_for(six)
+  for width in [390, 1000, 1280] {
+    tab.resize(width, 800)
+    expect wishes(tab) == six.map(one => "{one.name} {voice.note_name(one.favorite)}")
+
+    strip = tab.bounding_box(css(".strip"))
+    boxes = (
+      tab.texts(css(".key + text")).map(label => css(".key + text", text: label))
+        + six.map(one => css(".whose", text: one.name))
+        + List.filled_by(6, i => css(".wish:nth-child({i + 1}) .pointer"))
+    ).map(target => tab.bounding_box(target))
+    for i, box in boxes {
+      expect box.height >= 12.0 and strip.x <= box.x and box.x + box.width <= strip.x + strip.width
+      expect not boxes[..i].any(other => other.overlaps(box))
+    }
+  }
 }
