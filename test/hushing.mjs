@@ -10,7 +10,7 @@ const pressing = (...labels) => async tab => {
 
 for (const [cause, interrupt] of Object.entries({
   "hiding the tab": tab => tab.hide(),
-  "the notebook": pressing("Notebook 0/7"),
+  "the notebook": pressing("Notebook 0/8"),
   "asking for a new pond": pressing("New pond"),
   "the next season": pressing("Skip to dawn", "Raise the tadpoles"),
   "Pause": pressing("Pause"),

@@ -1,5 +1,6 @@
 import ./daughters { Parents, first_six }
 import ./lineage
+import ./notebook
 import ./point { Point }
 import ./samples { frogs_of, whole_night }
 import ./voice { Millimeters, Note }
@@ -161,4 +162,26 @@ test "once she has chosen, reeds on her mate leave her ranking as it was" {
   for _ in 0..32 { _ = night.step(Scenery { reeds: [mate.place; 5] }, edit rng) }
   expect night.females[0].heard.all(made => made.caller != mate.number)
   expect night.females[0].ranking == ranking and ranking.size == 3
+}
+
+test "six who each choose a male born to their favorite are made for each other, puffed or not" {
+  // Each has a rival, and all are bold. Iris chooses the 72 mm male, the 68 mm one or nobody.
+  var night = Night(frogs_of([68, 40, 84, 48, 72, 28, 24, 80], is_bold: true), first_six)
+  var rng = random.new(1)
+  night.begin()
+  for _ in 0..40 { _ = night.step(Scenery {}, edit rng) }
+  expect night.chorus.males[..6].any(male => male.mood == :puffed)
+
+  iris: female.Interest = each(:chose(4), :chose(0), :approaching(4, 15), :listening)
+  for number, profile in first_six {
+    night.females.push(Female {
+      number,
+      profile,
+      interest: if number == 4 { iris } else { :chose(number) },
+    })
+  }
+
+  var book = notebook.Notebook {}
+  book.record(1, night)
+  expect book.feats.has(:matched) == (iris == :chose(4))
 }

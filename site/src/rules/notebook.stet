@@ -11,6 +11,7 @@ pub table Feat | title: Str             | challenge: Str {
   underdog     | "Small but mighty"     | "Help a peeper to win the night against a boomer."
   sweep        | "Heartthrob"           | "See one male win all six females."
   variety      | "Someone for everyone" | "See four different males win a mate."
+  matched      | "Made for each other"  | "See all six females choose a male whose natural note is their favorite."
 }
 
 fn is_achieved(feat: Feat, evening: Night) -> Bool {
@@ -25,6 +26,9 @@ fn is_achieved(feat: Feat, evening: Night) -> Bool {
     :underdog => evening.winner()?.frog.voice() == :peep and voices.has(:boom)
     :sweep => males.any(male => evening.mates_of(male) == female_count)
     :variety => males.count(male => evening.mates_of(male) > 0) >= 4
+    :matched => evening.females.count(
+      female => evening.mate_of(female.number)?.note() == female.profile.favorite
+    ) == female_count
   }
 }
 

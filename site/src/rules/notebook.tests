@@ -27,3 +27,9 @@ test "the feats that take some luck can be achieved, but aren't every night" {
   wild = List.filled_by(20, seed => whole_night([24, 30, 41, 44, 49, 68, 75], u8(seed)))
   expect 0 < wild.count(evening => is_achieved(:variety, evening)) < 20
 }
+
+test "a male on each favorite can earn \"Made for each other\", and a night with no males doesn't" {
+  nights = List.filled_by(8, seed => whole_night([68, 40, 84, 48, 72, 28], u8(seed)))
+  expect 0 < nights.count(evening => is_achieved(:matched, evening)) < 8
+  expect not is_achieved(:matched, whole_night([], 1))
+}

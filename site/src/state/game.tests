@@ -79,7 +79,7 @@ test "no call is heard while a dialog hides the frogs" {
   tab = open_pond()
   tab.click("Begin the chorus")
   wait(300ms)
-  tab.click(each("Notebook 0/7", "New pond"))
+  tab.click(each("Notebook 0/8", "New pond"))
   expect Speaker.hush.calls.size == 1
   wait(3s)
   expect Speaker.play.calls.size == 7
@@ -165,7 +165,7 @@ test "a save that's cut short has a notice until the chorus begins" {
 
 test "three stones on one spot are put back, with a notice, and the rest is kept" {
   tab = open_saved(json.encode(fourth_year(piled)))
-  expect tab.is_visible("Dusk, year 4") and tab.is_visible("Notebook 2/7")
+  expect tab.is_visible("Dusk, year 4") and tab.is_visible("Notebook 2/8")
   expect tab.texts(css(".singer .name")) == ["Frog 2", "Frog 1", "Frog 0"]
   expect_layout(tab, fourth_year(first_stones).layout)
   expect notices(tab) == [put_back]
@@ -246,4 +246,29 @@ test "stones are put back, with a notice, even where that can't be saved" {
   tab.visit("/")
   expect tab.is_visible("Dusk, year 4") and notices(tab) == [put_back]
   expect_layout(tab, fourth_year(first_stones).layout)
+}
+
+// As the page wrote it before the females had names, but with a shorter clutch.
+const old_summer = `{"year":4,"opening":{"summer":[`
+  + `{"name":"Lento","traits":{"hue":171,"is_bold":false},"father":"Burl"},`
+  + `{"name":"Hob","traits":{"hue":179,"is_bold":true},"father":"Burl"}]},`
+  + `"layout":{"stones":[{"x":420,"y":250},{"x":505,"y":520},{"x":775,"y":205}],`
+  + `"reeds":[{"x":125,"y":250},{"x":165,"y":425},{"x":420,"y":260},{"x":570,"y":105},{"x":695,"y":510}]},`
+  + `"book":{"feats":[["giant",2],["din",3]],"champions":[{"year":3,"name":"Burl","size":88,"mates":4}]}}`
+
+test "an older summer's save loses nothing, has no notice, and brings Ivy and the other five" {
+  tab = open_saved(old_summer)
+  expect tab.is_visible("Summer, year 4") and tab.is_visible("Notebook 2/8")
+  expect tab.texts(css(".wriggler .name")) == ["Lento", "Hob"] and notices(tab).is_empty()
+  six: List<Text> = ["Ivy", "Wren", "Hazel", "Fern", "Iris", "Poppy"]
+  expect tab.texts(css(".whose")) == six
+
+  for label in ["Start the summer", "Skip to autumn", "On to spring"] { tab.click(label) }
+  expect tab.is_visible("Dusk, year 5") and tab.texts(css(".tonight td button")) == six
+  expect_layout(
+    tab,
+    fourth_year([Point { x: 420, y: 250 }, first_stones[1], first_stones[2]]).layout,
+  )
+  tab.click("Notebook 2/8")
+  expect tab.texts(css(".champions li")) == ["Burl 88 mm, chosen by 4 females Year 3"]
 }
