@@ -46,9 +46,9 @@ html, body { background: #09131a; }
 .females th:nth-child(2) { width: 15%; }
 .females :is(td, th) { white-space: normal; }
 
-/* The drawings shrink on a phone, so their words have to start out larger. */
+/* The pond shrinks on a phone, so its words have to start out larger. */
 @media (max-width: 36rem), (max-width: 56rem) and (orientation: landscape) {
-  .name, .name.selected, .strip > svg[viewBox] text { font-size: 21px; }
+  .name, .name.selected { font-size: 21px; }
 }
 
 @media (prefers-reduced-motion: reduce) {

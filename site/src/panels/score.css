@@ -1,9 +1,11 @@
+/* The labels hang in the padding. */
+.score { padding-right: 1.7rem; overflow: visible; }
 .staff { stroke: #ffffff14; }
 .present { stroke: #ffe9a899; }
 .roll { transition: translate var(--beat) linear; }
 .mark { fill: hsl(var(--hue) 85% 68%); }
 .mark.clashing { fill: var(--clash); }
-.mark.followed { stroke: white; stroke-width: 2; }
+.mark.followed { stroke: white; stroke-width: 2; vector-effect: non-scaling-stroke; }
 
 .legend::before {
   content: "";

@@ -1,6 +1,14 @@
-import test_tabs { css, wait }
-import ../helpers { SilentSpeaker, open_pond }
+import json
+import random
+import test_tabs { BrowserTab, css, wait }
+import ../helpers { SilentSpeaker, open_pond, open_saved }
+import ../rules/checkpoint { Checkpoint }
+import ../rules/frog { Frog }
+import ../rules/samples { frogs_of }
 import ../sound/speaker { Speaker }
+import ../rules/night
+import ../rules/daughters
+import ../rules/scenery
 
 with test_tabs, Speaker = SilentSpeaker {}
 
@@ -13,9 +21,9 @@ test "the opening calls all clash, and then the males find their gaps" {
   expect tab.texts(css(".summary")) == ["You hear 7 of 7 males, and 0% of the calls are clear."]
   expect tab.count(css(".mark.clashing")) == 7
 
-  // Pip's peep is one beat of note 17, and Gus's boom is four of note 5.
-  expect tab.count(css(`.mark[x="0"][y="11"][width="12"]`)) == 1
-  expect tab.count(css(`.mark[x="0"][y="83"][width="54"]`)) == 1
+  // Pip's peep is one beat of tonight's highest note, and Gus's boom is four of its lowest.
+  expect tab.count(css(`.mark[x="0"][y="5"][width="12"]`)) == 1
+  expect tab.count(css(`.mark[x="0"][y="113"][width="54"]`)) == 1
 
   wait(30s)
   expect tab.texts(css(".summary")) == ["You hear 7 of 7 males, and 100% of the calls are clear."]
@@ -43,4 +51,57 @@ test "reeds in front of the player's pad take calls out of both the sound and th
   wait(300ms)
   expect Speaker.play.calls.map(played => played.args.mixed.sound) == [:call(:ribbit, 13, false)]
   expect tab.count(css(".mark")) == 1
+}
+
+fn opening_chord(frogs: [Frog]) -> BrowserTab {
+  tab = open_saved(json.encode(Checkpoint { opening: :spring(frogs) }))
+  wait(8s)
+  tab.click("Begin the chorus")
+  wait(300ms)
+  tab
+}
+
+fn marks_at(tab: BrowserTab, y: Int) -> Int { tab.count(css(".mark[y='{y - 3}']")) }
+
+test "a brood of peepers is spread over the score's height" {
+  tab = opening_chord(frogs_of([20, 24, 28, 32]))
+  expect tab.texts(css(".score text")) == ["G5", "A5", "C6", "D6"]
+  expect [8, 44, 80, 116].all(y => marks_at(tab, y) == 1)
+}
+
+test "a lone note is in the middle, unless he's bold and needs room to puff up" {
+  is_bold = each(false, true)
+  tab = opening_chord(frogs_of([90], is_bold: is_bold))
+  expect tab.texts(css(".score text")).join(" ") == (if is_bold { "G2 A2" } else { "A2" })
+  expect marks_at(tab, if is_bold { 8 } else { 62 }) == 1
+}
+
+type Brood = List<(voice.Millimeters, Bool)> where it.size <= 12
+
+test "in any chorus, each call is inside the score, and its labels have room" (brood: Brood) {
+  var frogs = frogs_of(brood.map(one => one.0)), rng = random.new(1)
+  for i, edit one in frogs { one.traits.is_bold = brood[i].1 }
+  var evening = night.Night(frogs, daughters.first_six)
+  compass = compass_of(evening.chorus)
+  evening.begin()
+  for _ in 0..100 {
+    for made in evening.step(scenery.Scenery {}, edit rng) {
+      expect 8 <= compass.y_of(made.note) <= 116
+    }
+  }
+
+  heights = compass.labeled().map(note => compass.y_of(note))
+  for i in 1..heights.size { expect heights[i - 1] - heights[i] >= 16 }
+}
+
+test "on a phone, the score keeps its height, and its labels their size" {
+  set_time_limit(120s)
+  tab = opening_chord(frogs_of([20, 90]))
+  tab.resize(390, 800)
+  (top, bottom) = (tab.bounding_box(css(".mark[y='5']")), tab.bounding_box(css(".mark[y='113']")))
+  expect (bottom.y - top.y).is_near(108.0, 0.5) and top.height >= 5.9 and top.width >= 4.0
+
+  label = tab.bounding_box(css(".score text", text: "A2"))
+  expect label.height >= 13.0 and label.x + label.width <= 382.0
+  expect (label.y + label.height / 2.0).is_near(bottom.y + 3.0, 2.0)
 }
