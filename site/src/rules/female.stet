@@ -49,11 +49,12 @@ fn Female.rate(self, male: Int, heard: [Heard]) -> Rating {
   }
 }
 
-// The three males who sound best to her, best first. A tie goes to the one that she heard first.
-fn Female.rank(self, heard: [Heard]) -> List<Rating> {
-  claim result.is_empty() == heard.is_empty()
-  claim every rated in result {
-    any one in heard { one.call.caller == rated.male }
+// Each male who's heard, once, in the order of their first calls.
+fn callers_in(heard: [Heard]) -> List<Int> {
+  claim result.all_distinct(male => male)
+  claim every one in heard { result.has(one.call.caller) }
+  claim every male in result {
+    any one in heard { one.call.caller == male }
   }
 
   var males = List<Int>()
@@ -61,9 +62,34 @@ fn Female.rank(self, heard: [Heard]) -> List<Rating> {
     if not males.has(one.call.caller) { males.push(one.call.caller) }
   }
 
-  males.sort_by(male => -@liking_for(male, heard))
-  males.truncate(3)
-  males.map(male => @rate(male, heard))
+  males
+}
+
+// The three males who sound best to her, best first. A tie goes to the one that she heard first.
+fn Female.rank(self, heard: [Heard]) -> List<Rating> {
+  claim result.is_empty() == heard.is_empty()
+  claim every rated in result {
+    any one in heard { one.call.caller == rated.male }
+  }
+
+  // Nobody's listed twice, or below a male that she likes less.
+  claim result.size <= 3
+  claim every later in 0..result.size {
+    every earlier in 0..later {
+      result[earlier].male != result[later].male
+        and @liking_for(result[earlier].male, heard) >= @liking_for(result[later].male, heard)
+    }
+  }
+
+  // A male that she hears is left out only for three that she likes as much or more.
+  claim every one in heard {
+    result.any(rated => rated.male == one.call.caller)
+      or (result.size == 3
+        and @liking_for(result[2].male, heard) >= @liking_for(one.call.caller, heard))
+  }
+
+  males = callers_in(heard).sorted_by(male => -@liking_for(male, heard))
+  males[..min(3, males.size)].map(male => @rate(male, heard))
 }
 
 // Each female stops on a different side of a male, so that they don't hide one another. If the bank
@@ -75,12 +101,32 @@ fn Female.spot_beside(self, male: Male) -> Point {
   if pond.afloat(near) == near { near } else { pond.afloat(male.place.along(side, -105.0)) }
 }
 
+pub spec fn Female.makes_for_her_first(self) -> Bool {
+  match @interest {
+    :listening => @ranking.is_empty()
+    :approaching(male, _) | :chose(male) => @ranking.size > 0 and @ranking[0].male == male
+  }
+}
+
 // `heard` has the calls that she remembers, as they sound from where she is now.
 pub fn Female.step(edit self, heard: [Heard], males: [Male]) {
   claim if old @interest is :chose(_) { self == old self }
   claim if @interest is :approaching(male, _) | :chose(male) {
     old @interest == :chose(male) or any one in heard { one.call.caller == male }
   }
+
+  // She goes by the ranking that she keeps, which is of just these calls.
+  claim if old @interest is not :chose(_) {
+    @ranking == (old self).rank(heard) and @makes_for_her_first()
+  }
+
+  claim if old @interest is not :chose(_) {
+    every rated in @ranking {
+      any one in heard { one.call.caller == rated.male }
+    }
+  }
+
+  claim @number == old @number and @profile == old @profile and @heard == old @heard
 
   if @interest is :chose(_) { return }
   @ranking = @rank(heard)

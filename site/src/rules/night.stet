@@ -29,16 +29,25 @@ pub type Night {
     }
   }
 
+  claim every female in @females { female.makes_for_her_first() }
+
+  // Those who come are those who were expected, in order.
+  claim @females.size <= female_count
+  claim every number, female in @females {
+    female.number == number and female.profile == @expected[number]
+  }
+
 pub fn Night.new(frogs: [Frog], expected: Six) -> Night {
   claim is_permutation(result.chorus.males.map(male => male.frog), frogs)
   claim result.chorus.calls.is_empty() and result.females.is_empty()
+  claim result.expected == expected
 
   Night { chorus: Chorus(frogs), expected }
 }
 
 // With no males there's nothing to stay up for.
 pub fn Night.begin(edit self) {
-  claim @chorus == old @chorus and @females == old @females
+  claim @chorus == old @chorus and @females == old @females and @expected == old @expected
 
   if @hour == :dusk {
     @hour = if @chorus.males.is_empty() { :dawn } else { :dark }
@@ -48,6 +57,7 @@ pub fn Night.begin(edit self) {
 pub fn Night.ride_stones(edit self, scenery: Scenery) {
   claim promises.is_only_moved(old @chorus, @chorus) and @females == old @females
   claim promises.stones_are_ridden(old @chorus, @chorus, scenery)
+  claim @expected == old @expected
 
   @chorus.ride_stones(scenery)
 }
@@ -102,6 +112,26 @@ pub fn Night.step(edit self, scenery: Scenery, edit rng: Rng) -> List<Call> {
     }
   }
 
+  // Until she has chosen, her ranking has only males whose calls she remembers and can still hear.
+  claim every number, listener in @females {
+    was = (old @females).get(number) else Female { number, profile: listener.profile }
+    if old @hour == :dark and was.interest is not :chose(_) {
+      every rated in listener.ranking {
+        any made in listener.heard {
+          made.caller == rated.male and made.is_audible(was.swimmer.place, scenery.reeds)
+        }
+      }
+    }
+  }
+
+  // Nobody is replaced or leaves, and nothing changes her choice or the ranking behind it.
+  claim @expected == old @expected and @females.size >= old @females.size
+  claim every number, was in old @females {
+    if was.interest is :chose(_) {
+      @females[number].interest == was.interest and @females[number].ranking == was.ranking
+    }
+  }
+
   @chorus.take_places(scenery, edit rng)
   if @hour != :dark { return [] }
 
@@ -135,6 +165,18 @@ pub fn Night.mate_of(self, number: Int) -> Frog? {
 pub fn Night.fathers(self) -> List<Frog> { @females.filter_map(female => @mate_of(female.number)) }
 
 pub fn Night.next_females(self, edit rng: Rng) -> Six {
+  // A place goes to a daughter just if the female in it has chosen, and she's of that pairing.
+  claim every number in 0..female_count {
+    next = result[number]
+    if @females.get(number) is some(mother) and mother.interest is :chose(male) {
+      father = @chorus.males[male].frog
+      next.parents == daughters.Parents { mother: mother.profile.name, father: father.name }
+        and next.favorite == mother.profile.daughters_favorite(father)
+    } else {
+      next.parents is none
+    }
+  }
+
   daughters.next_six(@expected, List.filled_by(female_count, number => @mate_of(number)), edit rng)
 }
 

@@ -4,7 +4,7 @@ import random { Rng }
 import ./frog { Day, Frog, summer_days }
 import ./point { Point, Swimmer }
 import ./pond
-import ./tadpole { Egg, Tadpole, has_grown }
+import ./tadpole { Egg, Tadpole, full_maturity, has_grown, stays_on_course }
 import ./voice { Millimeters, Note }
 
 const beats_per_day = 4
@@ -32,10 +32,11 @@ pub type Nursery {
   beat: SummerBeat = 0,
 }
   claim every number, tadpole in @tadpoles { tadpole.id == number }
+  claim every tadpole in @tadpoles { tadpole.is_frog() or tadpole.maturity < full_maturity }
 
 // The eggs hatch in a spiral down the slope, so even a neglected brood has some variety.
 fn hatchling(id: Int, egg: Egg) -> Tadpole {
-  claim result.id == id and not result.is_frog()
+  claim result.id == id and not result.is_frog() and result.maturity == 0
 
   home = pond.toward_shore(tau * (0.5 + 0.38 * F64(id)), 0.84 - 0.047 * F64(id))
   Tadpole { id, egg, swimmer: Swimmer { place: home, heading: id * 140 }, home }
@@ -61,6 +62,9 @@ pub fn Nursery.is_late(self, tadpole: Tadpole) -> Bool {
 // The size of frog that he's heading for, if he stays at his home and takes no more bites. It's
 // none if the frost would come first.
 pub fn Nursery.forecast(self, tadpole: Tadpole) -> Millimeters? {
+  // By the end of the summer, it's what he has become.
+  claim if @is_over() and @tadpoles.has(tadpole) { result == tadpole.frog()?.size }
+
   if tadpole.is_frog() { return tadpole.size() }
   if @is_late(tadpole) { none } else { tadpole.size_to_be() }
 }
@@ -96,6 +100,11 @@ pub fn Nursery.carry(edit self, id: Int, to: Point) {
   claim @tadpoles.size == old @tadpoles.size
   claim every number, before in old @tadpoles { @tadpoles[number].frog() == before.frog() }
 
+  // It changes nobody else's forecast.
+  claim every number, before in old @tadpoles {
+    number == id or @forecast(@tadpoles[number]) == (old self).forecast(before)
+  }
+
   if @is_over() or @tadpoles[id].is_frog() { return }
   edit tadpole = @tadpoles[id]
   tadpole.home = pond.afloat(to)
@@ -103,7 +112,7 @@ pub fn Nursery.carry(edit self, id: Int, to: Point) {
 }
 
 pub fn Nursery.feed(edit self, place: Point) {
-  claim @tadpoles == old @tadpoles
+  claim @tadpoles == old @tadpoles and @beat == old @beat
   claim if fails { identical(self, old self) } else { @pinches == old @pinches - 1 }
 
   if @is_over() { fail Refusal.frozen }
@@ -131,6 +140,16 @@ pub fn Nursery.step(edit self, edit rng: Rng) -> List<Tadpole> {
     }
   }
 
+  // His forecast stays the same unless he takes a bite, which he can't without food in the water.
+  claim every number, before in old @tadpoles {
+    after = @tadpoles[number]
+    if after.belly > before.belly {
+      not (old @food).is_empty()
+    } else {
+      @forecast(after) == (old self).forecast(before)
+    }
+  }
+
   var eaters = List<Tadpole>()
   is_growing = not @is_over()
   if is_growing {
@@ -147,6 +166,17 @@ pub fn Nursery.step(edit self, edit rng: Rng) -> List<Tadpole> {
       }
     }
 
+    invariant every number in 0..at {
+      (before, after) = ((old @tadpoles)[number], @tadpoles[number])
+      if after.belly > before.belly {
+        not (old @food).is_empty()
+      } else if not before.is_frog() and is_growing {
+        stays_on_course(before, after)
+      } else {
+        after == Tadpole { ..before, swimmer: after.swimmer }
+      }
+    }
+
     if swim(edit tadpole, edit @food, edit rng) { eaters.push(tadpole) }
     if is_growing { tadpole.grow(pond.depth_at(tadpole.home), today) }
   }
@@ -160,6 +190,9 @@ fn swim(edit tadpole: Tadpole, edit food: [Food], edit rng: Rng) -> Bool {
   claim tadpole.id == old tadpole.id and tadpole.frog() == old tadpole.frog()
   claim tadpole == Tadpole { ..old tadpole, swimmer: tadpole.swimmer, belly: tadpole.belly }
   claim if result { tadpole.belly > 1 } else { tadpole.belly == old tadpole.belly }
+  claim if result {
+    tadpole.belly > old tadpole.belly + 1 and not food.is_empty()
+  }
 
   if tadpole.is_frog() {
     tadpole.swimmer.swim(spot_on_bank(tadpole.id), 22)

@@ -73,6 +73,8 @@ pub spec fn has_grown(before: Tadpole, after: Tadpole, depth: Depth, is_fed: Boo
 
 // How long he'd take to become a frog if he stayed at home and had no more food.
 pub fn Tadpole.beats_to_go(self) -> Int {
+  claim result >= 0 and (result == 0) == (@maturity == full_maturity)
+
   (depth, left) = (pond.depth_at(@home), full_maturity - @maturity)
   (fed, unfed) = (maturing_rate(depth, true), maturing_rate(depth, false))
   if left <= @belly * fed { return left.ceil_div(fed) }
@@ -87,6 +89,14 @@ pub fn Tadpole.size_to_be(self) -> Millimeters {
   20 + min(most_growth, @growth + to_come) / 1000
 }
 
+// He's a beat nearer to the same size, and if he has become a frog, he has that size.
+pub spec fn stays_on_course(before: Tadpole, after: Tadpole) -> Bool {
+  after.beats_to_go() == before.beats_to_go() - 1
+    and after.size_to_be() == before.size_to_be()
+    and after.is_frog() == (after.beats_to_go() == 0)
+    and (not after.is_frog() or after.size() == before.size_to_be())
+}
+
 // One beat of growth in water of this depth.
 pub fn Tadpole.grow(edit self, depth: Depth, today: Day) {
   claim @id == old @id and @size() >= old @size()
@@ -94,6 +104,10 @@ pub fn Tadpole.grow(edit self, depth: Depth, today: Day) {
     self == old self
   } else {
     has_grown(old self, self, depth, old @belly > 0)
+  }
+
+  claim if not old @is_frog() and old @maturity < full_maturity and depth == pond.depth_at(@home) {
+    stays_on_course(old self, self)
   }
 
   if @is_frog() { return }
