@@ -19,6 +19,8 @@ pub type Season = spring(Night) | summer(Nursery)
 pub type Progress = ready | running | paused | over
 
 fn season_from(start: Checkpoint) -> Season {
+  claim if result is :spring(evening) { evening.expected == start.females }
+
   match start.opening {
     :spring(frogs) => :spring(Night(frogs, start.females))
     :summer(eggs) => :summer(Nursery(eggs))
