@@ -107,13 +107,35 @@ that another male has taken, whether he hears that male or not.
 - Only tested: that one summer's frogs are the next night's chorus, and that a call has its note's
   pitch, both in its samples and in the recording.
 
+**The females shown at dawn and in summer are just those who come next spring.**
+- Proved: a night brings only the females that its checkpoint has, in their order. A place goes to a
+  daughter just if the female in it has chosen. That daughter's parents are that female and her mate,
+  and her favorite is halfway between them, with a half step toward him.
+- Checked as a save is read: that there are six, each with her own name and a favorite on the keyboard.
+- Only tested: that all six arrive, that those settled at dawn are the ones saved and shown, and that
+  they last through reloads, skips, a second tab and a full disk. The names, the strangers' favorites
+  and opening older saves.
+
+**Her ranking is her real reason.**
+- Proved: she approaches or chooses only the first male in it, and it's empty just when she makes for
+  nobody. On each beat until she chooses, it has only males with a call that reached her as it began,
+  and would still. It's in order of her liking, lists nobody twice, and leaves out a male that she
+  hears only for three that she likes as much or more. Once she has chosen, it never changes.
+- Only tested: how much she likes each call, the shares, ties, who's marked as sung over or puffed, and
+  that she swims to the male that she approaches. That she pairs in the water, who gets a press, and
+  that looking changes nothing.
+
+**A tadpole who's left alone, and takes no more bites, becomes a frog with exactly the note forecast.**
+- Proved: the size that's forecast for him, or that the frost will catch him, stays the same through
+  each beat on which he takes no bite, and when food is dropped or another tadpole is moved. When the
+  summer is over, it's what he has become.
+- Only tested: that the beads, the summary and the table show that size's note, and which females
+  have nobody heading for theirs.
+
 It's also proved that on each beat a tadpole grows and matures at the rates for the depth at his home
 and the food in him, up to 90 mm. Deeper water never makes him mature faster or grow more slowly, and
-food makes him grow faster. How deep each place is, who gets a bite, the size that he ends up and the
-warning of frost are only tested.
-
-It's proved that a female approaches or chooses only a male whose call reached her as it began. Her
-tastes, the notebook, saving, dragging, the keys and the figures on the page are only tested.
+food makes him grow faster. How deep each place is and who gets a bite are only tested. So are the
+notebook, saving, dragging, the keys and the figures on the page.
 
 It's proved that putting a save's stones back changes nothing else in it. Which saves need that, and
 the notices, are only tested. Nobody has judged the sound by ear.
@@ -158,4 +180,6 @@ scripts in test/ are in JavaScript, since they record from inside the browser.
 
 The page uses Stet's look, data table, dialogs, toasts and icons. It leaves out extra/zoomable, since
 a drag on the pond has to move what's under it, and widgets/shortcuts, since every key acts on
-whatever has the focus. It has no tooltips, since the panel explains things to a finger too.
+whatever has the focus. It has no tooltips, since the panel explains things to a finger too. A
+female's ranking is a short list, and her marks on the keyboard are part of that drawing, so
+neither is a data table.
