@@ -18,6 +18,7 @@ A year is a night of about 80 seconds and a summer of up to a minute. Either can
 - **At night,** press a lily pad to listen from it, or a frog to see his earshot and his rivals. Drag
   reeds to muffle a voice. A stone makes its singer carry further, and he rides it when it's dragged.
   Dragging a frog who's in the reeds takes the clump off him, and leaves his stone where it is.
+  To move a male, press him, then a free lily pad, and then "Call him over".
   Six females come up the stream. They like a clear call, a loud one and a puffed one, and each has a
   name and a favorite note. Press one, in the pond or the list, to see whom she likes best and why.
 - **At dawn,** the males that they chose father the next twelve tadpoles. Each female who chose also
@@ -28,7 +29,22 @@ A year is a night of about 80 seconds and a summer of up to a minute. Either can
 - **The notebook** has eight things to try for, and each year's winner.
 - **With keys,** Tab reaches each pad, female, stone, clump and tadpole. The arrows move the last
   three, and Enter listens from a pad, shows a female's mind or feeds a tadpole. A stone jumps any pad
-  that's in its way.
+  that's in its way. A male is pressed by his name in the table.
+
+## Calling a male over
+
+- "Call him over" sends the pressed male to the pad that you're listening from as you press it. It's
+  there at dusk and in the night, but not at dawn, and it isn't saved.
+- He sets off on the next beat, at the usual pace, even if he's resting, puffed or has yet to choose a
+  spot. Until then, as in a pause, he stays as he was, and still rides his stone.
+- He begins no call on the way, spends nothing and doesn't give up the trip, whoever sang over him.
+  Only calling him elsewhere turns him. If dawn breaks first, he finishes the trip at dawn.
+- Once he has landed he's like any other male. A female who has chosen him stays put, and is still his.
+- The button is disabled while he's on that pad or on his way to it. So calling him in a pause can be
+  changed to another pad, but not taken back until he has set off.
+- **It's also disabled if another male has that pad,** or is on his way to it, and the panel says who.
+  The ticket doesn't ask for that, but two males can't share a perch, and a male isn't driven off his
+  by one that he may not hear. Call the other away first, which frees the pad at once, even in a pause.
 
 ## The females, and the forecast
 
