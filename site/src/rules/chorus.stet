@@ -7,7 +7,7 @@ import ./nursery
 import ./point { Point }
 import ./pond
 import ./promises
-import ./scenery { Perch, Scenery, perches }
+import ./scenery { PadNumber, Perch, Scenery, pads, perches }
 import ./voice { beats_per_bar }
 
 pub const remembered_beats = 4 * beats_per_bar
@@ -118,8 +118,23 @@ pub proof fn unheard_males_only_take_perches(
   )
 }
 
-// One more male chooses his first spot, and those who have one take a hop toward it. A male who has
-// left his perch doesn't queue for the next, or one that he can't hear could keep him waiting.
+// Why a male can't be called to a pad.
+pub type Obstacle = already_there | on_his_way | taken(by_male: Int)
+
+pub fn Chorus.obstacle(self, number: Int, pad: PadNumber) -> Obstacle? {
+  if @males[number].place == pads[pad] { return :already_there }
+  holder = try @males.find_where(male => male.destination() == :pad(pad))
+  if holder == number { :on_his_way } else { :taken(holder) }
+}
+
+// Calls a male over to a pad, unless there's an obstacle. He stays as he is until the next beat.
+pub fn Chorus.summon(edit self, number: Int, pad: PadNumber) {
+  if @obstacle(number, pad) is none { @males[number].summons = pad }
+}
+
+// Those who've been called over set off, one more male chooses his first spot, and those who have
+// one take a hop toward it. A male who has left his perch doesn't queue for the next, or one that
+// he can't hear could keep him waiting.
 pub fn Chorus.take_places(edit self, scenery: Scenery, edit rng: Rng) {
   claim promises.is_only_moved(old self, self)
 
@@ -140,6 +155,8 @@ pub fn Chorus.take_places(edit self, scenery: Scenery, edit rng: Rng) {
       }
     }
   }
+
+  for edit male in @males { (male.perch, male.summons) = (male.destination(), none) }
 
   newcomer = @males.find_where(male => male.perch is none and not male.has_left_perch())
   for number in 0..@males.size {

@@ -192,6 +192,34 @@ test "a mover counts a rival once, at the place where he last heard him" {
   expect rival_places(chorus.males[0], chorus.males, Scenery {}) == [Point { x: 700, y: 200 }]
 }
 
+test "a male who's called over mid-call doesn't give up the trip, however crowded he was" {
+  var leavers = 0
+  for seed in 0..100 {
+    // Between them, these rivals leave him no gap.
+    var chorus = after_opening([(49, :pad(8)), (44, :pad(11)), (44, :pad(10)), (44, :pad(6))], [])
+    chorus.males[0].heard = [
+      chorus.calls[1],
+      Call { ..chorus.calls[2], start: -5 },
+      Call { ..chorus.calls[3], start: -2 },
+    ]
+
+    var left_alone = copy chorus, rng = random.new(seed)
+    for _ in 0..2 { _ = left_alone.step([], edit rng) }
+    if left_alone.males[0].has_left_perch() { leavers += 1 }
+
+    chorus.summon(0, 0)
+    rng = random.new(seed)
+    for _ in 0..15 {
+      chorus.take_places(Scenery {}, edit rng)
+      _ = chorus.step([], edit rng)
+    }
+
+    expect chorus.males[0].clashes == 1 and chorus.males[0].place == pads[0]
+  }
+
+  expect leavers > 0
+}
+
 test "for his first perch, a male keeps away from those of his size that he sees, however far off" {
   var chorus = Chorus(frogs_of([80, 24, 80]))
   chorus.males[0].perch = :pad(12)

@@ -2,7 +2,7 @@
 import ./call { Call }
 import ./frog { Energy, Frog }
 import ./point { Point }
-import ./scenery { Perch }
+import ./scenery { PadNumber, Perch }
 import ./voice { Note, Voice, beats_per_bar }
 
 const recovery_per_beat = 6
@@ -17,7 +17,8 @@ pub type Whim = Int where 0 <= it < 10_000
 
 // He calls on the beat of his period that's numbered `cue`. Everyone begins on the same one.
 // `heard` has the calls of the last bar that reached him as they began, and `clashes` counts his
-// own that he heard a rival sing over.
+// own that he heard a rival sing over. `summons` is a pad that the player has called him to, and
+// that he'll set off for on the next beat.
 pub data Male {
   key number: Int,
   frog: Frog,
@@ -25,6 +26,7 @@ pub data Male {
   energy: Energy,
   perch: Perch? = none,
   is_seated: Bool = false,
+  summons: PadNumber? = none,
   mood: Mood = :calling,
   cue: Int = 0,
   last_call: Call? = none,
@@ -38,7 +40,12 @@ pub fn Male.note(self) -> Note {
   if @mood == :puffed { @frog.note() - 1 } else { @frog.note() }
 }
 
-// He gives up a perch only after calling from it, so one who hasn't called has yet to have any.
+// The perch that he's keeping or making for, once any summons is counted.
+pub fn Male.destination(self) -> Perch? {
+  if @summons is some(pad) { Perch.pad(pad) } else { @perch }
+}
+
+// He gives up a perch only as a call of his ends, so one who hasn't called has yet to have any.
 pub fn Male.has_left_perch(self) -> Bool { @perch is none and @last_call is not none }
 
 pub fn Male.call_at(self, start: Int) -> Call {
@@ -156,8 +163,10 @@ fn Male.answer(self, now: Int, rivals: [Call], whim: Whim) -> Answer {
   latest = call.latest_of_each(rivals.filter(other => other.start >= now - beats_per_bar))
   noise = List.filled_by(@frog.voice().period, cue => @noise_at(cue, latest))
 
-  // With no clear gap anywhere in the bar, he may give up this spot and look for another.
-  if not noise.has(0) and percent < 12 { :leave } else { :shift(quietest(noise, pick)) }
+  // With no clear gap anywhere in the bar, he may give up this spot and look for another. One who
+  // was called over while he sang has no spot to judge until he lands.
+  if @is_seated and not noise.has(0) and percent < 12 { return :leave }
+  :shift(quietest(noise, pick))
 }
 
 // For how many beats of a bar he'd be sung over if he took this cue, and his rivals kept theirs.

@@ -7,7 +7,7 @@ import ./female { Female }
 import ./frog { Frog }
 import ./male { Male }
 import ./promises
-import ./scenery { Scenery }
+import ./scenery { PadNumber, Scenery }
 import ./voice { beats_per_bar }
 
 pub const night_beats = 32 * beats_per_bar
@@ -60,6 +60,10 @@ pub fn Night.ride_stones(edit self, scenery: Scenery) {
   claim @expected == old @expected
 
   @chorus.ride_stones(scenery)
+}
+
+pub fn Night.summon(edit self, number: Int, pad: PadNumber) {
+  if @hour != :dawn { @chorus.summon(number, pad) }
 }
 
 // Lets a beat pass, and returns the calls that begin on it.
