@@ -8,6 +8,7 @@ import ../rules/night { Night, night_beats }
 import ../rules/voice { Note }
 import ../state/game
 import ../state/selection
+import ./call_over { CallOver }
 import ./cells { Gauge, NameCell, NoteCell }
 import ./controls { Controls }
 import ./females { Mind, NextSpring, Tonight }
@@ -25,13 +26,17 @@ pub view NightPanel(evening: Night) {
     percent_done={100 * evening.chorus.now / night_beats}
     labels={labels_for(evening)}
   >
-    if evening.chorus.males.first_where(male => selection.id == male.frog.id) is some(male) {
-      <Portrait evening={evening} male={male}/>
-    } else if selection.female is some(number) {
-      <Mind evening={evening} number={number}/>
-    } else {
-      <Advice evening={evening}/>
-    }
+    <div class="remarks">
+      if evening.chorus.males.first_where(male => selection.id == male.frog.id) is some(male) {
+        // The button comes first, so that it stays put as the words about him change.
+        if evening.hour != :dawn { <CallOver evening={evening} male={male}/> }
+        <Portrait evening={evening} male={male}/>
+      } else if selection.female is some(number) {
+        <Mind evening={evening} number={number}/>
+      } else {
+        <Advice evening={evening}/>
+      }
+    </div>
   </Controls>
   <Tonight evening={evening}/>
   if game.coming is some(six) { <NextSpring six={six}/> }
@@ -60,7 +65,7 @@ view Advice(evening: Night) {
         <b>"lily pad"</b>
         " to listen from it, a "
         <b>"male"</b>
-        " to see his rivals, or a "
+        " to see his rivals or call him over to your pad, or a "
         <b>"female"</b>
         " to read her mind. Drag "
         <b>"reeds"</b>

@@ -252,6 +252,11 @@ pub fn skip() {
   finish_season()
 }
 
+// Calls a male over to the pad that the player is listening from at this moment.
+pub fn call_over(number: Int) {
+  if edit @season is :spring(evening) { evening.summon(number, listener.pad) }
+}
+
 table excuse(refusal: Refusal) -> Str {
   :empty_pouch => "Your pouch is empty. It refills as the days pass."
   :dry_land    => "That's dry land. Drop food on the water."
