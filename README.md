@@ -39,6 +39,7 @@ A year is a night of about 80 seconds and a summer of up to a minute. Either can
   spot. Until then, as in a pause, he stays as he was, and still rides his stone.
 - He begins no call on the way, spends nothing and doesn't give up the trip, whoever sang over him.
   Only calling him elsewhere turns him. If dawn breaks first, he finishes the trip at dawn.
+- While the pressed male hops over a lily pad, a press on him there listens from that pad.
 - Once he has landed he's like any other male. A female who has chosen him stays put, and is still his.
 - The button is disabled while he's on that pad or on his way to it. So calling him in a pause can be
   changed to another pad, but not taken back until he has set off.

@@ -1,6 +1,6 @@
 import json
 import test_tabs { BrowserTab, becomes_true, css, open_blank_tab, wait }
-import ../helpers { SilentSpeaker, coming, open_pond, open_saved, rows, tonight }
+import ../helpers { SilentSpeaker, coming, open_pond, open_saved, rows, tonight, water }
 import ../rules/checkpoint { Checkpoint }
 import ../rules/frog { Frog }
 import ../rules/lineage { founders }
@@ -67,13 +67,47 @@ test "Gus takes three seconds to cross, in silence and for nothing, and sings hi
   expect tab.is_disabled(button)
 }
 
-// A second into his trip from pad 1 to pad 12, the player is listening from pad 4.
+// Gus covers this part of the pad a second after he leaves pad 1 for pad 12.
+fn press_pad_4(tab: BrowserTab) {
+  tab.point_at(water, 335.0, 330.0)
+  tab.pointer_down()
+  tab.pointer_up()
+}
+
+// A second into that trip, the player is listening from pad 4.
 fn gus_on_his_way() -> BrowserTab {
   tab = alone_on(1, wild("Gus"))
   call_to(tab, 12)
   wait(1s)
-  tab.press_in("Listen from lily pad 4", "enter")
+  press_pad_4(tab)
+  expect tab.attribute("Listen from lily pad 4", "aria-pressed") == "true"
   tab
+}
+
+test "a press on pad 4 counts even if he hops under the pointer before it's let go" {
+  set_time_limit(120s)
+  tab = alone_on(1, wild("Gus"))
+  call_to(tab, 12)
+  wait(500ms)
+  tab.point_at(water, 335.0, 330.0)
+  tab.pointer_down()
+  wait(500ms)
+  tab.pointer_up()
+  expect tab.attribute("Listen from lily pad 4", "aria-pressed") == "true"
+}
+
+test "a first press on a hopping male only picks him, and so does another over open water" {
+  set_time_limit(120s)
+  tab = alone_on(1, wild("Gus"))
+  call_to(tab, 12)
+  tab.click("Gus")
+  wait(1s)
+  press_pad_4(tab)
+  expect tab.texts(hint) == ["He's on his way to lily pad 12."]
+
+  wait(1500ms)
+  tab.click(css(".singer .name"))
+  expect tab.texts(hint) == ["He's on his way to lily pad 12."]
 }
 
 test "listening from another pad doesn't turn him" {

@@ -112,6 +112,9 @@ view Visitor(female: Female) {
 view Singer(male: Male) {
   // A male covers most of his perch, so a press on him does what a press on that would.
   fn press(event: PointerEvent) {
+    // Once he's been pressed, he doesn't keep the player from a pad that he's hopping over.
+    if not male.is_seated and selection.id == male.frog.id { hand.pass_to_pad(event) }
+
     selection.select(male.frog.id)
     if not male.is_seated { return }
     perch = male.perch else return

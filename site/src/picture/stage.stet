@@ -89,6 +89,7 @@ view StonesAndReeds() {
   }
 }
 
+// This takes a press as it begins, since a male who hopped under the pointer would spoil the click.
 view ListeningPad(number: PadNumber) {
   <g
     class="pad"
@@ -97,11 +98,12 @@ view ListeningPad(number: PadNumber) {
     tabindex="0"
     aria-label="Listen from lily pad {number + 1}"
     aria-pressed={listener.pad == number}
+    on.pointerdown={if event.button == 0 { listener.listen_from(number) }}
     on.click={listener.listen_from(number)}
     on.keydown.enter={listener.listen_from(number)}
     on.keydown.space.prevent={listener.listen_from(number)}
   >
-    <ellipse class="halo" rx="47" ry="31"/>
+    <ellipse class="halo" rx={scenery.pad_radius_x} ry={scenery.pad_radius_y}/>
     <LilyPad number={number}/>
     if listener.pad == number {
       <g class="ear" transform="translate(42 -24)">

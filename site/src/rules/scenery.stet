@@ -26,6 +26,17 @@ pub const pads: [Point; pad_count] = [
   Point { x: 825, y: 305 },
 ]
 
+// A pad can be pressed within an ellipse that has these radii.
+pub const pad_radius_x = 47
+pub const pad_radius_y = 31
+
+pub fn pad_at(place: Point) -> PadNumber? {
+  pads.find_where(pad => {
+    (across, down) = ((place.x - pad.x) * pad_radius_y, (place.y - pad.y) * pad_radius_x)
+    across * across + down * down <= (pad_radius_x * pad_radius_y).pow(2)
+  })
+}
+
 // A spot that a male can call from.
 pub type Perch = pad(PadNumber) | stone(StoneNumber)
 
@@ -91,6 +102,9 @@ pub fn Scenery.next_stop(self, number: StoneNumber, way: Direction) -> Point {
 pub fn Scenery.move_reeds(edit self, number: ReedNumber, to: Point) {
   @reeds[number] = pond.afloat(to)
 }
+
+expect pad_at(pads[3].shifted(-47, 0)) == 3 and pad_at(pads[3].shifted(0, 31)) == 3
+expect pad_at(pads[3].shifted(0, 32)) is none and pad_at(pads[3].shifted(40, 20)) is none
 
 test "a stone goes to open water, but not onto a lily pad" {
   var scenery = Scenery {}

@@ -1,6 +1,8 @@
 // Moving things about the pond, by dragging or with the arrow keys.
 import ../rules/point { Direction, Point }
+import ../rules/scenery
 import ./game { Piece }
+import ./listener
 
 // `offset` goes from the pointer to the piece, so that a piece doesn't jump when it's picked up.
 data Grip { piece: Piece, pointer: Int, offset: (Int, Int) = (0, 0) }
@@ -12,6 +14,11 @@ pub fn pick_up(piece: Piece, event: PointerEvent) {
   if event.button == 0 { @grip = Grip { piece, pointer: event.id } }
 }
 
+var is_passed_on = false
+
+// Lets the press that's just begun go through to any lily pad under the pointer.
+pub fn pass_to_pad(event: PointerEvent) { @is_passed_on = event.button == 0 }
+
 // This and the functions below take an event of the pond's <svg>, which may be drawn at any size.
 pub fn place_under(event: PointerEvent) -> Point {
   scale = F64(point.width) / event.width
@@ -19,6 +26,9 @@ pub fn place_under(event: PointerEvent) -> Point {
 }
 
 pub fn press(event: PointerEvent) {
+  if @is_passed_on and scenery.pad_at(place_under(event)) is some(pad) { listener.listen_from(pad) }
+  @is_passed_on = false
+
   if edit @grip is some(grip)
       and grip.pointer == event.id
       and game.place_of(grip.piece) is some(place) {
