@@ -6,6 +6,7 @@ import ./panels/score { Score }
 import ./panels/summer_panel { SummerPanel }
 import ./panels/toolbar { Toolbar }
 import ./picture/stage { Stage }
+import ./rules/chorus { Chorus }
 import ./rules/night { Night }
 import ./sound/speaker { Speaker, WebSpeaker }
 import ./state/game
@@ -16,6 +17,7 @@ with Speaker = WebSpeaker {}
 claim never uses Speaker.play except [listener.hear_calls, listener.hear_bites]
 claim never uses listener.hear_calls except [game.pass_beat]
 claim never uses Night.step except [game.pass_beat, game.skip]
+claim never uses Chorus.summon except [game.call_over]
 claim before game.start_over() { dialog.confirm returned true }
 
 view Page() {

@@ -29,6 +29,14 @@ pub type Chorus {
     }
   }
 
+  // Nor will they once those who've been called over have set off.
+  claim every later in 0..@males.size {
+    every earlier in 0..later {
+      @males[later].destination() is none
+        or @males[earlier].destination() != @males[later].destination()
+    }
+  }
+
   // Nobody remembers a call that wasn't made.
   claim every male in @males {
     every call in male.heard { @calls.has(call) }
@@ -122,6 +130,8 @@ pub proof fn unheard_males_only_take_perches(
 pub type Obstacle = already_there | on_his_way | taken(by_male: Int)
 
 pub fn Chorus.obstacle(self, number: Int, pad: PadNumber) -> Obstacle? {
+  claim (result is none) == promises.can_be_called(self, number, pad)
+
   if @males[number].place == pads[pad] { return :already_there }
   holder = try @males.find_where(male => male.destination() == :pad(pad))
   if holder == number { :on_his_way } else { :taken(holder) }
@@ -129,6 +139,12 @@ pub fn Chorus.obstacle(self, number: Int, pad: PadNumber) -> Obstacle? {
 
 // Calls a male over to a pad, unless there's an obstacle. He stays as he is until the next beat.
 pub fn Chorus.summon(edit self, number: Int, pad: PadNumber) {
+  claim if promises.can_be_called(old self, number, pad) {
+    promises.is_only_called(old self, self, number, pad)
+  } else {
+    self == old self
+  }
+
   if @obstacle(number, pad) is none { @males[number].summons = pad }
 }
 
@@ -138,12 +154,14 @@ pub fn Chorus.summon(edit self, number: Int, pad: PadNumber) {
 pub fn Chorus.take_places(edit self, scenery: Scenery, edit rng: Rng) {
   claim promises.is_only_moved(old self, self)
 
-  // A male keeps the perch that he has, and is seated just if he has reached it.
+  // A male keeps the perch that he has or was called to, and is seated just if he has reached it.
+  claim every male in @males { male.summons is none }
   claim every number, was in old @males {
-    if was.perch is some(perch) {
+    if was.destination() is some(perch) {
       @males[number].perch == perch
         and @males[number].is_seated == (was.place == scenery.place_of(perch))
         and (not @males[number].is_seated or @males[number].place == was.place)
+        and @males[number].place == was.place.toward(scenery.place_of(perch), hop_length)
     }
   }
 
@@ -158,8 +176,28 @@ pub fn Chorus.take_places(edit self, scenery: Scenery, edit rng: Rng) {
 
   for edit male in @males { (male.perch, male.summons) = (male.destination(), none) }
 
+  spec called = @males
+  prove every number, male in called {
+    was = (old @males)[number]
+    male == Male { ..was, perch: was.destination(), summons: none }
+  }
+
   newcomer = @males.find_where(male => male.perch is none and not male.has_left_perch())
   for number in 0..@males.size {
+    invariant @males.size == called.size
+    invariant every other, male in @males {
+      male == Male { ..called[other], perch: male.perch }
+        and (male.perch == called[other].perch or (other < number and called[other].perch is none))
+    }
+
+    invariant every other in 0..number {
+      if called[other].has_left_perch() and @males[other].perch is none {
+        every perch in perches {
+          any holder in @males { holder.perch == perch }
+        }
+      }
+    }
+
     if number == newcomer or @males[number].has_left_perch() {
       @males[number].perch = choose_perch(@males[number], @males, scenery, edit rng)
     }
@@ -196,12 +234,13 @@ pub fn Chorus.step(edit self, reeds: [Point], edit rng: Rng) -> List<Call> {
   claim promises.only_rest_restores_energy(old self, self)
   claim promises.puffs_last_until_he_tires(old self, self)
 
-  // Nobody moves, and nobody gets up unless he gives up his perch.
+  // Nobody moves, and nobody gets up unless he gives up his perch, which he has to be sitting on.
   claim every number, male in @males {
     was = (old @males)[number]
     male.place == was.place
+      and male.summons == was.summons
       and ((male.perch == was.perch and male.is_seated == was.is_seated)
-        or (male.has_left_perch() and not male.is_seated))
+        or (was.is_seated and male.has_left_perch() and not male.is_seated))
   }
 
   var begun = List<Call>()

@@ -63,6 +63,13 @@ pub fn Night.ride_stones(edit self, scenery: Scenery) {
 }
 
 pub fn Night.summon(edit self, number: Int, pad: PadNumber) {
+  claim @females == old @females and @expected == old @expected and @hour == old @hour
+  claim if @hour != :dawn and promises.can_be_called(old @chorus, number, pad) {
+    promises.is_only_called(old @chorus, @chorus, number, pad)
+  } else {
+    @chorus == old @chorus
+  }
+
   if @hour != :dawn { @chorus.summon(number, pad) }
 }
 
@@ -77,6 +84,8 @@ pub fn Night.step(edit self, scenery: Scenery, edit rng: Rng) -> List<Call> {
   claim promises.only_the_tired_rest(old @chorus, @chorus)
   claim promises.only_rest_restores_energy(old @chorus, @chorus)
   claim promises.puffs_last_until_he_tires(old @chorus, @chorus)
+  claim promises.trips_go_on(old @chorus, @chorus, result, scenery)
+  claim every male in @chorus.males { male.summons is none }
   claim if old @hour == :dark {
     promises.calls_are_recorded(old @chorus, @chorus, result)
       and promises.beats_are_kept(old @chorus, @chorus, result)
@@ -128,11 +137,14 @@ pub fn Night.step(edit self, scenery: Scenery, edit rng: Rng) -> List<Call> {
     }
   }
 
-  // Nobody is replaced or leaves, and nothing changes her choice or the ranking behind it.
+  // Nobody is replaced or leaves, and nothing changes her choice or the ranking behind it. She
+  // stays where she chose, wherever he goes.
   claim @expected == old @expected and @females.size >= old @females.size
   claim every number, was in old @females {
     if was.interest is :chose(_) {
-      @females[number].interest == was.interest and @females[number].ranking == was.ranking
+      @females[number].interest == was.interest
+        and @females[number].ranking == was.ranking
+        and @females[number].swimmer == was.swimmer
     }
   }
 

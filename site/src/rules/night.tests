@@ -296,6 +296,22 @@ test "a male who has landed may move on if rivals crowd him" {
   expect night.chorus.males.any(male => male.perch != :pad(male.number))
 }
 
+test "a female who's approaching loses him as he crosses in silence, until she hears him again" {
+  var rng = random.new(1), night = seated_on([(90, 11)], edit rng)
+  night.begin()
+  night.pass(50, edit rng)
+  expect night.females[0].interest == :approaching(0, 0)
+  night.summon(0, 6)
+  night.pass(4, edit rng)
+  night.summon(0, 9)
+  night.pass(4, edit rng)
+  night.summon(0, 8)
+  night.pass(8, edit rng)
+  expect night.females[0].interest == :listening
+  night.pass(16, edit rng)
+  expect night.females[0].interest == :approaching(0, 0)
+}
+
 test "a trip that dawn overtakes is finished, but none is begun at dawn" {
   var rng = random.new(1), night = seated_on([(75, 0)], edit rng)
   night.begin()

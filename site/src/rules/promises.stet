@@ -5,7 +5,7 @@ import ./call { Call }
 import ./chorus { Chorus }
 import ./male { Male }
 import ./point { Point }
-import ./scenery { Scenery }
+import ./scenery { PadNumber, Perch, Scenery, pads }
 
 pub spec fn frogs_are_kept(before: Chorus, after: Chorus) -> Bool {
   after.males.size == before.males.size
@@ -82,12 +82,19 @@ spec fn hears_a_rival(male: Male, place: Point, reeds: [Point]) -> Bool {
   }
 }
 
-// Unless he hears a rival, a male keeps his beat and his perch, and doesn't puff himself up.
+// A summons outranks the perch that he has. This is written apart from the code that it judges.
+spec fn goal_of(male: Male) -> Perch? {
+  pad = male.summons else return male.perch
+  Perch.pad(pad)
+}
+
+// Unless he hears a rival, a male keeps his beat and his perch, and doesn't puff himself up. If the
+// player has called him over, it's that pad that he keeps.
 pub spec fn only_rivals_are_answered(before: Chorus, after: Chorus, reeds: [Point]) -> Bool {
   every number, male in after.males {
     was = before.males[number]
     is_unmoved = male.cue == was.cue
-      and (was.perch is none or male.perch == was.perch)
+      and (goal_of(was) is none or goal_of(male) == goal_of(was))
       and (was.mood == :puffed or male.mood != :puffed)
     is_unmoved or hears_a_rival(was, male.place, reeds)
   }
@@ -118,7 +125,8 @@ pub spec fn puffs_last_until_he_tires(before: Chorus, after: Chorus) -> Bool {
   }
 }
 
-// No time has passed, nobody has called, and all that has changed about a male is where he is.
+// No time has passed, nobody has called, and all that has changed about a male is where he is and
+// where he's going.
 pub spec fn is_only_moved(before: Chorus, after: Chorus) -> Bool {
   after.now == before.now
     and after.calls == before.calls
@@ -129,6 +137,7 @@ pub spec fn is_only_moved(before: Chorus, after: Chorus) -> Bool {
         place: male.place,
         perch: male.perch,
         is_seated: male.is_seated,
+        summons: male.summons,
       }
     }
 }
@@ -138,7 +147,41 @@ pub spec fn stones_are_ridden(before: Chorus, after: Chorus, scenery: Scenery) -
   every number, male in after.males {
     was = before.males[number]
     male.perch == was.perch
+      and male.summons == was.summons
       and male.is_seated == was.is_seated
       and if male.is_seated and male.perch is some(perch) { male.place == scenery.place_of(perch) }
+  }
+}
+
+// A male can be called to a pad unless he's on it, or he or another has it or has been called to
+// it.
+pub spec fn can_be_called(chorus: Chorus, number: Int, pad: PadNumber) -> Bool {
+  chorus.males[number].place != pads[pad] and every male in chorus.males {
+    if male.summons is none { male.perch != :pad(pad) } else { male.summons != pad }
+  }
+}
+
+// He has been called to this pad, and nothing else has changed about him or anyone.
+pub spec fn is_only_called(before: Chorus, after: Chorus, number: Int, pad: PadNumber) -> Bool {
+  after.now == before.now
+    and after.calls == before.calls
+    and after.males.size == before.males.size
+    and every other, was in before.males {
+      after.males[other] == if other == number { Male { ..was, summons: pad } } else { was }
+    }
+}
+
+// A male who's short of his perch, or of the pad that he was last called to, takes a hop toward it
+// and still has it. He makes no call and spends nothing, whatever he hears.
+pub spec fn trips_go_on(before: Chorus, after: Chorus, begun: [Call], scenery: Scenery) -> Bool {
+  every number, male in after.males {
+    was = before.males[number]
+    if goal_of(was) is some(goal) and was.place != scenery.place_of(goal) {
+      male.perch == goal
+        and male.summons is none
+        and male.place == was.place.toward(scenery.place_of(goal), 34)
+        and not has_called(number, begun)
+        and male.energy >= was.energy
+    }
   }
 }
