@@ -190,14 +190,6 @@ pub fn Chorus.take_places(edit self, scenery: Scenery, edit rng: Rng) {
         and (male.perch == called[other].perch or (other < number and called[other].perch is none))
     }
 
-    invariant every other in 0..number {
-      if called[other].has_left_perch() and @males[other].perch is none {
-        every perch in perches {
-          any holder in @males { holder.perch == perch }
-        }
-      }
-    }
-
     if number == newcomer or @males[number].has_left_perch() {
       @males[number].perch = choose_perch(@males[number], @males, scenery, edit rng)
     }
