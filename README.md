@@ -98,7 +98,8 @@ sound. Those about site/src/state also assume Stet's experimental model of a pag
 
 **A male adjusts his timing only for rivals he can hear.** That has two limits. He chooses his first
 perch of the night by sight, keeping away from males of about his size. And he can't move to a perch
-that another male has taken, whether he hears that male or not.
+that another male has taken, whether he hears that male or not. The player can also call him over,
+and then that pad counts as his perch.
 - Proved: he keeps his beat and his perch, and doesn't puff up, unless he has heard another male
   within two notes of him. That call has to have reached him on its first beat, given where he and the
   reeds were then, and has to be one that would still reach him as he answers. Taking away every other
@@ -114,6 +115,17 @@ that another male has taken, whether he hears that male or not.
 - Only tested: which other reeds are in the way and exactly how much they muffle, that the page gives
   the night the reeds that the player sees, that a mover does keep away from the rivals that he hears,
   how long a rest lasts, and that males do find the gaps.
+
+**A male who sets off goes to the pad that he was last called to, and the trip costs him nothing.**
+- Proved: before dawn he can be called to any pad, unless he's on it, or he or another is keeping it or
+  bound for it. That changes nothing but where he's bound, and a refusal changes nothing at all. Moving
+  a stone doesn't change where he's bound, and no two males are ever bound for one perch.
+- Proved: on each beat that he's short of that pad, at any hour and whatever he hears, he keeps it,
+  takes one hop for it, begins no call and loses no energy. His size and natural note never change. A
+  female who has chosen keeps her place, her mate and her ranking.
+- Only tested: that the hops do bring him there, and how soon. That the button sends the pressed male
+  to the pad being listened from, when it's shown or disabled, and the words beside it. Pauses, skips,
+  reloads, when a rest ends, how far he carries without his stone, and pressing a pad under him.
 
 **Each tadpole becomes at most one frog, whose natural pitch follows its size.**
 - Proved: each frog comes from a different tadpole, has that tadpole's size, and doesn't change once
