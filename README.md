@@ -74,9 +74,15 @@ A year is a night of about 80 seconds and a summer of up to a minute. Either can
 
 ## The rules that it keeps
 
-site/src/rules/promises.stet says what has to be true of each beat of a night. The proofs say
-nothing of a step that panics, or of what's drawn, and they stop where the speaker is asked for a
-sound. Those about site/src/state also assume Stet's experimental model of a page.
+site/src/rules/promises.stet says what has to be true of each beat of a night. A beat is 0.16 seconds,
+and a bar is 16 beats. Distances are in the picture's units, and it's 960 wide.
+
+All the rules below share these gaps:
+- The proofs say nothing of a beat on which the code crashes, or of what's drawn, and they stop where
+  the speaker is asked for a sound. Those about the page also assume Stet's experimental model of one.
+- It's proved that no frog hears a call that doesn't reach it. That a frog does hear every call that
+  reaches it is only tested. So are how far each voice carries, and which calls count as sung over.
+- It's only tested that the rules are given the reeds and stones that you see, and the moves you make.
 
 **Every call you hear belongs to one visible frog and costs it energy.**
 - Proved: each call comes from one seated male, at his place inside the picture, and no two males have
@@ -85,8 +91,8 @@ sound. Those about site/src/state also assume Stet's experimental model of a pag
   and less in a beat than any call costs.
 - Proved: the record that the rings and the score go by starts empty, gains just those calls, and
   keeps each for four bars. No male or female hears any other call.
-- Proved: the page asks the speaker only for calls that began on this beat, each at most once, in its
-  own voice and note.
+- Proved: the only calls that the page asks the speaker for are those that began on this beat, each at
+  most once, in its own voice and note.
 - Only tested: that it asks for just those that reach the player's pad, and for none while it's muted,
   its tab is hidden or a dialog is open. That it draws a ring round each caller, and that perches stay
   far enough apart for each frog to be seen. That no male is drawn over a smaller one. That the whole
@@ -101,28 +107,26 @@ perch of the night by sight, keeping away from males of about his size. And he c
 that another male has taken, whether he hears that male or not. The player can also call him over,
 and then that pad counts as his perch.
 - Proved: he keeps his beat and his perch, and doesn't puff up, unless he has heard another male
-  within two notes of him. That call has to have reached him on its first beat, given where he and the
-  reeds were then, and has to be one that would still reach him as he answers. Taking away every other
-  call leaves his answer exactly the same. No call is heard beyond its reach.
+  within two notes of him. That call must have reached him as it began, and must still be able to as he
+  answers.
+- Proved: with the same luck, the calls that he doesn't hear make no difference to the answer that he
+  picks. If he gives up his perch, males that he doesn't hear affect his pick of the next only by the
+  perches that they've taken, and he doesn't wait while one is free. That the night goes by just those
+  picks is only tested.
 - Proved: he calls only on his own beat. While he's seated in the dark, he misses it only if he can't
   pay for a call, or is resting because he couldn't. He stays seated for as long as he's at his perch
   and keeps it, and rides it if it's moved. Once he's puffed up, he stays so until he has to rest.
-- Proved: with the same luck, a male who has given up his perch would choose the same one next among
-  any other males who took up the same perches, and if he remembered only the calls of rivals that he
-  hears. Nobody keeps him waiting while a perch is free.
-- Proved: a clump that's less than 42 from the caller or the listener takes at least 330 off a call, or
-  silences it.
-- Only tested: which other reeds are in the way and exactly how much they muffle, that the page gives
-  the night the reeds that the player sees, that a mover does keep away from the rivals that he hears,
-  how long a rest lasts, and that males do find the gaps.
+- Proved: reeds less than 42 from the caller or the listener cut how far a call carries by at least 330.
+- Only tested: which other reeds are in the way and exactly how much they muffle, that a male who moves
+  does keep away from the rivals that he hears, how long a rest lasts, and that males do find the gaps.
 
 **A male who sets off goes to the pad that he was last called to, and the trip costs him nothing.**
-- Proved: before dawn he can be called to any pad, unless he's on it, or he or another is keeping it or
-  bound for it. That changes nothing but where he's bound, and a refusal changes nothing at all. Moving
-  a stone doesn't change where he's bound, and no two males are ever bound for one perch.
-- Proved: on each beat that he's short of that pad, at any hour and whatever he hears, he keeps it,
-  takes one hop for it, begins no call and loses no energy. His size and natural note never change. A
-  female who has chosen keeps her place, her mate and her ranking.
+- Proved: before dawn he can be called to any pad that he isn't on, and that no male has or is heading
+  for. That changes only where he's heading, and a refusal changes nothing. Moving a stone doesn't
+  change which perch he's heading for, and no two males are ever heading for the same one.
+- Proved: on each beat until he gets there, at any hour and whatever he hears, he takes one hop toward
+  that pad, doesn't give it up, begins no call and loses no energy. His size and natural note never
+  change. A female who has chosen keeps her place, her mate and her ranking.
 - Only tested: that the hops do bring him there, and how soon. That the button sends the pressed male
   to the pad being listened from, when it's shown or disabled, and the words beside it. Pauses, skips,
   reloads, when a rest ends, how far he carries without his stone, and pressing a pad under him.
@@ -137,9 +141,9 @@ and then that pad counts as his perch.
   pitch, both in its samples and in the recording.
 
 **The females shown at dawn and in summer are just those who come next spring.**
-- Proved: a night brings only the females that its checkpoint has, in their order. A place goes to a
-  daughter just if the female in it has chosen. That daughter's parents are that female and her mate,
-  and her favorite is halfway between them, with a half step toward him.
+- Proved: only the six females that a night starts with can come, and they come in order. Each who has
+  chosen is followed by a daughter, and each who hasn't by a stranger. The daughter's parents are that
+  female and her mate, and her favorite is halfway between them, with a half step toward him.
 - Checked as a save is read: that there are six, each with her own name and a favorite on the keyboard.
 - Only tested: that all six arrive, that those settled at dawn are the ones saved and shown, and that
   they last through reloads, skips, a second tab and a full disk. The names, the strangers' favorites
@@ -147,12 +151,15 @@ and then that pad counts as his perch.
 
 **Her ranking is her real reason.**
 - Proved: she approaches or chooses only the first male in it, and it's empty just when she makes for
-  nobody. On each beat until she chooses, it has only males with a call that reached her as it began,
-  and would still. It's in order of her liking, lists nobody twice, and leaves out a male that she
-  hears only for three that she likes as much or more. Once she has chosen, it never changes.
+  nobody. Once she has chosen, it never changes.
+- Proved: until then, each male in it made a call that reached her as it began, and still could. Of the
+  males that she hears, it has the three that she likes best, or all if there are fewer, once each and
+  best first.
 - Only tested: how much she likes each call, the shares, ties, who's marked as sung over or puffed, and
   that she swims to the male that she approaches. That she pairs in the water, who gets a press, and
   that looking changes nothing.
+- **A known bug:** in a crowded chorus, a call that she heard sung over can count as clear for a few
+  beats. That raises her liking for him, and may turn her. REVIEWS.md has a case.
 
 **A tadpole who's left alone, and takes no more bites, becomes a frog with exactly the note forecast.**
 - Proved: the size that's forecast for him, or that the frost will catch him, stays the same through
