@@ -76,3 +76,84 @@ compares the game with a scratch copy in which such a call stays sung over, on t
   now names those gaps.
 
 Nobody listened to the sound, and no other browser was tried.
+
+## 2027-01-08, a second look, at 2dc3730
+
+This went where the review above didn't: the summer's controls, the feats, the score and the sound
+as it comes out. Two bugs were found, the second of them small. The bug above is still open.
+
+### Bug: a click on a tadpole that slips by a pixel changes his note, or loses him to the frost
+
+**Input.** In any summer, before it starts, drag a tadpole to (400, 305), where he's heading for D5.
+Drop a pinch at (520, 305), and start. Pause just after he has eaten, when he's at (498, 306) and
+heading for A4. Click him, as if to read about him, and let the mouse slip one pixel to the left
+while the button is down. Then skip to autumn.
+
+**The right answer.** He ends as he does after a steady click, or very nearly. The player can't see
+that he has been moved, and one pixel of water isn't the difference between A4 and the frost. No
+written rule covers a slip, but the summer is all about aiming a tadpole at a note, and a click is
+how he's picked out in the pond.
+
+**What the page did,** in Chromium:
+
+| The press | He's drawn at | The table then says | In autumn |
+|-|-|-|-|
+| A steady click | (498, 306) | A4, on time | a frog of 49 mm |
+| A click that slips 1 pixel | (497, 306) | none, late | **lost** |
+| An emulated finger that slips 2 pixels | (496, 306) | none, late | **lost** |
+| The left arrow, which points to the shallows | (474, 306) | none, late | **lost** |
+
+**How much it matters.** It doesn't take food. Three seconds into an untouched summer, such a click on
+each of the twelve took one from D5 to E5, and another from D5 to C5. Over the first month of 30
+untouched summers, in the rules alone, moving a tadpole one unit from where he was swimming changed
+his forecast in 1,026 of 4,320 tries, and 85 of those made him late. The table and the keyboard do
+show the change at once, but nothing shows where he used to live, so it's hard to undo.
+
+### Bug: in the score, a clashing call turns clear just before it scrolls off
+
+This looks like the bug in the ranking above, but it's in another place, and changes nothing in the
+night.
+
+**Input.** Open the save of five 76 mm males above, begin the chorus, and watch the left end of the
+score, without moving any reeds or changing pads. To repeat it exactly, step that review's seeded
+night until `chorus.now` is 142, and listen from pad 7.
+
+**The right answer.** A call that was sung over stays "clashing" for as long as it's shown. In the
+seeded night, male 2 began on beat 73 and male 0 on beat 76, so male 0's call clashes, and 6 of the
+score's 20 calls are clear, which is 30%.
+
+**What the page did.** In one night in Chromium, 31 red marks lost their red while they were still in
+the score. In the seeded night, male 0's call counts as clear for three beats, which makes 7 of 20, or
+35%. The share of clear calls was too high at some time on all 30 nights tried, by up to 20 points.
+With the wild males it's 2 points at most.
+
+### For the owner to decide
+
+- **"Clockwork" and "What a racket" go by what each male heard, and the notebook doesn't say so.** Two
+  rivals out of each other's earshot can clash all night without it counting. Twelve males from 23 to
+  90 mm earned "under 5% of the calls sung over" on a night when 200 of the 722 calls clashed at pad 7,
+  where the player begins. A brood of nine peepers and three ribbiters missed "more than half" on 3
+  nights of 30, though 90% or more clashed there.
+- **Females swim over dry land.** They go straight for a male, and so leave the stream and cross the
+  bank. On three first nights, 16 of the 18 did, for up to 17 beats. They do pair in the water.
+- **The stream is called dry land.** Pressing it in summer, at (915, 515), says "That's dry land. Drop
+  food on the water."
+- **Twelve boomers together clip a little.** Their opening chord, heard from pad 11, peaked at 1.07 of
+  full scale, with under 50 samples over in eight seconds. The wild males peaked at 0.80.
+
+### Tried, with nothing found
+
+All of this was in the built page, in Chromium.
+
+- 62 seasons of random drags, presses, keys, sorting and calling over, on a fast clock, with eight new
+  ponds among them. After each of 2,300 steps, the tables agreed with the frogs, hearts, beads and
+  marks that were drawn, and every seated male had a perch to himself.
+- Sorting each column of the males and the tadpoles both ways, and keeping the focus on a row as it
+  moves. Ending a night and starting a summer by keys, closing each dialog, and holding Enter on a
+  tadpole.
+- Summer and dusk on an upright and a sideways phone, with favorites at both ends of the keyboard.
+- Recording seven choruses for clipping, and muting and unmuting 160 times, which leaked no echo.
+- Moving reeds after the save was cut short, which saved the right year again. Storage that's blocked,
+  cleared or refuses every write, the last of which gets a notice.
+
+Nobody listened to the sound, and no other browser or real finger was tried.
