@@ -1,0 +1,86 @@
+import json
+import test_tabs { BrowserTab, becomes_true, css, wait }
+import ../helpers { SilentSpeaker, drag_on_pond, open_saved, rows, water }
+import ../rules/checkpoint { Checkpoint }
+import ../rules/frog { Traits }
+import ../rules/tadpole { Egg }
+import ../sound/speaker { Speaker }
+
+with test_tabs, Speaker = SilentSpeaker {}
+
+// A summer that hasn't been started. Pip lives at (400, 305), and Moss is far off.
+fn open_with_pip() -> BrowserTab {
+  eggs = ["Pip", "Moss"].map(name => Egg { name, traits: Traits {} })
+  tab = open_saved(json.encode(Checkpoint { opening: :summer(eggs) }))
+  drag_on_pond(tab, (135.0, 305.0), (400.0, 305.0))
+  tab
+}
+
+// Pip has swum off to eat at (520, 305), and it's Moss who is picked out.
+fn pause_after_meal() -> BrowserTab {
+  tab = open_with_pip()
+  drag_on_pond(tab, (520.0, 305.0), (520.0, 305.0))
+  tab.click("Start the summer")
+  expect becomes_true(5s, () => tab.count(css(".crumb")) == 3)
+  for label in ["Pause", "Moss"] { tab.click(label) }
+  tab
+}
+
+fn drawn_at(tab: BrowserTab) -> (F64, F64) {
+  style = tab.attribute(css(".wriggler", text: "Pip"), "style") else panic("he isn't drawn")
+  numbers = style.words().list().filter_map(word => word.cut('p').0.to_float())
+  (numbers[0], numbers[1])
+}
+
+// Once he has glided to a stop, this presses him, moves the pointer by each of these from there, in
+// screen pixels, and lets go.
+fn press_pip(tab: BrowserTab, path: [(F64, F64)], is_finger: Bool = false) {
+  wait(200ms)
+  (x, y) = drawn_at(tab)
+  scale = 960.0 / tab.bounding_box(water).width
+  if is_finger {
+    tab.finger_down(water, x, y)
+    for (across, down) in path { tab.finger_move(water, x + across * scale, y + down * scale) }
+    tab.finger_up()
+  } else {
+    tab.point_at(water, x, y)
+    tab.pointer_down()
+    for (across, down) in path { tab.point_at(water, x + across * scale, y + down * scale) }
+    tab.pointer_up()
+  }
+}
+
+test "a press that slips a little picks a tadpole out, and he's the same frog as after a steady one" {
+  set_time_limit(180s)
+  (tab, slip, is_finger) = (pause_after_meal(), each(0.0, 1.0, 7.0), each(false, true))
+  if is_finger { tab.resize(390, 800) }
+  place = drawn_at(tab)
+  expect tab.texts(rows)[0] == "Pip 20 C5 3% on time"
+    and tab.texts(css(".name.selected")) == ["Moss"]
+
+  press_pip(tab, [(-slip, 0.0)], is_finger: is_finger)
+  expect tab.texts(rows)[0] == "Pip 20 C5 3% on time" and drawn_at(tab) == place
+  expect tab.texts(css(".name.selected")) == ["Pip"]
+  expect tab.count(css(".crumb")) == 3 and tab.count(css(".pouch .full")) == 4
+
+  tab.click("Skip to autumn")
+  expect tab.texts(rows)[0] == "Pip 49 A4 100% frog"
+}
+
+test "a drag that comes back to where it began still gives him a home there" {
+  set_time_limit(120s)
+  tab = pause_after_meal()
+  place = drawn_at(tab)
+  press_pip(tab, [(30.0, 0.0), (0.0, 0.0)])
+  expect tab.texts(rows)[0] == "Pip 20 none 3% late" and drawn_at(tab) == place
+  expect tab.has_text(css(".portrait"), "He lives in the cold deep")
+}
+
+test "an arrow key moves his home from where it was, and not from where he has swum" {
+  set_time_limit(120s)
+  tab = pause_after_meal()
+  tab.press_in("Tadpole Pip", "left")
+  expect drawn_at(tab) == (376.0, 305.0) and tab.texts(rows)[0].ends_with(" on time")
+  tab.press("right")
+  expect drawn_at(tab) == (400.0, 305.0) and tab.texts(rows)[0] == "Pip 20 C5 3% on time"
+}
