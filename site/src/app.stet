@@ -8,8 +8,10 @@ import ./panels/toolbar { Toolbar }
 import ./picture/stage { Stage }
 import ./rules/chorus { Chorus }
 import ./rules/night { Night }
+import ./rules/nursery { Nursery }
 import ./sound/speaker { Speaker, WebSpeaker }
 import ./state/game
+import ./state/hand
 import ./state/listener
 
 with Speaker = WebSpeaker {}
@@ -18,6 +20,7 @@ claim never uses Speaker.play except [listener.hear_calls, listener.hear_bites]
 claim never uses listener.hear_calls except [game.pass_beat]
 claim never uses Night.step except [game.pass_beat, game.skip]
 claim never uses Chorus.summon except [game.call_over]
+claim never uses Nursery.carry except [hand.drag, hand.nudge]
 claim before game.start_over() { dialog.confirm returned true }
 
 view Page() {

@@ -1,4 +1,6 @@
 import json
+import math { tau }
+import random
 import test_tabs { BrowserTab, becomes_true, css, wait }
 import ../helpers { SilentSpeaker, drag_on_pond, open_saved, rows, water }
 import ../rules/checkpoint { Checkpoint }
@@ -83,4 +85,48 @@ test "an arrow key moves his home from where it was, and not from where he has s
   expect drawn_at(tab) == (376.0, 305.0) and tab.texts(rows)[0].ends_with(" on time")
   tab.press("right")
   expect drawn_at(tab) == (400.0, 305.0) and tab.texts(rows)[0] == "Pip 20 C5 3% on time"
+}
+
+// The test keeps his home by the rules, and an arrow key after each press shows where it really is.
+test "whatever the press and wherever he has swum, only a drag or an arrow key changes his home" {
+  set_time_limit(180s)
+  (tab, (width, is_finger)) = (open_with_pip(), each((1280, false), (390, false), (390, true)))
+  tab.resize(width, 800)
+  scale = 960.0 / tab.bounding_box(water).width
+  var rng = random.new(width), home = (400.0, 305.0)
+  tab.click("Start the summer")
+  for _ in 0..16 {
+    wait(800ms)
+    tab.click("Pause")
+
+    // The pointer visits up to three places, and one that's outside the 8 pixels makes it a drag.
+    reaches = List.filled_by(rng.below(4), _ => [0.0, 2.0, 5.0, 7.9, 7.9, 8.1, 12.0][rng.below(7)])
+    path = reaches.map(reach => {
+      angle = tau * rng.float()
+      (reach * angle.cos(), reach * angle.sin())
+    })
+
+    (was, row) = (drawn_at(tab), tab.texts(rows)[0])
+    press_pip(tab, path, is_finger: is_finger)
+    if reaches.any(reach => reach > 8.0) {
+      home = drawn_at(tab)
+      (across, down) = path[path.size - 1]
+      expect home.0.is_near(was.0 + across * scale, 1.0)
+      expect home.1.is_near(was.1 + down * scale, 1.0)
+    } else {
+      expect drawn_at(tab) == was and tab.texts(rows)[0] == row
+    }
+
+    // The key leads back toward where he began, which keeps him away from the bank.
+    (key, step) = if rng.chance(0.5) {
+      if home.0 > 400.0 { ("left", (-24.0, 0.0)) } else { ("right", (24.0, 0.0)) }
+    } else {
+      if home.1 > 305.0 { ("up", (0.0, -24.0)) } else { ("down", (0.0, 24.0)) }
+    }
+
+    tab.press_in("Tadpole Pip", key)
+    home = (home.0 + step.0, home.1 + step.1)
+    expect drawn_at(tab) == home
+    tab.click("Resume")
+  }
 }

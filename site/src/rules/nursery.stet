@@ -105,6 +105,8 @@ pub fn Nursery.carry(edit self, id: Int, to: Point) {
     number == id or @forecast(@tadpoles[number]) == (old self).forecast(before)
   }
 
+  claim every number, before in old @tadpoles { number == id or @tadpoles[number] == before }
+
   if @is_over() or @tadpoles[id].is_frog() { return }
   edit tadpole = @tadpoles[id]
   tadpole.home = pond.afloat(to)
@@ -126,6 +128,9 @@ pub fn Nursery.feed(edit self, place: Point) {
 // Lets a beat pass, and returns the tadpoles who took a bite in it.
 pub fn Nursery.step(edit self, edit rng: Rng) -> List<Tadpole> {
   claim @tadpoles.size == old @tadpoles.size
+
+  // Wherever he swims, he lives where he did.
+  claim every number, before in old @tadpoles { @tadpoles[number].home == before.home }
 
   // Once he's a frog, he stays that same frog.
   claim every number, before in old @tadpoles {
