@@ -31,6 +31,15 @@ A year is a night of about 80 seconds and a summer of up to a minute. Either can
   three, and Enter listens from a pad, shows a female's mind or feeds a tadpole. A stone jumps any pad
   that's in its way. A male is pressed by his name in the table.
 
+## Moving a tadpole
+
+- He swims about his home, and further off for food, but he grows by the depth at his home.
+- A press that stays within 8 screen pixels of where it began, by mouse or finger, picks him out and
+  changes nothing else. Once it goes further it's a drag, even if it comes back, and he lives where
+  he's put down. Reeds and stones follow even the least drag.
+- An arrow key moves his home 24 from where it was, wherever he's swimming, and puts him there.
+- A home that would be on the bank, or right beside it, goes to the open water nearby.
+
 ## Calling a male over
 
 - "Call him over" sends the pressed male to the pad that you're listening from as you press it. It's

@@ -74,6 +74,7 @@ view Wriggler(young: Tadpole, is_lost: Bool) {
     class.gliding={hand.held != :tadpole(young.id)}
     class.lost={is_lost}
     style.translate="{@place.x}px {@place.y}px"
+    on.pointerdown={selection.select(young.id)}
     on.focusin={selection.select(young.id)}
     on.keydown.enter={game.feed(young.home)}
   >

@@ -14,7 +14,7 @@ with test_tabs, Speaker = SilentSpeaker {}
 fn open_with_pip() -> BrowserTab {
   eggs = ["Pip", "Moss"].map(name => Egg { name, traits: Traits {} })
   tab = open_saved(json.encode(Checkpoint { opening: :summer(eggs) }))
-  drag_on_pond(tab, (135.0, 305.0), (400.0, 305.0))
+  drag_on_pond(tab, drawn_at(tab), (400.0, 305.0))
   tab
 }
 
@@ -57,16 +57,30 @@ test "a press that slips a little picks a tadpole out, and he's the same frog as
   (tab, slip, is_finger) = (pause_after_meal(), each(0.0, 1.0, 7.0), each(false, true))
   if is_finger { tab.resize(390, 800) }
   place = drawn_at(tab)
-  expect tab.texts(rows)[0] == "Pip 20 C5 3% on time"
+  expect tab.texts(rows)[0] == "Pip 20 C5 2% on time"
     and tab.texts(css(".name.selected")) == ["Moss"]
 
-  press_pip(tab, [(-slip, 0.0)], is_finger: is_finger)
-  expect tab.texts(rows)[0] == "Pip 20 C5 3% on time" and drawn_at(tab) == place
+  press_pip(tab, if slip == 0.0 { [] } else { [(-slip, 0.0)] }, is_finger: is_finger)
+  expect tab.texts(rows)[0] == "Pip 20 C5 2% on time" and drawn_at(tab) == place
   expect tab.texts(css(".name.selected")) == ["Pip"]
   expect tab.count(css(".crumb")) == 3 and tab.count(css(".pouch .full")) == 4
 
   tab.click("Skip to autumn")
-  expect tab.texts(rows)[0] == "Pip 49 A4 100% frog"
+  expect tab.texts(rows)[0] == "Pip 47 C5 100% frog"
+}
+
+test "a finger that rests on him as he swims off picks him out, and doesn't move his home" {
+  set_time_limit(120s)
+  tab = open_with_pip()
+  drag_on_pond(tab, (520.0, 305.0), (520.0, 305.0))
+  tab.click("Moss")
+  tab.finger_down(water, 400.0, 305.0)
+  tab.press_in("Start the summer", "enter")
+  expect becomes_true(5s, () => tab.count(css(".crumb")) == 3)
+  tab.finger_move(water, 403.0, 305.0)
+  tab.finger_up()
+  expect tab.texts(css(".name.selected")) == ["Pip"] and drawn_at(tab).0 > 490.0
+  expect tab.texts(rows)[0] == "Pip 20 C5 2% on time"
 }
 
 test "a drag that comes back to where it began still gives him a home there" {
@@ -74,7 +88,7 @@ test "a drag that comes back to where it began still gives him a home there" {
   tab = pause_after_meal()
   place = drawn_at(tab)
   press_pip(tab, [(30.0, 0.0), (0.0, 0.0)])
-  expect tab.texts(rows)[0] == "Pip 20 none 3% late" and drawn_at(tab) == place
+  expect tab.texts(rows)[0] == "Pip 20 none 2% late" and drawn_at(tab) == place
   expect tab.has_text(css(".portrait"), "He lives in the cold deep")
 }
 
@@ -84,7 +98,7 @@ test "an arrow key moves his home from where it was, and not from where he has s
   tab.press_in("Tadpole Pip", "left")
   expect drawn_at(tab) == (376.0, 305.0) and tab.texts(rows)[0].ends_with(" on time")
   tab.press("right")
-  expect drawn_at(tab) == (400.0, 305.0) and tab.texts(rows)[0] == "Pip 20 C5 3% on time"
+  expect drawn_at(tab) == (400.0, 305.0) and tab.texts(rows)[0] == "Pip 20 C5 2% on time"
 }
 
 // The test keeps his home by the rules, and an arrow key after each press shows where it really is.

@@ -4,14 +4,27 @@ import ../rules/scenery
 import ./game { Piece }
 import ./listener
 
-// `offset` goes from the pointer to the piece, so that a piece doesn't jump when it's picked up.
-data Grip { piece: Piece, pointer: Int, offset: (Int, Int) = (0, 0) }
+// A tadpole swims away from his home, so even the least drag could give him a very different one. A
+// press on him isn't a drag until it has gone further than this many screen pixels.
+const longest_slip = 8.0
+
+// `pressed_at` is in screen pixels. `offset` goes from the pointer to the piece, so that a piece
+// doesn't jump when it's picked up.
+data Grip {
+  piece: Piece,
+  pointer: Int,
+  pressed_at: (F64, F64),
+  is_drag: Bool,
+  offset: (Int, Int) = (0, 0),
+}
 
 var grip: Grip? = none
 pub live held = @grip?.piece
 
 pub fn pick_up(piece: Piece, event: PointerEvent) {
-  if event.button == 0 { @grip = Grip { piece, pointer: event.id } }
+  if event.button != 0 { return }
+  pressed_at = (event.client_x, event.client_y)
+  @grip = Grip { piece, pointer: event.id, pressed_at, is_drag: piece is not :tadpole(_) }
 }
 
 var is_passed_on = false
@@ -38,8 +51,12 @@ pub fn press(event: PointerEvent) {
 }
 
 pub fn drag(event: PointerEvent) {
-  if @grip is some(grip) and grip.pointer == event.id {
-    game.move(grip.piece, place_under(event).shifted(grip.offset.0, grip.offset.1))
+  if edit @grip is some(grip) and grip.pointer == event.id {
+    slip = (event.client_x - grip.pressed_at.0).hypot(event.client_y - grip.pressed_at.1)
+    if slip > longest_slip { grip.is_drag = true }
+    if grip.is_drag {
+      game.move(grip.piece, place_under(event).shifted(grip.offset.0, grip.offset.1))
+    }
   }
 }
 
@@ -80,10 +97,12 @@ fn nudge(piece: Piece, event: KeyEvent) {
   }
 
   event.prevent_default()
-  if piece is :stone(number) {
-    game.move(piece, game.layout.next_stop(number, way))
-  } else if game.place_of(piece) is some(place) {
-    game.move(piece, place.nudged(way))
+  match piece {
+    :reeds(number) => game.move(piece, game.layout.reeds[number].nudged(way))
+    :stone(number) => game.move(piece, game.layout.next_stop(number, way))
+    :tadpole(id) => if game.season is :summer(brood) {
+      game.move(piece, brood.tadpoles[id].home.nudged(way))
+    }
   }
 }
 

@@ -15,6 +15,15 @@ test "reeds follow the pointer from where they were picked up, until they're let
   expect position(tab, "Reeds 3") == "translate(420 260)"
 }
 
+test "reeds and stones follow even the least drag" {
+  set_time_limit(120s)
+  tab = open_pond()
+  drag_on_pond(tab, (480.0, 110.0), (480.0, 112.0))
+  drag_on_pond(tab, (775.0, 205.0), (773.0, 205.0))
+  expect position(tab, "Reeds 3") == "translate(480 112)"
+  expect position(tab, "Stone 3") == "translate(773 205)"
+}
+
 test "a male rides his stone, even if it's he who is grabbed" {
   set_time_limit(120s)
   tab = open_pond()
