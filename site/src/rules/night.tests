@@ -357,3 +357,47 @@ test "however a crowd is called about, each goes straight to his latest pad, sil
     expect Set.of(taken).size == taken.size
   }
 }
+
+test "Ivy counts a call as sung over for its whole bar, though she forgets the other call first" {
+  var night = Night(frogs_of([76, 76, 76, 76, 76]), first_six), rng = random.new(1)
+  night.begin()
+  night.pass(77, edit rng)
+  latest = night.females[0].heard.map(made => (made.caller, made.start))
+  expect latest.has((2, 73)) and latest.has((0, 76))
+
+  for beat in 76..=91 {
+    expect night.chorus.now == beat + 1 and night.chorus.males[0].last_call?.start == 76
+    rated = night.females[0].ranking.first_where(one => one.male == 0)
+    expect rated?.is_sung_over != false
+    if beat == 89 {
+      expect rated is not none and night.females[0].ranking[0].male != 0
+    }
+
+    night.pass(1, edit rng)
+  }
+
+  expect night.chorus.males[0].last_call?.start == 92
+}
+
+// Each male in Ivy's ranking, and whether he's sung over, after a beat with the reeds all here.
+fn Night.ivys_verdicts(edit self, reeds: Point, edit rng: Rng) -> List<(Int, Bool)> {
+  _ = @step(Scenery { reeds: [reeds; 5] }, edit rng)
+  @females[0].ranking.map(rated => (rated.male, rated.is_sung_over))
+}
+
+test "reeds that cut off one of two clashing calls don't clear the other, but his next is clear" {
+  // With reeds between them, they keep calling together, on beats 48 to 51 and then from 64.
+  var rng = random.new(1), night = seated_on([(90, 12), (90, 8)], edit rng)
+  between = Point { x: 712, y: 385 }
+  night.begin()
+  for _ in 0..48 { _ = night.step(Scenery { reeds: [between; 5] }, edit rng) }
+  for _ in 48..53 {
+    expect night.ivys_verdicts(between, edit rng) == [(0, true), (1, true)]
+  }
+
+  for _ in 53..64 {
+    expect night.ivys_verdicts(pads[12], edit rng) == [(1, true)]
+  }
+
+  expect night.ivys_verdicts(pads[12], edit rng) == [(1, false)]
+}
