@@ -1,5 +1,9 @@
+import random
 import ./chorus { Chorus }
 import ./lineage
+import ./night { Night }
+import ./samples { frogs_of }
+import ./scenery { Scenery }
 import ./voice { Note }
 
 fn ribbit(
@@ -109,4 +113,45 @@ test "her ranking empties when she no longer hears anyone" {
   female.step([call_by("Gus", 250)], wild_males)
   female.step([], wild_males)
   expect female.ranking.is_empty() and female.interest == :listening
+}
+
+// A slow model of her hearing, which never forgets a call or that it was sung over.
+data Diary { reached: List<Call> = [], spoiled: Set<(Int, Int)> = Set() }
+
+fn Diary.note(edit self, now: Int, begun: [Call], place: Point, reeds: [Point]) -> List<Heard> {
+  @reached += begun.filter(made => made.is_audible(place, reeds))
+  current = @reached.filter(made => now - made.start < 16 and made.is_audible(place, reeds))
+  for made in current {
+    if current.any(other => made.clashes_with(other)) { @spoiled.add((made.caller, made.start)) }
+  }
+
+  current.map(made => Heard {
+    call: made,
+    loudness: made.loudness(place, reeds),
+    is_clear: not @spoiled.has((made.caller, made.start)),
+  })
+}
+
+test "as time passes and reeds come and go, she ranks each call by whether it was ever sung over" (
+  is_bold: Bool,
+  seed: u8,
+) {
+  set_time_limit(120s)
+  var rng = random.new(seed), scenery = Scenery {}, diaries = List.filled(6, Diary {})
+  frogs = frogs_of(List.filled_by(rng.between(2, 8), _ => rng.between(44, 76)), is_bold: is_bold)
+  var evening = Night(frogs, daughters.first_six)
+  evening.begin()
+  for now in 0..160 {
+    if rng.chance(0.3) {
+      scenery.move_reeds(rng.below(5), Point { x: rng.between(500, 900), y: rng.between(150, 500) })
+    }
+
+    before = copy evening.females
+    begun = evening.step(scenery, edit rng)
+    for number, female in evening.females {
+      was = before.get(number) else Female { number, profile: female.profile }
+      heard = diaries[number].note(now, begun, was.swimmer.place, scenery.reeds)
+      if was.interest is not :chose(_) { expect female.ranking == female.rank(heard) }
+    }
+  }
 }
