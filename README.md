@@ -66,6 +66,9 @@ A year is a night of about 80 seconds and a summer of up to a minute. Either can
   A tie goes to the one whom she heard first in that bar. Each share is of her liking for all that she
   hears, to the nearest percent, so they needn't add up to 100. He's marked as sung over, or puffed,
   if any of those calls was. Once she has chosen, her ranking stays as it was.
+- A call is sung over once she hears both it and a rival's call that overlaps it. It stays so for as
+  long as she goes by it, in her liking and her ranking, even if reeds or distance then cut off the
+  other call. His next call is judged afresh.
 - A daughter's favorite is halfway, in keys, from her mother's to her father's natural note, and a
   half step goes toward him. A stranger's is the lower of two keys drawn from A2 to D6. Nobody has the
   name of another of her six, or of one of last spring's. Daughters aren't among the tadpoles.
@@ -167,8 +170,6 @@ and then that pad counts as his perch.
 - Only tested: how much she likes each call, the shares, ties, who's marked as sung over or puffed, and
   that she swims to the male that she approaches. That she pairs in the water, who gets a press, and
   that looking changes nothing.
-- **A known bug:** in a crowded chorus, a call that she heard sung over can count as clear for a few
-  beats. That raises her liking for him, and may turn her. REVIEWS.md has a case.
 
 **A tadpole who's left alone, and takes no more bites, becomes a frog with exactly the note forecast.**
 - Proved: the size that's forecast for him, or that the frost will catch him, stays the same through

@@ -16,15 +16,28 @@ pub type Interest = listening | approaching(male: Int, beats_beside: Int) | chos
 // any of the calls that she remembers was.
 pub data Rating { male: Int, percent: Int, is_sung_over: Bool, is_puffed: Bool }
 
-// `heard` has the calls of the last bar that reached her as they began. `ranking` is what she went
-// by on the latest beat, or on the one when she chose.
+// `heard` has the calls of the last bar that reached her as they began, and `sung_over` those of
+// them that she has ever heard clash. `ranking` is what she went by on the latest beat, or on the
+// one when she chose.
 pub data Female {
   key number: Int,
   profile: Profile,
   swimmer: Swimmer = Swimmer { place: downstream, heading: 215 },
   interest: Interest = :listening,
   heard: List<Call> = [],
+  sung_over: List<Call> = [],
   ranking: List<Rating> = [],
+}
+
+// Takes in a beat's new calls, and returns all that she goes by, as they sound from where she is.
+// One that was sung over stays so, even once the other call is forgotten or cut off.
+pub fn Female.listen(edit self, now: Int, begun: [Call], reeds: [Point]) -> List<Heard> {
+  call.remember(edit @heard, now, begun, @swimmer.place, reeds)
+  sounds = call.heard_from(@swimmer.place, @heard, reeds)
+  @sung_over = @heard.filter(
+    made => @sung_over.has(made) or sounds.any(one => not one.is_clear and one.call == made)
+  )
+  sounds.map(one => Heard { ..one, is_clear: not @sung_over.has(one.call) })
 }
 
 // A slow rhythm counts for as much as a quick one, since each call stands for its whole period.
@@ -108,7 +121,7 @@ pub spec fn Female.makes_for_her_first(self) -> Bool {
   }
 }
 
-// `heard` has the calls that she remembers, as they sound from where she is now.
+// `heard` is what `listen` gave on this beat.
 pub fn Female.step(edit self, heard: [Heard], males: [Male]) {
   claim if old @interest is :chose(_) { self == old self }
   claim if @interest is :approaching(male, _) | :chose(male) {

@@ -158,9 +158,8 @@ pub fn Night.step(edit self, scenery: Scenery, edit rng: Rng) -> List<Call> {
   }
 
   for edit female in @females {
-    place = female.swimmer.place
-    call.remember(edit female.heard, now, begun, place, scenery.reeds)
-    female.step(call.heard_from(place, female.heard, scenery.reeds), @chorus.males)
+    heard = female.listen(now, begun, scenery.reeds)
+    female.step(heard, @chorus.males)
   }
 
   if @chorus.now >= night_beats { @hour = :dawn }

@@ -369,6 +369,7 @@ test "Ivy counts a call as sung over for its whole bar, though she forgets the o
     expect night.chorus.now == beat + 1 and night.chorus.males[0].last_call?.start == 76
     rated = night.females[0].ranking.first_where(one => one.male == 0)
     expect rated?.is_sung_over != false
+    expect night.females[0].sung_over.any(made => made.caller == 0 and made.start == 76)
     if beat == 89 {
       expect rated is not none and night.females[0].ranking[0].male != 0
     }
