@@ -61,6 +61,29 @@ fn opening_chord(frogs: [Frog]) -> BrowserTab {
   tab
 }
 
+test "a red mark stays red until it scrolls off, and the percentage goes by the marks" {
+  set_time_limit(120s)
+  tab = opening_chord(frogs_of([76, 76, 76, 76, 76]))
+  wait(12s)
+
+  // These are the calls of the second bar, which are about to scroll off.
+  var reds = List.filled_by(16, i => tab.count(css(".mark.clashing[x='{(16 + i) * 14}']")))
+  expect reds.sum() > 0
+  for _ in 0..26 {
+    wait(160ms)
+    for i, edit red in reds {
+      if red == 0 { continue }
+      if tab.count(css(".mark[x='{(16 + i) * 14}']")) == 0 { red = 0 }
+      expect tab.count(css(".mark.clashing[x='{(16 + i) * 14}']")) == red
+    }
+
+    percent = 100 * tab.count(css(".mark:not(.clashing)")) / tab.count(css(".mark"))
+    expect tab.has_text(css(".summary"), " {percent}% of the calls are clear.")
+  }
+
+  expect reds.sum() == 0
+}
+
 fn marks_at(tab: BrowserTab, y: Int) -> Int { tab.count(css(".mark[y='{y - 3}']")) }
 
 test "a brood of peepers is spread over the score's height" {
