@@ -52,7 +52,7 @@ fn summary(heard: [Heard], chorus: Chorus) -> Text {
 }
 
 pub view Score(chorus: Chorus) {
-  live heard = call.heard_from(listener.ear, chorus.calls, game.layout.reeds)
+  live heard = chorus.marks(listener.ear, game.layout.reeds)
   live compass = compass_of(chorus)
 
   <figure class="strip">

@@ -84,6 +84,16 @@ test "a red mark stays red until it scrolls off, and the percentage goes by the 
   expect reds.sum() == 0
 }
 
+test "the oldest call is red though the one that sang over it has gone, and 30% are clear" {
+  var evening = night.Night(frogs_of([76, 76, 76, 76, 76]), daughters.first_six)
+  var rng = random.new(1)
+  evening.begin()
+  for _ in 0..142 { _ = evening.step(scenery.Scenery {}, edit rng) }
+  marks = evening.chorus.marks(scenery.pads[6], scenery.Scenery {}.reeds)
+  expect marks.size == 20 and marks[0].call.start == 76 and not marks[0].is_clear
+  expect summary(marks, evening.chorus) == "You hear 5 of 5 males, and 30% of the calls are clear."
+}
+
 fn marks_at(tab: BrowserTab, y: Int) -> Int { tab.count(css(".mark[y='{y - 3}']")) }
 
 test "a brood of peepers is spread over the score's height" {

@@ -1,6 +1,6 @@
 // All the males together. Every call in the game is made by `Chorus.step`.
 import random { Rng }
-import ./call { Call }
+import ./call { Call, Heard }
 import ./frog { Frog }
 import ./male { Male }
 import ./nursery
@@ -255,4 +255,25 @@ pub fn Chorus.step(edit self, reeds: [Point], edit rng: Rng) -> List<Call> {
 pub fn Chorus.rivals_of(self, listener: Male, reeds: [Point]) -> List<Male> {
   heard = listener.heard.filter(call => listener.hears_rival(call, reeds))
   @males.filter(male => heard.any(call => call.caller == male.number))
+}
+
+// The marks of the score: the last few bars' calls, as they'd sound from this place.
+pub fn Chorus.marks(self, ear: Point, reeds: [Point]) -> List<Heard> {
+  call.heard_from(ear, @calls, reeds)
+}
+
+// From any pad and with any reeds, a clashing mark is still clashing after a beat, if it's shown.
+pub proof fn time_clears_no_mark(
+  before: Chorus,
+  after: Chorus,
+  begun: [Call],
+  ear: Point,
+  reeds: [Point],
+) {
+  require promises.calls_are_recorded(before, after, begun)
+  claim every was in before.marks(ear, reeds) {
+    every mark in after.marks(ear, reeds) {
+      mark.call != was.call or was.is_clear or not mark.is_clear
+    }
+  }
 }

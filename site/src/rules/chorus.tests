@@ -226,3 +226,23 @@ test "for his first perch, a male keeps away from those of his size that he sees
   chorus.males[1].perch = :pad(0)
   expect rival_places(chorus.males[2], chorus.males, Scenery {}) == [Point { x: 825, y: 305 }]
 }
+
+test "from any pad, the marks are the last four bars' calls, judged against all that were ever made" (
+  reeds: [Point; 2],
+  seed: u8,
+) {
+  set_time_limit(120s)
+  var rng = random.new(seed), ever = List<Call>()
+  var chorus = seated(frogs_of(List.filled_by(6, _ => rng.between(44, 80))), edit rng)
+  for now in 0..110 {
+    chorus.take_places(Scenery {}, edit rng)
+    ever += chorus.step([], edit rng)
+    if now < 60 { continue }
+
+    ear = pads[rng.below(pads.size)]
+    audible = ever.filter(made => made.is_audible(ear, reeds))
+    shown = audible.filter(made => now - made.end() < 64)
+    expect chorus.marks(ear, reeds).map(mark => (mark.call, mark.is_clear))
+      == shown.map(made => (made, not audible.any(other => other.clashes_with(made))))
+  }
+}
