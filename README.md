@@ -102,7 +102,7 @@ All the rules below share these gaps:
   beat. He loses energy only for a call that's handed to the page. He gets it back only by resting,
   and less in a beat than any call costs.
 - Proved: the record that the rings and the score go by starts empty, gains just those calls, and
-  keeps each for four bars. No male or female hears any other call.
+  keeps each for four bars and four beats. No male or female hears any other call.
 - Proved: the only calls that the page asks the speaker for are those that began on this beat, each at
   most once, in its own voice and note.
 - Only tested: that it asks for just those that reach the player's pad, and for none while it's muted,
@@ -197,7 +197,8 @@ the notices, are only tested. Nobody has judged the sound by ear.
 - Two males of about one size may overlap as one hops past.
 - A female may stay unpaired in a noisy chorus, which is the price of raising twelve alike.
 - The score is a preview for the present pad and reeds, so after a move it can show calls that weren't
-  played.
+  played. It shows four bars. A mark is clashing if a rival's call that reaches that pad overlapped
+  it, even one that has scrolled off, and the percentage goes by the same marks.
 - A clump muffles a call, once, if any part of the straight line from caller to listener, ends
   included, is less than 42 from its middle. That goes for males, females and the player alike. So a
   frog in the reeds is muffled all round, even on his own pad, and hears less too.

@@ -1,7 +1,7 @@
 // The last few bars as they sound from the player's lily pad, with time across and pitch upward.
 import ../picture/shapes { hue_of }
 import ../rules/call { Heard }
-import ../rules/chorus { Chorus, remembered_beats }
+import ../rules/chorus { Chorus, scored_beats }
 import ../rules/voice { Note }
 import ../sound/mix
 import ../state/game
@@ -9,7 +9,7 @@ import ../state/listener
 import ../state/selection
 
 const beat_width = 14
-const present_x = remembered_beats * beat_width
+const present_x = scored_beats * beat_width
 
 // Heights are in pixels, so that only time is squeezed on a phone.
 const height = 124

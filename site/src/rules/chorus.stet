@@ -8,9 +8,13 @@ import ./point { Point }
 import ./pond
 import ./promises
 import ./scenery { PadNumber, Perch, Scenery, pads, perches }
-import ./voice { beats_per_bar }
+import ./voice { Voice, beats_per_bar }
 
-pub const remembered_beats = 4 * beats_per_bar
+pub const scored_beats = 4 * beats_per_bar
+
+// A call that has left the score is kept for as long as the longest that it could have overlapped.
+const remembered_beats = scored_beats + Voice.boom.beats
+
 const hop_length = 34
 
 // `calls` has those of the last few bars, and `now` is the beat that's about to be sung.
@@ -257,9 +261,9 @@ pub fn Chorus.rivals_of(self, listener: Male, reeds: [Point]) -> List<Male> {
   @males.filter(male => heard.any(call => call.caller == male.number))
 }
 
-// The marks of the score: the last few bars' calls, as they'd sound from this place.
+// The marks of the score: the last four bars' calls, as they'd sound from this place.
 pub fn Chorus.marks(self, ear: Point, reeds: [Point]) -> List<Heard> {
-  call.heard_from(ear, @calls, reeds)
+  call.heard_from(ear, @calls, reeds).filter(one => one.call.end() >= @now - scored_beats)
 }
 
 // From any pad and with any reeds, a clashing mark is still clashing after a beat, if it's shown.

@@ -52,10 +52,11 @@ pub spec fn no_call_is_lost(before: Chorus, after: Chorus, begun: [Call]) -> Boo
   }
 }
 
-// The record gains just this beat's calls, and loses only those that ended four bars ago.
+// The record gains just this beat's calls, and loses only those that ended four bars and four beats
+// ago.
 pub spec fn calls_are_recorded(before: Chorus, after: Chorus, begun: [Call]) -> Bool {
   after.now == before.now + 1
-    and after.calls == before.calls.filter(made => made.end() > before.now - 64) + begun
+    and after.calls == before.calls.filter(made => made.end() > before.now - 68) + begun
 }
 
 // A male has heard a call only if it reached him, past the reeds as they stood, on its first beat.
