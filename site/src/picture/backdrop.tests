@@ -1,5 +1,8 @@
 import ../rules/daughters { first_six }
+import ../rules/call { Heard }
+import ../rules/female { Female }
 import ../rules/lineage
+import ../rules/male { Male }
 import ../rules/night { Night }
 import ../rules/samples { frogs_of }
 import ../rules/scenery { Scenery }
@@ -71,4 +74,51 @@ test "no female leaves the water in twenty first nights" {
   set_time_limit(120s)
   var evening = Night(lineage.founders, first_six), rng = random.new(each(0..20))
   watch_until_dawn(edit evening, edit rng)
+}
+
+// She swims for some beats toward a male at this place, or hears nobody if there's none. This
+// returns whether she came to rest.
+fn swim_for(edit female: Female, beats: Int, place: Point?) -> Bool {
+  males = [Male { number: 0, frog: lineage.founders[0], place: place else pond.deepest, energy: 0 }]
+  heard: List<Heard> = [Heard { call: males[0].call_at(0), loudness: 100, is_clear: true }]
+  var is_resting = false
+  for _ in 0..beats {
+    was = copy female.swimmer.place
+    female.interest = :listening
+    female.step(heard.filter(_ => place is not none), males)
+    expect is_in_drawn_water(female.swimmer.place)
+
+    // Every stroke is a whole one, except the one that brings her there.
+    stroke = was.distance(female.swimmer.place)
+    expect if is_resting { stroke == 0 } else { stroke <= 6 }
+    if stroke < 5 { is_resting = true }
+    if is_resting and place is none { expect female.swimmer.place.distance(pond.outlet) <= 28 }
+    if is_resting and place is not none { expect female.interest == :approaching(0, 1) }
+  }
+
+  is_resting
+}
+
+test "however often she turns, she keeps to the water and her pace, and gets there in the end" (
+  seed: u16,
+) {
+  set_time_limit(120s)
+  var rng = random.new(seed)
+  number = rng.below(6)
+  var female = Female { number, profile: first_six[number] }
+  for _ in 0..6 {
+    // Half of the males are at the water's edge, and some of those are still on the shore.
+    fraction = if rng.chance(0.5) { 0.85 + 0.15 * rng.float() } else { rng.float() }
+    place: Point? = if rng.chance(0.2) {
+      none
+    } else {
+      pond.toward_shore(tau * rng.float(), fraction)
+    }
+
+    if rng.chance(0.6) {
+      _ = swim_for(edit female, rng.below(20), place)
+    } else {
+      expect swim_for(edit female, 180, place)
+    }
+  }
 }
