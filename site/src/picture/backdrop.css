@@ -3,7 +3,7 @@
 .moss { fill: var(--moss); }
 .mud, .stream-bed { fill: none; stroke: var(--mud); stroke-width: 16; }
 .stream-bed { stroke-width: 72; }
-.stream { fill: none; stroke: var(--shallows); stroke-width: 56; }
+.stream { fill: none; stroke: var(--shallows); }
 .current { fill: none; stroke: #fff1; stroke-width: 26; }
 .shallows { fill: var(--shallows); }
 .shelf { fill: var(--shelf); }

@@ -2,10 +2,15 @@
 import math { tau }
 import random
 import ../rules/point { Point }
-import ../rules/pond { Zone }
+import ../rules/pond { Course, Zone }
 import ./shapes { outline, translate }
 
-const stream = "M -20 60 C 70 60 70 150 190 200 M 800 430 C 880 470 880 530 990 552"
+fn curve(course: Course) -> Text {
+  controls = course.map(((x, y)) => "{x} {y}")
+  "M {controls[0]} C {controls[1..].join(" ")}"
+}
+
+const stream: Text = pond.streams.map(curve).join(" ")
 
 fn contour(fraction: F64) -> Text {
   outline(List.filled_by(60, i => pond.toward_shore(tau * F64(i) / 60.0, fraction)))
@@ -19,7 +24,7 @@ fn scatter(seed: Int, tries: Int, margin: Int) -> List<Plant> {
   brook = [(0, 60), (60, 90), (110, 150), (880, 490), (950, 545)].map(((x, y)) => Point { x, y })
   for _ in 0..tries {
     place = Point { x: rng.below(point.width), y: rng.below(point.height) }
-    if pond.is_water(place.toward(pond.deepest, margin)) { continue }
+    if pond.is_in_pond(place.toward(pond.deepest, margin)) { continue }
     if brook.any(bend => bend.distance(place) < 50 + margin / 2) { continue }
     plants.push(Plant { place, scale: 0.7 + 0.7 * rng.float(), turn: rng.below(360) })
   }
@@ -48,7 +53,7 @@ pub view Backdrop() {
 view Water() {
   <path class="stream-bed" d={stream}/>
   <path class="mud" d={contour(1.0)}/>
-  <path class="stream" d={stream}/>
+  <path class="stream" d={stream} stroke-width={pond.stream_width}/>
   <path class="current" d={stream}/>
   <path class="shallows" d={contour(1.0)}/>
   <g filter="url(#soften)">

@@ -1,3 +1,4 @@
+import test_tabs { css, open_tab }
 import ../rules/daughters { first_six }
 import ../rules/call { Heard }
 import ../rules/female { Female }
@@ -52,6 +53,14 @@ fn is_in_drawn_water(place: Point) -> Bool { is_in_drawn_pond(place) or is_in_dr
 
 expect is_in_drawn_pond(pond.deepest) and is_in_drawn_stream(Point { x: 915, y: 515 })
 expect not is_in_drawn_water(Point { x: 930, y: 463 })
+
+test "the streams and the pond are drawn as these tests take them to be" with test_tabs {
+  tab = open_tab("/")
+  expect stream == "M -20 60 C 70 60 70 150 190 200 M 800 430 C 880 470 880 530 990 552"
+  expect tab.attribute(css(".stream"), "d") == stream
+  expect tab.attribute(css(".stream"), "stroke-width") == "56"
+  expect tab.attribute(css(".shallows"), "d") == contour(1.0)
+}
 
 fn watch_until_dawn(edit evening: Night, edit rng: random.Rng) {
   evening.begin()

@@ -52,7 +52,7 @@ test "wherever a male sits, the six have places of their own in the water beside
         number => Female { number, profile: daughters.first_six[number] }.spot_beside(male),
       )
       for i, spot in spots {
-        expect pond.is_water(spot.toward(pond.deepest, -10))
+        expect pond.is_in_pond(spot.toward(pond.deepest, -10))
           and 50 <= spot.distance(male.place) <= 120
         expect spots[..i].all(other => other.distance(spot) >= 22)
       }

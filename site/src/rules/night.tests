@@ -126,7 +126,7 @@ test "females who pair with a male at the water's edge stay in the water" {
   shore = [Point { x: 505, y: 530 }, Point { x: 700, y: 495 }, Point { x: 860, y: 370 }]
   night = whole_night([90], u8(each(0..4)), scenery: Scenery { stones: shore })
   expect night.fathers().size == 6
-  expect night.females.all(female => pond.is_water(female.swimmer.place))
+  expect night.females.all(female => pond.is_in_pond(female.swimmer.place))
 }
 
 test "five who chose leave daughters in their places, and one who's still approaching doesn't" {

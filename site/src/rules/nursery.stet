@@ -118,7 +118,7 @@ pub fn Nursery.feed(edit self, place: Point) {
   claim if fails { identical(self, old self) } else { @pinches == old @pinches - 1 }
 
   if @is_over() { fail Refusal.frozen }
-  if not pond.is_water(place) { fail Refusal.dry_land }
+  if not pond.is_in_pond(place) { fail Refusal.dry_land }
   if @pinches == 0 { fail Refusal.empty_pouch }
   @pinches -= 1
   @pinches_dropped += 1

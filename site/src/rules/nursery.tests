@@ -73,7 +73,7 @@ test "however they're treated, tadpoles stay in the water and never shrink" (car
     }
 
     for tadpole in nursery.tadpoles {
-      expect tadpole.is_frog() or pond.is_water(tadpole.swimmer.place)
+      expect tadpole.is_frog() or pond.is_in_pond(tadpole.swimmer.place)
       expect tadpole.size() >= sizes[tadpole.id]
     }
   }

@@ -1,4 +1,5 @@
-// The shape of the pond and the depth of its water. The picture's contours come from here too.
+// The shape of the pond and its streams, and the depth of its water. The picture is drawn from
+// here.
 import ./point { Point }
 
 // As a percentage of the deepest water.
@@ -57,7 +58,46 @@ pub fn zone_at(place: Point) -> Zone {
   Zone.all.last_where(zone => zone.least_depth <= depth) else panic("the shallows start at 0")
 }
 
-pub fn is_water(place: Point) -> Bool { fraction_to_shore(place) <= 1.0 }
+pub fn is_in_pond(place: Point) -> Bool { fraction_to_shore(place) <= 1.0 }
+
+// The middle of a stream is a cubic Bézier curve with these four controls, each an x and a y. One
+// end is in the pond, and the other is outside the picture.
+pub type Course = [(Int, Int); 4]
+
+pub const streams: [Course; 2] = [
+  [(-20, 60), (70, 60), (70, 150), (190, 200)],
+  [(800, 430), (880, 470), (880, 530), (990, 552)],
+]
+
+pub const stream_width = 56
+
+fn along_stream(course: Course, part: F64) -> (F64, F64) {
+  rest = 1.0 - part
+  weights = [
+    rest * rest * rest,
+    3.0 * rest * rest * part,
+    3.0 * rest * part * part,
+    part * part * part,
+  ]
+  var x = 0.0, y = 0.0
+  for i, control in course {
+    x += weights[i] * F64(control.0)
+    y += weights[i] * F64(control.1)
+  }
+
+  (x, y)
+}
+
+// These are close enough together to put the banks within a fraction of a unit of the drawn ones.
+const midstream: List<(F64, F64)> =
+  streams.flat_map(course => List.filled_by(81, i => along_stream(course, F64(i) / 80.0)))
+
+fn is_near_midstream(place: Point, reach: F64) -> Bool {
+  midstream.any(((x, y)) => (x - F64(place.x)).hypot(y - F64(place.y)) <= reach)
+}
+
+// Each stream runs a little way into the pond, so a place can be in both.
+pub fn is_in_stream(place: Point) -> Bool { is_near_midstream(place, F64(stream_width) / 2.0) }
 
 // The same place if it's in open water, and otherwise the open water beside it.
 pub fn afloat(place: Point) -> Point {
@@ -70,10 +110,10 @@ expect depth_at(deepest) == 100 and zone_at(deepest) == :deep
 expect zone_at(Point { x: 280, y: 305 }) == :shelf
   and zone_at(Point { x: 120, y: 305 }) == :shallows
 
-expect is_water(outlet) and not is_water(Point { x: 20, y: 20 })
+expect is_in_pond(outlet) and not is_in_pond(Point { x: 20, y: 20 })
 
 test "any place at all can be brought into the water" (place: Point) {
-  expect is_water(afloat(place))
+  expect is_in_pond(afloat(place))
 }
 
 test "a contour runs where the water has its depth" (depth: Depth, degrees: u16) {

@@ -76,7 +76,7 @@ fn Scenery.has_room(self, number: StoneNumber, place: Point) -> Bool {
 // Every move keeps this true, so only a damaged save can break it.
 pub fn Scenery.are_stones_in_place(self) -> Bool {
   for number, place in @stones {
-    if not pond.is_water(place) or not @has_room(number, place) { return false }
+    if not pond.is_in_pond(place) or not @has_room(number, place) { return false }
   }
 
   true
@@ -120,7 +120,7 @@ test "the perches stay apart and in the water" (moves: List<(StoneNumber, Point)
 
   places = perches.map(perch => scenery.place_of(perch))
   for i, place in places {
-    expect pond.is_water(place)
+    expect pond.is_in_pond(place)
     expect places[..i].all(other => other.distance(place) >= 64)
   }
 }
