@@ -75,6 +75,8 @@ A year is a night of about 80 seconds and a summer of up to a minute. Either can
 - Next spring's six are settled, shown and saved at dawn, and nothing after that changes them.
 - A female never takes a press from a male, reeds or a stone, but she does from a lily pad that she's
   over. Looking at her changes nothing in the night.
+- She swims 6 in a beat, straight for her goal unless the bank is in the way. Then she follows it, a
+  little way out, so she comes up the stream and through its mouth. She waits there if she hears nobody.
 - She pairs in the water. If her side of a male is on the bank, she goes round to the other.
 - A tadpole is heading for the note that he'd have if he stayed at his home and took no more bites.
   The keyboard, its summary and the table's Note all go by that, while the table's mm is his size

@@ -176,7 +176,7 @@ test "her mind says who was sung over, and who was puffed" {
   click_all(tab, "Begin the chorus, Ivy")
   wait(11s)
   expect tab.texts(css(".mind li"))
-    == ["Frog 0 68% sung over, puffed", "Frog 1 32% sung over, puffed"]
+    == ["Frog 0 66% sung over, puffed", "Frog 1 34% sung over, puffed"]
 }
 
 test "a female can be picked in the pond or the list by keys, in place of a male" {

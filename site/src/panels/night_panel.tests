@@ -107,8 +107,8 @@ fn dawn_after(start: Checkpoint) -> BrowserTab {
   tab
 }
 
-// Twelve alike leave all six undecided only on some nights. These do, with a page test's luck.
-const racket = frogs_of(List.filled(12, 58))
+// Many alike leave all six undecided only on some nights. These do, with a page test's luck.
+const racket = frogs_of(List.filled(11, 70))
 
 test "when a racket leaves the females undecided, the verdict doesn't ask for a bigger frog" {
   tab = dawn_after(Checkpoint { opening: :spring(racket) })

@@ -1,6 +1,6 @@
 // A female, who comes up the stream and chooses a male by ear alone.
 import ./call { Call, Heard }
-import ./daughters { Profile }
+import ./daughters { Profile, female_count }
 import ./male { Male }
 import ./point { Point, Swimmer }
 import ./pond
@@ -8,6 +8,16 @@ import ./voice { beats_per_bar }
 
 const downstream = Point { x: 960, y: 545 }
 const stroke = 6
+
+// While she hears nobody, each has her own place to wait, in the water round the outlet.
+const waiting_spots: [Point; female_count] = [
+  Point { x: 863, y: 455 },
+  Point { x: 850, y: 479 },
+  Point { x: 823, y: 469 },
+  Point { x: 807, y: 459 },
+  Point { x: 817, y: 434 },
+  Point { x: 843, y: 428 },
+]
 
 // She makes up her mind once she's spent a bar beside the male that she likes best.
 pub type Interest = listening | approaching(male: Int, beats_beside: Int) | chose(male: Int)
@@ -114,6 +124,29 @@ fn Female.spot_beside(self, male: Male) -> Point {
   if pond.afloat(near) == near { near } else { pond.afloat(male.place.along(side, -105.0)) }
 }
 
+// A stroke goes straight for the goal, unless the bank is in the way. Then it turns aside as little
+// as it can, and so she follows the stream round to its mouth.
+fn stroke_toward(goal: Point, from: Point) -> Point {
+  straight = from.toward(goal, stroke)
+  if pond.is_clear_of_bank(straight) { return straight }
+
+  for degrees in 10..=180 by 10 {
+    for turn in [degrees, -degrees] {
+      aside = from.along(from.angle_to(goal) + F64(turn).to_radians(), F64(stroke))
+      if pond.is_clear_of_bank(aside) { return aside }
+    }
+  }
+
+  panic("no water is too narrow to turn round in")
+}
+
+// She faces her goal while the way is straight, since a rounded stroke would make her wobble.
+fn Female.swim(edit self, goal: Point) {
+  next = stroke_toward(goal, @swimmer.place)
+  @swimmer.face(if next == @swimmer.place.toward(goal, stroke) { goal } else { next })
+  @swimmer.place = next
+}
+
 pub spec fn Female.makes_for_her_first(self) -> Bool {
   match @interest {
     :listening => @ranking.is_empty()
@@ -145,18 +178,18 @@ pub fn Female.step(edit self, heard: [Heard], males: [Male]) {
   @ranking = @rank(heard)
   picked = @ranking.first()?.male else {
     @interest = :listening
-    @swimmer.swim(pond.outlet.along(F64(@number), 28.0), stroke)
+    @swim(waiting_spots[@number])
     return
   }
 
   goal = @spot_beside(males[picked])
-  @swimmer.swim(goal, stroke)
+  @swim(goal)
   if @swimmer.place != goal {
     @interest = :approaching(picked, 0)
     return
   }
 
-  @swimmer.swim(males[picked].place, 0)
+  @swimmer.face(males[picked].place)
   beats = if @interest is :approaching(same, so_far) and same == picked { so_far + 1 } else { 1 }
   @interest = if beats >= beats_per_bar { :chose(picked) } else { :approaching(picked, beats) }
 }

@@ -361,7 +361,11 @@ test "however a crowd is called about, each goes straight to his latest pad, sil
 test "Ivy counts a call as sung over for its whole bar, though she forgets the other call first" {
   var night = Night(frogs_of([76, 76, 76, 76, 76]), first_six), rng = random.new(1)
   night.begin()
-  night.pass(77, edit rng)
+  night.pass(73, edit rng)
+
+  // She's still in the stream's mouth, where a clump would screen the first call from her.
+  night.females[0].swimmer.place = Point { x: 860, y: 400 }
+  night.pass(4, edit rng)
   latest = night.females[0].heard.map(made => (made.caller, made.start))
   expect latest.has((2, 73)) and latest.has((0, 76))
 

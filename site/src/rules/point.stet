@@ -53,11 +53,15 @@ pub fn Point.toward(self, goal: Point, stride: Int) -> Point {
 // round.
 pub data Swimmer { place: Point, heading: Int = 0 }
 
-pub fn Swimmer.swim(edit self, goal: Point, stride: Int) {
+pub fn Swimmer.face(edit self, goal: Point) {
   if goal == @place { return }
 
   wanted = @place.angle_to(goal).to_degrees().round().to_int_clamped(-180, 180)
   @heading += (wanted - @heading + 180).floor_mod(360) - 180
+}
+
+pub fn Swimmer.swim(edit self, goal: Point, stride: Int) {
+  @face(goal)
   @place = @place.toward(goal, stride)
 }
 

@@ -99,6 +99,11 @@ fn is_near_midstream(place: Point, reach: F64) -> Bool {
 // Each stream runs a little way into the pond, so a place can be in both.
 pub fn is_in_stream(place: Point) -> Bool { is_near_midstream(place, F64(stream_width) / 2.0) }
 
+// Whether a place is in the pond or a stream, with a stroke or so to spare.
+pub fn is_clear_of_bank(place: Point) -> Bool {
+  fraction_to_shore(place) <= 0.97 or is_near_midstream(place, F64(stream_width) / 2.0 - 6.0)
+}
+
 // The same place if it's in open water, and otherwise the open water beside it.
 pub fn afloat(place: Point) -> Point {
   if fraction_to_shore(place) <= swimming_limit { return place }
