@@ -1,4 +1,4 @@
-import test_tabs { BrowserTab, css, wait }
+import test_tabs { BrowserTab, becomes_true, css, wait }
 import ../helpers { SilentSpeaker, drag_on_pond, open_summer, rows, water }
 import ../sound/speaker { Speaker }
 
@@ -79,6 +79,24 @@ test "food goes only on water and only from the pouch, and dragging a tadpole dr
   tab.click("Start the summer")
   wait(4s)
   expect tab.count(css(".pouch .full")) == 1
+}
+
+test "a press on either stream says that it would carry the food off, and costs no pinch" {
+  set_time_limit(120s)
+  tab = open_summer()
+  for (x, y, excuse) in [
+    (915.0, 515.0, "The stream would carry it off. Drop food in the pond."),
+    (74.0, 111.0, "The stream would carry it off. Drop food in the pond."),
+    (300.0, 20.0, "That's dry land. Drop food on the water."),
+  ] {
+    expect becomes_true(5s, () => tab.count(css(".toast")) == 0)
+    press_water(tab, x, y)
+    expect tab.is_visible(excuse) and tab.count(css(".toast")) == 1
+  }
+
+  expect tab.count(css(".pouch .full")) == 5 and tab.count(css(".crumb")) == 0
+  press_water(tab, 600.0, 380.0)
+  expect tab.count(css(".pouch .full")) == 4
 }
 
 test "the table follows each tadpole's growth, and one who's late has no note" {
