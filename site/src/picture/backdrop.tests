@@ -5,6 +5,7 @@ import ../rules/female { Female }
 import ../rules/lineage
 import ../rules/male { Male }
 import ../rules/night { Night }
+import ../rules/nursery { Nursery, Refusal }
 import ../rules/samples { frogs_of }
 import ../rules/scenery { Scenery }
 
@@ -60,6 +61,31 @@ test "the streams and the pond are drawn as these tests take them to be" with te
   expect tab.attribute(css(".stream"), "d") == stream
   expect tab.attribute(css(".stream"), "stroke-width") == "56"
   expect tab.attribute(css(".shallows"), "d") == contour(1.0)
+}
+
+fn what_is_drawn(place: Point) -> (Bool, Bool) {
+  (is_in_drawn_pond(place), is_in_drawn_stream(place))
+}
+
+// The shore is drawn with its corners rounded off, so this leaves out places within 2 of an edge.
+test "food goes on the pond that's drawn, and only what's drawn as land is called dry" {
+  set_time_limit(120s)
+  var rng = random.new(1)
+  untouched = Nursery(lineage.spawn([], edit rng))
+  for x in 0..=point.width by 7 {
+    for y in 0..=point.height by 7 {
+      place = Point { x, y }
+      drawn = what_is_drawn(place)
+      around =
+        [(-2, -2), (-2, 2), (2, -2), (2, 2)].map(((across, down)) => place.shifted(across, down))
+      if around.any(other => what_is_drawn(other) != drawn) { continue }
+
+      var brood = copy untouched, refusal: Refusal? = none
+      brood.feed(place) catch why { refusal = why }
+      expect (refusal is none) == drawn.0 and brood.pinches == (if drawn.0 { 4 } else { 5 })
+      expect (refusal == :dry_land) == (drawn == (false, false))
+    }
+  }
 }
 
 fn watch_until_dawn(edit evening: Night, edit rng: random.Rng) {
