@@ -23,9 +23,10 @@ A year is a night of about 80 seconds and a summer of up to a minute. Either can
   name and a favorite note. Press one, in the pond or the list, to see whom she likes best and why.
 - **At dawn,** the males that they chose father the next twelve tadpoles. Each female who chose also
   leaves a daughter, who takes her place next spring. A stranger takes any other place.
-- **In summer,** drag tadpoles between the warm shallows and the cold deep, and press the water to
-  drop a pinch of food, which feeds four. The keyboard under the pond marks the favorites of next
-  spring's females, and has a bead over the note that each tadpole is heading for.
+- **In summer,** drag tadpoles between the warm shallows and the cold deep, and press the pond to
+  drop a pinch of food, which feeds four. A press on a stream or the bank drops none, and says why.
+  The keyboard under the pond marks the favorites of next spring's females, and has a bead over the
+  note that each tadpole is heading for.
 - **The notebook** has eight things to try for, and each year's winner.
 - **With keys,** Tab reaches each pad, female, stone, clump and tadpole. The arrows move the last
   three, and Enter listens from a pad, shows a female's mind or feeds a tadpole. A stone jumps any pad

@@ -63,11 +63,12 @@ test "the streams and the pond are drawn as these tests take them to be" with te
   expect tab.attribute(css(".shallows"), "d") == contour(1.0)
 }
 
-fn what_is_drawn(place: Point) -> (Bool, Bool) {
-  (is_in_drawn_pond(place), is_in_drawn_stream(place))
+fn around(place: Point, gap: Int) -> List<Point> {
+  [(-1, -1), (-1, 1), (1, -1), (1, 1)].map(((x, y)) => place.shifted(x * gap, y * gap))
 }
 
-// The shore is drawn with its corners rounded off, so this leaves out places within 2 of an edge.
+// This leaves out a stream's very edge, and a little more of the pond's, since its shore is drawn
+// with the corners rounded off by up to 4.
 test "food goes on the pond that's drawn, and only what's drawn as land is called dry" {
   set_time_limit(120s)
   var rng = random.new(1)
@@ -75,15 +76,15 @@ test "food goes on the pond that's drawn, and only what's drawn as land is calle
   for x in 0..=point.width by 7 {
     for y in 0..=point.height by 7 {
       place = Point { x, y }
-      drawn = what_is_drawn(place)
-      around =
-        [(-2, -2), (-2, 2), (2, -2), (2, 2)].map(((across, down)) => place.shifted(across, down))
-      if around.any(other => what_is_drawn(other) != drawn) { continue }
+      (is_pond, is_stream) = (is_in_drawn_pond(place), is_in_drawn_stream(place))
+      if around(place, 4).any(near => is_in_drawn_pond(near) != is_pond) { continue }
+      if around(place, 1).any(near => is_in_drawn_stream(near) != is_stream) { continue }
 
       var brood = copy untouched, refusal: Refusal? = none
       brood.feed(place) catch why { refusal = why }
-      expect (refusal is none) == drawn.0 and brood.pinches == (if drawn.0 { 4 } else { 5 })
-      expect (refusal == :dry_land) == (drawn == (false, false))
+      expect (refusal is none) == is_pond and brood.pinches == (if is_pond { 4 } else { 5 })
+      expect (refusal == :dry_land) == (not is_pond and not is_stream)
+      expect (refusal == :stream) == (not is_pond and is_stream)
     }
   }
 }

@@ -22,7 +22,7 @@ type SummerBeat = Int where 0 <= it <= summer_beats
 type Pinches = Int where 0 <= it <= pouch_size
 
 pub data Food { key id: Int, place: Point, sinks_at: Int, bites: Int = bites_per_pinch }
-pub type Refusal = empty_pouch | dry_land | frozen
+pub type Refusal = empty_pouch | dry_land | stream | frozen
 
 pub type Nursery {
   pub readonly tadpoles: List<Tadpole>,
@@ -118,7 +118,10 @@ pub fn Nursery.feed(edit self, place: Point) {
   claim if fails { identical(self, old self) } else { @pinches == old @pinches - 1 }
 
   if @is_over() { fail Refusal.frozen }
-  if not pond.is_in_pond(place) { fail Refusal.dry_land }
+  if not pond.is_in_pond(place) {
+    fail if pond.is_in_stream(place) { Refusal.stream } else { Refusal.dry_land }
+  }
+
   if @pinches == 0 { fail Refusal.empty_pouch }
   @pinches -= 1
   @pinches_dropped += 1

@@ -260,6 +260,7 @@ pub fn call_over(number: Int) {
 table excuse(refusal: Refusal) -> Str {
   :empty_pouch => "Your pouch is empty. It refills as the days pass."
   :dry_land    => "That's dry land. Drop food on the water."
+  :stream      => "The stream would carry it off. Drop food in the pond."
   :frozen      => "The summer is over."
 }
 
