@@ -89,6 +89,16 @@ test "food goes on the pond that's drawn, and only what's drawn as land is calle
   }
 }
 
+test "every place that the rules let a female be is drawn as water" {
+  set_time_limit(120s)
+  for x in 0..=point.width {
+    for y in 0..=point.height {
+      place = Point { x, y }
+      if pond.is_clear_of_bank(place) { expect is_in_drawn_water(place) }
+    }
+  }
+}
+
 fn watch_until_dawn(edit evening: Night, edit rng: random.Rng) {
   evening.begin()
   while evening.hour == :dark {

@@ -103,6 +103,13 @@ pub fn heard_from(place: Point, calls: [Call], reeds: [Point]) -> List<Heard> {
   // Nothing is heard that wasn't called, or more often than it was.
   claim result.map(one => one.call) == calls.filter(call => call.is_audible(place, reeds))
 
+  // A call is clear unless it clashes with another that's heard there.
+  claim every one in result {
+    one.is_clear == every other in calls {
+      not (other.is_audible(place, reeds) and one.call.clashes_with(other))
+    }
+  }
+
   audible = calls.filter(call => call.is_audible(place, reeds))
   audible.map(call => Heard {
     call,

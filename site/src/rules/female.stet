@@ -9,6 +9,8 @@ import ./voice { beats_per_bar }
 const downstream = Point { x: 960, y: 545 }
 const stroke = 6
 
+pub proof fn she_arrives_in_the_water() { claim pond.is_clear_of_bank(downstream) }
+
 // While she hears nobody, each has her own place to wait, in the water round the outlet.
 const waiting_spots: [Point; female_count] = [
   Point { x: 863, y: 455 },
@@ -41,7 +43,33 @@ pub data Female {
 
 // Takes in a beat's new calls, and returns all that she goes by, as they sound from where she is.
 // One that was sung over stays so, even once the other call is forgotten or cut off.
-pub fn Female.listen(edit self, now: Int, begun: [Call], reeds: [Point]) -> List<Heard> {
+fn Female.listen(edit self, now: Int, begun: [Call], reeds: [Point]) -> List<Heard> {
+  spec place = (old @swimmer).place
+  claim self == Female { ..old self, heard: @heard, sung_over: @sung_over }
+  claim every made in @heard {
+    (old @heard).has(made) or (begun.has(made) and made.is_audible(place, reeds))
+  }
+
+  // She goes by each call that she remembers and can still hear, and it's clear unless it's marked.
+  claim every one in result {
+    @heard.has(one.call)
+      and one.call.is_audible(place, reeds)
+      and one.is_clear == not @sung_over.has(one.call)
+  }
+
+  claim every made in @heard {
+    not made.is_audible(place, reeds) or any one in result { one.call == made }
+  }
+
+  // A call is marked just if it was already, or she hears it now along with one that it clashes
+  // with.
+  claim every made in @sung_over { @heard.has(made) }
+  claim every made in @heard {
+    clashes = any other in @heard { other.is_audible(place, reeds) and made.clashes_with(other) }
+    @sung_over.has(made)
+      == ((old @sung_over).has(made) or (made.is_audible(place, reeds) and clashes))
+  }
+
   call.remember(edit @heard, now, begun, @swimmer.place, reeds)
   sounds = call.heard_from(@swimmer.place, @heard, reeds)
   @sung_over = @heard.filter(
@@ -95,6 +123,10 @@ fn Female.rank(self, heard: [Heard]) -> List<Rating> {
     any one in heard { one.call.caller == rated.male }
   }
 
+  claim every rated in result {
+    rated.is_sung_over == any one in heard { one.call.caller == rated.male and not one.is_clear }
+  }
+
   // Nobody's listed twice, or below a male that she likes less.
   claim result.size <= 3
   claim every later in 0..result.size {
@@ -127,6 +159,8 @@ fn Female.spot_beside(self, male: Male) -> Point {
 // A stroke goes straight for the goal, unless the bank is in the way. Then it turns aside as little
 // as it can, and so she follows the stream round to its mouth.
 fn stroke_toward(goal: Point, from: Point) -> Point {
+  claim pond.is_clear_of_bank(result)
+
   straight = from.toward(goal, stroke)
   if pond.is_clear_of_bank(straight) { return straight }
 
@@ -154,6 +188,18 @@ pub spec fn Female.makes_for_her_first(self) -> Bool {
   }
 }
 
+// Each male in her ranking made a call that she remembers and that reaches this place. He's marked
+// as sung over just if one of those calls is.
+pub spec fn Female.ranks_by_ear(self, place: Point, reeds: [Point]) -> Bool {
+  opaque
+
+  every rated in @ranking {
+    (any made in @heard { made.caller == rated.male and made.is_audible(place, reeds) })
+      and rated.is_sung_over
+        == any made in @sung_over { made.caller == rated.male and made.is_audible(place, reeds) }
+  }
+}
+
 // `heard` is what `listen` gave on this beat.
 pub fn Female.step(edit self, heard: [Heard], males: [Male]) {
   claim if old @interest is :chose(_) { self == old self }
@@ -173,6 +219,8 @@ pub fn Female.step(edit self, heard: [Heard], males: [Male]) {
   }
 
   claim @number == old @number and @profile == old @profile and @heard == old @heard
+  claim @sung_over == old @sung_over
+  claim @swimmer.place == old @swimmer.place or pond.is_clear_of_bank(@swimmer.place)
 
   if @interest is :chose(_) { return }
   @ranking = @rank(heard)
@@ -192,4 +240,28 @@ pub fn Female.step(edit self, heard: [Heard], males: [Male]) {
   @swimmer.face(males[picked].place)
   beats = if @interest is :approaching(same, so_far) and same == picked { so_far + 1 } else { 1 }
   @interest = if beats >= beats_per_bar { :chose(picked) } else { :approaching(picked, beats) }
+}
+
+// Her part in a beat.
+pub fn Female.pass_beat(edit self, now: Int, begun: [Call], reeds: [Point], males: [Male]) {
+  spec was = old self
+  claim @number == was.number and @profile == was.profile
+  claim @swimmer.place == was.swimmer.place or pond.is_clear_of_bank(@swimmer.place)
+  claim every made in @heard {
+    was.heard.has(made) or (begun.has(made) and made.is_audible(was.swimmer.place, reeds))
+  }
+
+  claim every made in was.sung_over { @sung_over.has(made) or not @heard.has(made) }
+  claim if was.interest is :chose(_) {
+    @interest == was.interest and @ranking == was.ranking and @swimmer == was.swimmer
+  } else {
+    @ranks_by_ear(was.swimmer.place, reeds) and @makes_for_her_first()
+  }
+
+  claim if @interest is :approaching(male, _) | :chose(male) {
+    was.interest == :chose(male) or any made in @heard { made.caller == male }
+  }
+
+  heard = @listen(now, begun, reeds)
+  @step(heard, males)
 }

@@ -3,9 +3,10 @@ import random { Rng }
 import ./call { Call }
 import ./chorus { Chorus }
 import ./daughters { Six, female_count }
-import ./female { Female }
+import ./female { Female, she_arrives_in_the_water }
 import ./frog { Frog }
 import ./male { Male }
+import ./pond
 import ./promises
 import ./scenery { PadNumber, Scenery }
 import ./voice { beats_per_bar }
@@ -30,6 +31,9 @@ pub type Night {
   }
 
   claim every female in @females { female.makes_for_her_first() }
+
+  // A female is always in the water.
+  claim every female in @females { pond.is_clear_of_bank(female.swimmer.place) }
 
   // Those who come are those who were expected, in order.
   claim @females.size <= female_count
@@ -125,15 +129,18 @@ pub fn Night.step(edit self, scenery: Scenery, edit rng: Rng) -> List<Call> {
     }
   }
 
-  // Until she has chosen, her ranking has only males whose calls she remembers and can still hear.
+  // Until she has chosen, her ranking goes only by calls that she remembers and can still hear.
   claim every number, listener in @females {
     was = (old @females).get(number) else Female { number, profile: listener.profile }
     if old @hour == :dark and was.interest is not :chose(_) {
-      every rated in listener.ranking {
-        any made in listener.heard {
-          made.caller == rated.male and made.is_audible(was.swimmer.place, scenery.reeds)
-        }
-      }
+      listener.ranks_by_ear(was.swimmer.place, scenery.reeds)
+    }
+  }
+
+  // A call that she has counted as sung over stays so for as long as she remembers it.
+  claim every number, was in old @females {
+    every made in was.sung_over {
+      @females[number].sung_over.has(made) or not @females[number].heard.has(made)
     }
   }
 
@@ -154,12 +161,18 @@ pub fn Night.step(edit self, scenery: Scenery, edit rng: Rng) -> List<Call> {
   now = @chorus.now
   begun = @chorus.step(scenery.reeds, edit rng)
   if @chorus.now % beats_between_females == 0 and @females.size < female_count {
+    proof she_arrives_in_the_water()
     @females.push(Female { number: @females.size, profile: @expected[@females.size] })
   }
 
-  for edit female in @females {
-    heard = female.listen(now, begun, scenery.reeds)
-    female.step(heard, @chorus.males)
+  spec arrived = @females
+  for at, edit female in @females {
+    invariant every number in 0..at {
+      arrived[number].interest is :chose(_)
+        or @females[number].ranks_by_ear(arrived[number].swimmer.place, scenery.reeds)
+    }
+
+    female.pass_beat(now, begun, scenery.reeds, @chorus.males)
   }
 
   if @chorus.now >= night_beats { @hour = :dawn }

@@ -5,7 +5,6 @@ import ./point { Point }
 import ./samples { frogs_of, whole_night }
 import ./scenery { pads }
 import ./voice { Millimeters, Note }
-import ./pond
 
 test "nobody sings before the night is begun, or after dawn" {
   var dusk = Night(frogs_of([24]), first_six), dawn = whole_night([24], 1), rng = random.new(1)
