@@ -51,11 +51,11 @@ A year is a night of about 80 seconds and a summer of up to a minute. Either can
   Only calling him elsewhere turns him. If dawn breaks first, he finishes the trip at dawn.
 - While the pressed male hops over a lily pad, a press on him there listens from that pad.
 - Once he has landed he's like any other male. A female who has chosen him stays put, and is still his.
-- The button is disabled while he's on that pad or on his way to it. So calling him in a pause can be
-  changed to another pad, but not taken back until he has set off.
-- **It's also disabled if another male has that pad,** or is on his way to it, and the panel says who.
-  The ticket doesn't ask for that, but two males can't share a perch, and a male isn't driven off his
-  by one that he may not hear. Call the other away first, which frees the pad at once, even in a pause.
+- The button is disabled while he's on that pad or on his way to it. So a call made in a pause can be
+  changed to another pad, but not taken back.
+- A male can't be called to a pad that another has, or is bound for, and the panel says who. Two males
+  can't share a perch, and a male isn't driven off his by one that he may not hear. Call the other away
+  first, which frees the pad at once, even in a pause.
 
 ## The females, and the forecast
 
@@ -76,6 +76,7 @@ A year is a night of about 80 seconds and a summer of up to a minute. Either can
 - Next spring's six are settled, shown and saved at dawn, and nothing after that changes them.
 - A female never takes a press from a male, reeds or a stone, but she does from a lily pad that she's
   over. Looking at her changes nothing in the night.
+- She chooses by ear, but swims toward where that male is now, even while he hops in silence.
 - She swims 6 in a beat, straight for her goal unless the bank is in the way. Then she follows it, a
   little way out, so she comes up the stream and through its mouth. She waits there if she hears nobody.
 - She pairs in the water. If her side of a male is on the bank, she goes round to the other.
@@ -96,7 +97,7 @@ All the rules below share these gaps:
 - The proofs say nothing of a beat on which the code crashes, or of what's drawn, and they stop where
   the speaker is asked for a sound. Those about the page also assume Stet's experimental model of one.
 - It's proved that no frog hears a call that doesn't reach it. That a frog does hear every call that
-  reaches it is only tested. So are how far each voice carries, and which calls count as sung over.
+  reaches it is only tested. So are how far each voice carries, and which two calls clash.
 - It's only tested that the rules are given the reeds and stones that you see, and the moves you make.
 
 **Every call you hear belongs to one visible frog and costs it energy.**
@@ -170,9 +171,28 @@ and then that pad counts as his perch.
 - Proved: until then, each male in it made a call that reached her as it began, and still could. Of the
   males that she hears, it has the three that she likes best, or all if there are fewer, once each and
   best first.
-- Only tested: how much she likes each call, the shares, ties, who's marked as sung over or puffed, and
-  that she swims to the male that she approaches. That she pairs in the water, who gets a press, and
-  that looking changes nothing.
+- Only tested: how much she likes each call, the shares, ties, who's marked as puffed, and that she
+  swims to the male that she approaches. Who gets a press, and that looking changes nothing.
+
+**Time passing never turns a sung-over call clear, for a female or in the score.**
+- Proved: a female counts a call as sung over just if she already did, or hears it now along with one
+  that it clashes with. That lasts for as long as she remembers the call. Until she has chosen, her
+  ranking marks a male as sung over just if she still hears such a call of his.
+- Proved: for the same pad and reeds, a clashing mark is still clashing after a beat, if it's shown.
+- Only tested, against records that never forget: that her liking and her shares count such a call as
+  sung over, which calls the score shows, and which of them are clashing in the first place. Their
+  color and the percentage are only tested too.
+
+**A female is always in the water.**
+- Proved: she arrives at a place that the rules take for open water, and is at one after every beat.
+  That holds because each stroke is checked before it's taken.
+- Only tested: that every such place is in the pond or a stream as they're drawn. That there's always
+  a stroke to take, that she keeps her pace, and that she never gets stuck at the bank.
+
+**Only dragging a tadpole, or an arrow key, changes where he lives.**
+- Proved: neither a beat, nor dropping food, nor moving another tadpole changes his home. On the page,
+  only the handlers for a moving pointer and for a key can move a tadpole.
+- Only tested: which presses are drags, which keys move him, and where each puts him.
 
 **A tadpole who's left alone, and takes no more bites, becomes a frog with exactly the note forecast.**
 - Proved: the size that's forecast for him, or that the frost will catch him, stays the same through
@@ -183,8 +203,8 @@ and then that pad counts as his perch.
 
 It's also proved that on each beat a tadpole grows and matures at the rates for the depth at his home
 and the food in him, up to 90 mm. Deeper water never makes him mature faster or grow more slowly, and
-food makes him grow faster. How deep each place is and who gets a bite are only tested. So are the
-notebook, saving, dragging, the keys and the figures on the page.
+food makes him grow faster. How deep each place is, where food can be dropped and who gets a bite are
+only tested. So are the notebook, saving, dragging, the keys and the figures on the page.
 
 It's proved that putting a save's stones back changes nothing else in it. Which saves need that, and
 the notices, are only tested. Nobody has judged the sound by ear.
@@ -202,6 +222,8 @@ the notices, are only tested. Nobody has judged the sound by ear.
 - The score is a preview for the present pad and reeds, so after a move it can show calls that weren't
   played. It shows four bars. A mark is clashing if a rival's call that reaches that pad overlapped
   it, even one that has scrolled off, and the percentage goes by the same marks.
+- "Clockwork" and "What a racket" count the calls that each male himself heard sung over, wherever
+  the player listens from.
 - A clump muffles a call, once, if any part of the straight line from caller to listener, ends
   included, is less than 42 from its middle. That goes for males, females and the player alike. So a
   frog in the reeds is muffled all round, even on his own pad, and hears less too.
@@ -212,6 +234,7 @@ the notices, are only tested. Nobody has judged the sound by ear.
   has no sound or there are no males. A call that can't be played on its beat is never played.
 - Mute, a pause, a dialog, a new season and hiding the tab all cut short the calls under way, and
   their echo.
+- The opening chord of twelve boomers may clip slightly.
 - The only sound that isn't a call is the bubble that a tadpole blows as he eats.
 - Reeds and stones are saved as they're put down. The rest is saved as each season ends, so a reload
   starts the current one again. A second tab shares the reeds and stones, and follows whichever tab

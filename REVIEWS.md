@@ -1,5 +1,9 @@
 # Reviews
 
+Every bug below has since been fixed, and every question settled. README.md has today's rules. The
+females now keep to the water, so in the seeded night Ivy is elsewhere on beat 73, and reeds screen
+that beat's call from her.
+
 ## 2027-01-08, at 529420b
 
 One bug was found. It isn't in "Call him over".

@@ -50,7 +50,7 @@ fn Female.listen(edit self, now: Int, begun: [Call], reeds: [Point]) -> List<Hea
     (old @heard).has(made) or (begun.has(made) and made.is_audible(place, reeds))
   }
 
-  // She goes by each call that she remembers and can still hear, and it's clear unless it's marked.
+  // She goes by each call that she remembers and can still hear, as it's noted in `sung_over`.
   claim every one in result {
     @heard.has(one.call)
       and one.call.is_audible(place, reeds)
@@ -61,7 +61,7 @@ fn Female.listen(edit self, now: Int, begun: [Call], reeds: [Point]) -> List<Hea
     not made.is_audible(place, reeds) or any one in result { one.call == made }
   }
 
-  // A call is marked just if it was already, or she hears it now along with one that it clashes
+  // A call is sung over just if it was already, or she hears it now with one that it clashes
   // with.
   claim every made in @sung_over { @heard.has(made) }
   claim every made in @heard {
