@@ -235,6 +235,7 @@ the notices, are only tested. Nobody has judged the sound by ear.
 - Mute, a pause, a dialog, a new season and hiding the tab all cut short the calls under way, and
   their echo.
 - The opening chord of twelve boomers may clip slightly.
+- The drawn shore rounds off its corners, so there food can land up to about 4 units onto the mud.
 - The only sound that isn't a call is the bubble that a tadpole blows as he eats.
 - Reeds and stones are saved as they're put down. The rest is saved as each season ends, so a reload
   starts the current one again. A second tab shares the reeds and stones, and follows whichever tab
