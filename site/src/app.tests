@@ -1,5 +1,5 @@
-import test_tabs { becomes_true, css, open_tab, wait }
-import ./helpers { SilentSpeaker, drag_on_pond, open_pond }
+import test_tabs { becomes_true, css, wait }
+import ./helpers { SilentSpeaker, click_all, drag_on_pond, open_pond }
 
 with test_tabs, Speaker = SilentSpeaker {}
 
@@ -94,7 +94,7 @@ test "reeds that are dropped on Gus change his sound, his glow, his rivals and t
   tab = open_pond()
   drag_on_pond(tab, (695.0, 510.0), (410.0, 490.0))
   tab.press_in("Listen from lily pad 11", "enter")
-  for label in ["Gus", "Begin the chorus"] { tab.click(label) }
+  click_all(tab, ["Gus", "Begin the chorus"])
   wait(300ms)
   expect tab.attribute("Reeds 5", "transform") == "translate(410 490)"
   expect tab.texts(css(".rivals")) == ["He hears no rival."]

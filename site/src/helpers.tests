@@ -1,5 +1,8 @@
 // What the page tests share.
+import json
 import test_tabs { BrowserTab, css, open_blank_tab, open_tab, wait }
+import ./rules/checkpoint { Checkpoint }
+import ./rules/frog { Frog }
 import ./sound/mix { Mixed }
 import ./sound/speaker { Speaker }
 
@@ -20,19 +23,39 @@ pub fn open_pond() -> BrowserTab {
   tab
 }
 
-// The page as it opens, with this text for its save.
-pub fn open_saved(save: Str) -> BrowserTab {
+// The page as it opens, with this text for its save. The device has to be set up before that.
+pub fn open_saved(
+  save: Str,
+  has_touch_screen: Bool = false,
+  is_storage_full: Bool = false,
+) -> BrowserTab {
   tab = open_blank_tab()
+  if has_touch_screen { tab.add_touch_screen() }
   tab.store(:local, "pond", save)
+  if is_storage_full { tab.set_storage_full(true) }
   tab.visit("/")
   tab.set_frame_rate(10)
   tab
 }
 
+// The save of a first spring that has these males.
+pub fn spring_of(frogs: [Frog]) -> Text { json.encode(Checkpoint { opening: :spring(frogs) }) }
+
 pub const rows = css(".roster tbody tr")
 pub const tonight = css(".tonight tbody tr")
 pub const coming = css(".coming tbody tr")
 pub const water = css("svg.pond")
+
+pub fn click_all(tab: BrowserTab, labels: [Str]) {
+  for label in labels { tab.click(label) }
+}
+
+// Places on the pond are in the picture's units.
+pub fn press_pond(tab: BrowserTab, place: (F64, F64)) {
+  tab.point_at(water, place.0, place.1)
+  tab.pointer_down()
+  tab.pointer_up()
+}
 
 pub fn drag_on_pond(tab: BrowserTab, from: (F64, F64), to: (F64, F64)) {
   tab.point_at(water, from.0, from.1)
@@ -44,6 +67,6 @@ pub fn drag_on_pond(tab: BrowserTab, from: (F64, F64), to: (F64, F64)) {
 // The first summer, before it's been started.
 pub fn open_summer() -> BrowserTab {
   tab = open_pond()
-  for label in ["Begin the chorus", "Skip to dawn", "Raise the tadpoles"] { tab.click(label) }
+  click_all(tab, ["Begin the chorus", "Skip to dawn", "Raise the tadpoles"])
   tab
 }

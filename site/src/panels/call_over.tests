@@ -1,7 +1,8 @@
-import json
-import test_tabs { BrowserTab, becomes_true, css, open_blank_tab, wait }
-import ../helpers { SilentSpeaker, coming, open_pond, open_saved, rows, tonight, water }
-import ../rules/checkpoint { Checkpoint }
+import test_tabs { BrowserTab, becomes_true, css, wait }
+import ../helpers {
+  SilentSpeaker, click_all, coming, open_pond, open_saved, press_pond, rows, spring_of, tonight,
+  water,
+}
 import ../rules/frog { Frog }
 import ../rules/lineage { founders }
 import ../rules/point { Point }
@@ -16,8 +17,6 @@ const hint = css(".call-over p")
 fn wild(name: Str) -> Frog {
   founders.first_where(one => one.name == name) else panic("no {name}")
 }
-
-fn save_of(frogs: List<Frog>) -> Text { json.encode(Checkpoint { opening: :spring(frogs) }) }
 
 // Pads are numbered from 1 in these tests, as they are on the page.
 fn listen_from(tab: BrowserTab, pad: Int) { tab.click("Listen from lily pad {pad}") }
@@ -35,7 +34,7 @@ fn is_on(tab: BrowserTab, name: Str, pad: Int) -> Bool { is_at(tab, name, pads[p
 
 // The night has just begun, and its only male is on this pad, and pressed.
 fn alone_on(pad: Int, frog: Frog) -> BrowserTab {
-  tab = open_saved(save_of([frog]))
+  tab = open_saved(spring_of([frog]))
   tab.click(frog.name)
   call_to(tab, pad)
   wait(5s)
@@ -68,18 +67,14 @@ test "Gus takes three seconds to cross, in silence and for nothing, and sings hi
 }
 
 // Gus covers this part of the pad a second after he leaves pad 1 for pad 12.
-fn press_pad_4(tab: BrowserTab) {
-  tab.point_at(water, 335.0, 330.0)
-  tab.pointer_down()
-  tab.pointer_up()
-}
+const on_pad_4 = (335.0, 330.0)
 
 // A second into that trip, the player is listening from pad 4.
 fn gus_on_his_way() -> BrowserTab {
   tab = alone_on(1, wild("Gus"))
   call_to(tab, 12)
   wait(1s)
-  press_pad_4(tab)
+  press_pond(tab, on_pad_4)
   expect tab.attribute("Listen from lily pad 4", "aria-pressed") == "true"
   tab
 }
@@ -89,7 +84,7 @@ test "a press on pad 4 counts even if he hops under the pointer before it's let 
   tab = alone_on(1, wild("Gus"))
   call_to(tab, 12)
   wait(500ms)
-  tab.point_at(water, 335.0, 330.0)
+  tab.point_at(water, on_pad_4.0, on_pad_4.1)
   tab.pointer_down()
   wait(500ms)
   tab.pointer_up()
@@ -102,7 +97,7 @@ test "a first press on a hopping male only picks him, and so does another over o
   call_to(tab, 12)
   tab.click("Gus")
   wait(1s)
-  press_pad_4(tab)
+  press_pond(tab, on_pad_4)
   expect tab.texts(hint) == ["He's on his way to lily pad 12."]
 
   wait(1500ms)
@@ -147,9 +142,9 @@ test "a male who's called in a pause goes there even if the night is skipped, an
 }
 
 test "Wick keeps his stone until the night is resumed, and then leaves it and its help behind" {
-  tab = open_saved(save_of([wild("Wick")]))
+  tab = open_saved(spring_of([wild("Wick")]))
   wait(6s)
-  for label in ["Wick", "Begin the chorus"] { tab.click(label) }
+  click_all(tab, ["Wick", "Begin the chorus"])
   wait(300ms)
   tab.click("Pause")
   glow = tab.attribute(css(".earshot"), "d")
@@ -185,7 +180,7 @@ fn press_with_keys(tab: BrowserTab, label: Str, key: Str) {
 
 test "keys alone call Gus to pad 13 at dusk, and a reload forgets it" {
   set_time_limit(120s)
-  tab = open_saved(save_of([wild("Gus")]))
+  tab = open_saved(spring_of([wild("Gus")]))
   wait(each(0ms, 500ms))
   expect tab.count(css(".hopping")) == 1
   press_with_keys(tab, "Gus", "tab")
@@ -239,12 +234,9 @@ test "a pad that Bruno has is refused, with the reason, until he's called away" 
 
 test "a mouse or a finger presses a male, a pad and the button, and the tables don't jump" {
   set_time_limit(120s)
-  (tab, is_phone) = (open_blank_tab(), each(false, true))
-  if is_phone { tab.add_touch_screen() }
+  is_phone = each(false, true)
+  tab = open_saved(spring_of([wild("Otis")]), has_touch_screen: is_phone)
   tab.resize(if is_phone { 390 } else { 1280 }, 800)
-  tab.store(:local, "pond", save_of([wild("Otis")]))
-  tab.visit("/")
-  tab.set_frame_rate(10)
   wait(5s)
   tab.click("Begin the chorus")
   expect tab.has_text(css(".advice"), "call him over")

@@ -1,10 +1,11 @@
 import json
 import test_tabs { BrowserTab, becomes_true, css, open_tab, wait }
-import ../helpers { SilentSpeaker, coming, drag_on_pond, open_pond, open_saved, tonight, water }
+import ../helpers {
+  SilentSpeaker, click_all, coming, drag_on_pond, open_pond, open_saved, press_pond, spring_of,
+  tonight,
+}
 import ../rules/checkpoint { Checkpoint }
-import ../rules/point { Point }
-import ../rules/samples { frogs_of }
-import ../rules/scenery { Scenery }
+import ../rules/samples { frogs_of, stones_upstream }
 import ../sound/speaker { Speaker }
 
 with test_tabs, Speaker = SilentSpeaker {}
@@ -40,7 +41,7 @@ fn who(lines: [Text]) -> List<Text> { lines.map(row => row.words().list()[..2].j
 const first_six: List<Text> = ["Ivy A3", "Wren D5", "Hazel C3", "Fern A4", "Iris G3", "Poppy A5"]
 
 test "at dawn, each who chose has a daughter in her place, with a favorite halfway to her mate" {
-  tab = open_saved(json.encode(Checkpoint { opening: :spring(frogs_of([68])) }))
+  tab = open_saved(spring_of(frogs_of([68])))
   tab.click("Begin the chorus")
   expect tab.count(coming) == 0
   tab.click("Skip to dawn")
@@ -54,39 +55,35 @@ test "at dawn, each who chose has a daughter in her place, with a favorite halfw
 
 test "a night with no males gives six strangers, and shows nobody else even for a moment" {
   tab = open_saved(`{"opening": {"spring": []}}`)
-  for label in ["Wait for dawn", "Pause"] { tab.click(label) }
+  click_all(tab, ["Wait for dawn", "Pause"])
   expect tab.is_visible("Dawn, year 1") and tab.count(coming) == 0
   tab.click("Resume")
   wait(1s)
   expect tab.texts(coming).count(row => row.ends_with(" a stranger")) == 6
 }
 
-fn click_all(tab: BrowserTab, labels: Str) {
-  for label in labels.split_text(", ") { tab.click(label) }
-}
-
 test "the six shown at dawn are those who come, through reloads, a second tab and a skipped summer" {
   set_time_limit(120s)
 
   // Twelve alike leave some of the places to strangers.
-  first = open_saved(json.encode(Checkpoint { opening: :spring(frogs_of(List.filled(12, 56))) }))
-  click_all(first, "Begin the chorus, Skip to dawn")
+  first = open_saved(spring_of(frogs_of(List.filled(12, 56))))
+  click_all(first, ["Begin the chorus", "Skip to dawn"])
   settled = first.texts(coming)
   expect 0 < settled.count(row => row.ends_with("a stranger")) < 6
 
   first.reload()
   second = open_tab("/")
   expect first.texts(coming) == settled and second.texts(coming) == settled
-  click_all(second, "Start the summer, Skip to autumn")
+  click_all(second, ["Start the summer", "Skip to autumn"])
   expect second.texts(coming) == settled and who(first.texts(tonight)) == who(settled)
 
   second.reload()
-  click_all(second, "Begin the chorus")
+  second.click("Begin the chorus")
   expect second.is_visible("Night, year 2") and who(second.texts(tonight)) == who(settled)
-  click_all(second, "Skip to dawn")
+  second.click("Skip to dawn")
   expect second.count(css(".visitor")) == 6 and who(second.texts(tonight)) == who(settled)
 
-  click_all(first, "New pond, Start over")
+  click_all(first, ["New pond", "Start over"])
   for tab in [first, second] { expect who(tab.texts(tonight)) == first_six }
 }
 
@@ -112,10 +109,10 @@ test "two tabs that reach dawn together show the same six" {
 test "the six shown at dawn still come where nothing can be saved" {
   tab = open_tab("/")
   tab.set_storage_full(true)
-  click_all(tab, "Begin the chorus, Skip to dawn")
+  click_all(tab, ["Begin the chorus", "Skip to dawn"])
   settled = who(tab.texts(coming))
   tab.press_in("Reeds 3", "down")
-  click_all(tab, "Raise the tadpoles, Start the summer, Skip to autumn, On to spring")
+  click_all(tab, ["Raise the tadpoles", "Start the summer", "Skip to autumn", "On to spring"])
   expect who(tab.texts(tonight)) == settled and settled != first_six
 }
 
@@ -144,12 +141,11 @@ test "her mind shows her favorite, then whom she likes best, and then her daught
   expect as_she_chose[1].starts_with("Bruno ") and as_she_chose.size == 5
   expect as_she_chose[4] == "She chose Bruno. Her daughter will like A3."
 
-  for label in ["Skip to dawn", "Ivy"] { tab.click(label) }
+  click_all(tab, ["Skip to dawn", "Ivy"])
   expect mind(tab) == as_she_chose
 }
 
 test "a daughter's mind names her parents, and one who hears nobody says so" {
-  upstream = [Point { x: 120, y: 260 }, Point { x: 170, y: 400 }, Point { x: 220, y: 300 }]
   var six: [Profile; 6] = daughters.first_six
   six[1] = Profile {
     name: "Lark",
@@ -157,23 +153,19 @@ test "a daughter's mind names her parents, and one who hears nobody says so" {
     parents: daughters.Parents { mother: "Wren", father: "Bruno" },
   }
 
-  start = Checkpoint {
-    opening: :spring(frogs_of([20])),
-    layout: Scenery { stones: upstream },
-    females: six,
-  }
+  start = Checkpoint { opening: :spring(frogs_of([20])), layout: stones_upstream, females: six }
 
   tab = open_saved(json.encode(start))
-  click_all(tab, "Begin the chorus, Skip to dawn, Lark")
+  click_all(tab, ["Begin the chorus", "Skip to dawn", "Lark"])
   expect mind(tab) == ["Lark, daughter of Wren and Bruno, likes E4 best.", "She hears nobody."]
   expect tab.texts(tonight)[1] == "Lark E4 listening"
 }
 
 test "her mind says who was sung over, and who was puffed" {
   set_time_limit(120s)
-  tab = open_saved(json.encode(Checkpoint { opening: :spring(frogs_of([88, 88], is_bold: true)) }))
+  tab = open_saved(spring_of(frogs_of([88, 88], is_bold: true)))
   wait(8s)
-  click_all(tab, "Begin the chorus, Ivy")
+  click_all(tab, ["Begin the chorus", "Ivy"])
   wait(11s)
   expect tab.texts(css(".mind li"))
     == ["Frog 0 66% sung over, puffed", "Frog 1 34% sung over, puffed"]
@@ -181,7 +173,7 @@ test "her mind says who was sung over, and who was puffed" {
 
 test "a female can be picked in the pond or the list by keys, in place of a male" {
   tab = open_pond()
-  click_all(tab, "Begin the chorus, Skip to dawn, Gus")
+  click_all(tab, ["Begin the chorus", "Skip to dawn", "Gus"])
   tab.press_in(each("Female Wren", "Wren"), each("enter", "space"))
   expect mind(tab)[0] == "Wren likes D5 best." and tab.texts(css(".name.selected")) == ["Wren"]
   expect tab.count(css(".earshot")) == 0
@@ -190,23 +182,17 @@ test "a female can be picked in the pond or the list by keys, in place of a male
   expect mind(tab).is_empty() and tab.texts(css(".name.selected")) == ["Gus"]
 }
 
-fn press_pond(tab: BrowserTab, x: F64, y: F64) {
-  tab.point_at(water, x, y)
-  tab.pointer_down()
-  tab.pointer_up()
-}
-
 test "a press on a female shows her mind, unless a male, reeds or a stone is there too" {
   set_time_limit(120s)
   tab = open_pond()
-  click_all(tab, "Begin the chorus, Skip to dawn")
+  click_all(tab, ["Begin the chorus", "Skip to dawn"])
   wait(1s)
 
   // Ivy is at (728, 326), beside Bruno, whose foot is within her ring.
-  press_pond(tab, 728.0, 326.0)
+  press_pond(tab, (728.0, 326.0))
   expect mind(tab)[0] == "Ivy likes A3 best."
   expect tab.attribute("Listen from lily pad 7", "aria-pressed") == "true"
-  press_pond(tab, 699.0, 316.0)
+  press_pond(tab, (699.0, 316.0))
   expect tab.texts(css(".name.selected")) == ["Bruno"]
 
   (label, start) = each(("Reeds 5", (695.0, 510.0)), ("Stone 3", (775.0, 205.0)))
@@ -230,7 +216,7 @@ test "looking at the females changes nothing in the night" with Random = SameLuc
   for tab in [watched, ignored] { tab.set_frame_rate(10) }
   for tab in [watched, ignored] { tab.click("Begin the chorus") }
   wait(9s)
-  click_all(watched, "Ivy, Wren")
+  click_all(watched, ["Ivy", "Wren"])
   watched.press_in("Female Ivy", "enter")
   wait(2s)
   for tab in [watched, ignored] { tab.click("Skip to dawn") }

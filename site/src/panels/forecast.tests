@@ -1,7 +1,7 @@
 import json
 import random
 import test_tabs { BrowserTab, css, wait }
-import ../helpers { SilentSpeaker, coming, drag_on_pond, open_saved, open_summer, rows }
+import ../helpers { SilentSpeaker, click_all, coming, drag_on_pond, open_saved, open_summer, rows }
 import ../rules/checkpoint { Checkpoint }
 import ../rules/lineage
 import ../sound/speaker { Speaker }
@@ -45,9 +45,7 @@ test "a bead follows a move at once, before the start or in a pause, and then a 
   set_time_limit(180s)
   tab = open_summer()
   name = tab.texts(css(".wriggler .name"))[0]
-  if each(false, true) {
-    for label in ["Start the summer", "Pause"] { tab.click(label) }
-  }
+  if each(false, true) { click_all(tab, ["Start the summer", "Pause"]) }
 
   drag_on_pond(tab, (135.0, 305.0), (575.0, 305.0))
   expect tab.texts(css(".late span")) == ["The frost would catch:", name]
@@ -84,14 +82,14 @@ test "the keyboard marks each favorite by name, and shows who has nobody heading
   // One whom the frost would catch at 48 mm doesn't count for Fern, and those who have grown do
   // count.
   drag_on_pond(tab, (135.0, 305.0), (575.0, 305.0))
-  for label in ["Start the summer", "Skip to autumn"] { tab.click(label) }
+  click_all(tab, ["Start the summer", "Skip to autumn"])
   expect tab.texts(css(".unmatched .whose")) == ["Ivy", "Hazel", "Fern", "Iris"]
 }
 
 test "after a night, the marks are those of the six who were shown at dawn" {
   set_time_limit(120s)
   tab = open_saved("\{}")
-  for label in ["Begin the chorus", "Skip to dawn"] { tab.click(label) }
+  click_all(tab, ["Begin the chorus", "Skip to dawn"])
   settled = tab.texts(coming).map(row => row.words().list()[..2].join(" "))
   tab.click("Raise the tadpoles")
   expect wishes(tab) == settled and settled.size == 6

@@ -1,10 +1,8 @@
 import json
-import test_tabs { BrowserTab, becomes_true, css, open_blank_tab, wait }
-import ../helpers { SilentSpeaker, open_pond, rows }
+import test_tabs { BrowserTab, becomes_true, css, wait }
+import ../helpers { SilentSpeaker, click_all, open_pond, open_saved, rows }
 import ../rules/checkpoint { Checkpoint }
-import ../rules/point { Point }
-import ../rules/samples { frogs_of }
-import ../rules/scenery { Scenery }
+import ../rules/samples { frogs_of, stones_upstream }
 import ../sound/speaker { Speaker }
 
 with test_tabs, Speaker = SilentSpeaker {}
@@ -40,17 +38,17 @@ test "reeds between two rivals stop them from hearing each other" {
 test "a screened male never notices his rival, whether the night is played or skipped" {
   tab = open_pond()
   screen_gus_from_bruno(tab)
-  for label in ["Begin the chorus", "Gus"] { tab.click(label) }
+  click_all(tab, ["Begin the chorus", "Gus"])
   wait(4s)
   expect tab.has_text(css(".advice"), "Sung over in 0 of 2 calls.")
 
-  for label in ["Skip to dawn", "Gus"] { tab.click(label) }
+  click_all(tab, ["Skip to dawn", "Gus"])
   expect tab.has_text(css(".advice"), "Sung over in 0 of 27 calls.")
 }
 
 test "a male's portrait counts his calls, and those that were sung over" {
   tab = open_pond()
-  for label in ["Begin the chorus", "Gus"] { tab.click(label) }
+  click_all(tab, ["Begin the chorus", "Gus"])
   wait(300ms)
   expect tab.has_text(css(".advice"), "Sung over in 0 of 1 call.")
   wait(600ms)
@@ -99,9 +97,7 @@ test "skipping to dawn is silent, and names the male with the most hearts" {
 }
 
 fn dawn_after(start: Checkpoint) -> BrowserTab {
-  tab = open_blank_tab()
-  tab.store(:local, "pond", json.encode(start))
-  tab.visit("/")
+  tab = open_saved(json.encode(start))
   tab.click(css(".primary"))
   tab.click("Skip to dawn")
   tab
@@ -117,13 +113,9 @@ test "when a racket leaves the females undecided, the verdict doesn't ask for a 
 }
 
 test "each way for a night to end with no pairs has its own verdict" {
-  upstream = [Point { x: 120, y: 260 }, Point { x: 170, y: 400 }, Point { x: 220, y: 300 }]
   nights = [
     (Checkpoint { opening: :spring([]) }, "no male to sing"),
-    (
-      Checkpoint { opening: :spring(frogs_of([20])), layout: Scenery { stones: upstream } },
-      "Try a bigger frog",
-    ),
+    (Checkpoint { opening: :spring(frogs_of([20])), layout: stones_upstream }, "Try a bigger frog"),
     (Checkpoint { opening: :spring(racket) }, "still making up their minds"),
   ]
 

@@ -1,8 +1,6 @@
-import json
 import random
 import test_tabs { BrowserTab, css, wait }
-import ../helpers { SilentSpeaker, open_pond, open_saved }
-import ../rules/checkpoint { Checkpoint }
+import ../helpers { SilentSpeaker, open_pond, open_saved, spring_of }
 import ../rules/frog { Frog }
 import ../rules/samples { frogs_of }
 import ../sound/speaker { Speaker }
@@ -54,7 +52,7 @@ test "reeds in front of the player's pad take calls out of both the sound and th
 }
 
 fn opening_chord(frogs: [Frog]) -> BrowserTab {
-  tab = open_saved(json.encode(Checkpoint { opening: :spring(frogs) }))
+  tab = open_saved(spring_of(frogs))
   wait(8s)
   tab.click("Begin the chorus")
   wait(300ms)

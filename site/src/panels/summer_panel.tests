@@ -1,14 +1,8 @@
 import test_tabs { BrowserTab, becomes_true, css, wait }
-import ../helpers { SilentSpeaker, drag_on_pond, open_summer, rows, water }
+import ../helpers { SilentSpeaker, drag_on_pond, open_summer, press_pond, rows, water }
 import ../sound/speaker { Speaker }
 
 with test_tabs, Speaker = SilentSpeaker {}
-
-fn press_water(tab: BrowserTab, x: F64, y: F64) {
-  tab.point_at(water, x, y)
-  tab.pointer_down()
-  tab.pointer_up()
-}
 
 // Takes the first tadpole from (135, 305) to the deepest water, and returns his name.
 fn sink_first(tab: BrowserTab) -> Text {
@@ -67,12 +61,12 @@ test "food goes only on water and only from the pouch, and dragging a tadpole dr
   set_time_limit(120s)
   tab = open_summer()
   drag_on_pond(tab, (135.0, 305.0), (700.0, 250.0))
-  press_water(tab, 300.0, 20.0)
+  press_pond(tab, (300.0, 20.0))
   expect tab.is_visible("That's dry land. Drop food on the water.")
     and tab.count(css(".crumb")) == 0
   expect tab.attribute(css(".pouch"), "aria-label") == "5 of 5 pinches of food"
 
-  for _ in 0..6 { press_water(tab, 600.0, 380.0) }
+  for _ in 0..6 { press_pond(tab, (600.0, 380.0)) }
   expect tab.count(css(".crumb")) == 20 and tab.count(css(".pouch .full")) == 0
   expect tab.is_visible("Your pouch is empty. It refills as the days pass.")
 
@@ -90,12 +84,12 @@ test "a press on either stream says that it would carry the food off, and costs 
     (300.0, 20.0, "That's dry land. Drop food on the water."),
   ] {
     expect becomes_true(5s, () => tab.count(css(".toast")) == 0)
-    press_water(tab, x, y)
+    press_pond(tab, (x, y))
     expect tab.is_visible(excuse) and tab.count(css(".toast")) == 1
   }
 
   expect tab.count(css(".pouch .full")) == 5 and tab.count(css(".crumb")) == 0
-  press_water(tab, 600.0, 380.0)
+  press_pond(tab, (600.0, 380.0))
   expect tab.count(css(".pouch .full")) == 4
 }
 

@@ -1,7 +1,5 @@
-import json
-import test_tabs { BrowserTab, css, open_blank_tab }
-import ../helpers { SilentSpeaker, open_pond, water }
-import ../rules/checkpoint { Checkpoint }
+import test_tabs { BrowserTab, css }
+import ../helpers { SilentSpeaker, open_pond, open_saved, spring_of, water }
 import ../rules/frog { Day, Frog, Traits }
 import ../rules/voice { Millimeters }
 import ../sound/speaker { Speaker }
@@ -54,8 +52,6 @@ test "in any chorus, each male is drawn once, and never over a smaller one" (bro
     Frog { id, name: "{size}", traits: Traits {}, size, emerged_on }
   })
 
-  tab = open_blank_tab()
-  tab.store(:local, "pond", json.encode(Checkpoint { opening: :spring(frogs) }))
-  tab.visit("/")
+  tab = open_saved(spring_of(frogs))
   expect tab.texts(css(".singer .name")) == frogs.map(one => one.name).sorted().reversed()
 }

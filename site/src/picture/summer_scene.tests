@@ -2,7 +2,7 @@ import json
 import math { tau }
 import random
 import test_tabs { BrowserTab, becomes_true, css, wait }
-import ../helpers { SilentSpeaker, drag_on_pond, open_saved, rows, water }
+import ../helpers { SilentSpeaker, click_all, drag_on_pond, open_saved, press_pond, rows, water }
 import ../rules/checkpoint { Checkpoint }
 import ../rules/frog { Traits }
 import ../rules/tadpole { Egg }
@@ -21,10 +21,10 @@ fn open_with_pip() -> BrowserTab {
 // Pip has swum off to eat at (520, 305), and it's Moss who is picked out.
 fn pause_after_meal() -> BrowserTab {
   tab = open_with_pip()
-  drag_on_pond(tab, (520.0, 305.0), (520.0, 305.0))
+  press_pond(tab, (520.0, 305.0))
   tab.click("Start the summer")
   expect becomes_true(5s, () => tab.count(css(".crumb")) == 3)
-  for label in ["Pause", "Moss"] { tab.click(label) }
+  click_all(tab, ["Pause", "Moss"])
   tab
 }
 
@@ -72,7 +72,7 @@ test "a press that slips a little picks a tadpole out, and he's the same frog as
 test "a finger that rests on him as he swims off picks him out, and doesn't move his home" {
   set_time_limit(120s)
   tab = open_with_pip()
-  drag_on_pond(tab, (520.0, 305.0), (520.0, 305.0))
+  press_pond(tab, (520.0, 305.0))
   tab.click("Moss")
   tab.finger_down(water, 400.0, 305.0)
   tab.press_in("Start the summer", "enter")

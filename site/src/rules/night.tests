@@ -2,9 +2,9 @@ import ./daughters { Parents, first_six }
 import ./lineage
 import ./notebook
 import ./point { Point }
-import ./samples { frogs_of, whole_night }
+import ./samples { frogs_of, stones_upstream, whole_night }
 import ./scenery { pads }
-import ./voice { Millimeters, Note }
+import ./voice { Millimeters }
 
 test "nobody sings before the night is begun, or after dawn" {
   var dusk = Night(frogs_of([24]), first_six), dawn = whole_night([24], 1), rng = random.new(1)
@@ -22,8 +22,7 @@ test "a lone boomer draws every female" {
 }
 
 test "a voice that doesn't carry downstream draws none" {
-  upstream = [Point { x: 120, y: 260 }, Point { x: 170, y: 400 }, Point { x: 220, y: 300 }]
-  night = whole_night([20], 1, scenery: Scenery { stones: upstream })
+  night = whole_night([20], 1, scenery: stones_upstream)
   expect night.chorus.males[0].perch is some(:stone(_))
   expect night.females.size == 6 and night.fathers().is_empty() and night.winner() is none
 }

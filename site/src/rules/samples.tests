@@ -3,6 +3,7 @@ import random
 import ./daughters { first_six }
 import ./frog { Frog, Traits }
 import ./night { Night }
+import ./point { Point }
 import ./scenery { Scenery }
 import ./voice { Millimeters }
 
@@ -14,6 +15,11 @@ pub fn frogs_of(sizes: [Millimeters], is_bold: Bool = false) -> List<Frog> {
     size: sizes[id],
     emerged_on: 30,
   })
+}
+
+// These stones are too far from the outlet for a small male on one to be heard there.
+pub const stones_upstream = Scenery {
+  stones: [Point { x: 120, y: 260 }, Point { x: 170, y: 400 }, Point { x: 220, y: 300 }],
 }
 
 pub fn whole_night(sizes: [Millimeters], seed: u8, scenery: Scenery = Scenery {}) -> Night {

@@ -1,6 +1,6 @@
 import json
-import test_tabs { BrowserTab, css, open_blank_tab, open_tab, wait }
-import ../helpers { SilentSpeaker, open_pond, open_saved, open_summer, rows }
+import test_tabs { BrowserTab, css, open_tab, wait }
+import ../helpers { SilentSpeaker, click_all, open_pond, open_saved, open_summer, rows }
 import ../rules/notebook { Champion }
 import ../rules/samples { frogs_of }
 import ../sound/speaker { Speaker }
@@ -25,11 +25,9 @@ test "a reload starts the same season again, with the same animals" {
 
 test "the reeds stay where they were put from one year to the next" {
   tab = open_tab("/")
-  for label in ["Begin the chorus", "Skip to dawn"] { tab.click(label) }
+  click_all(tab, ["Begin the chorus", "Skip to dawn"])
   tab.press_in("Reeds 3", "down")
-  for label in ["Raise the tadpoles", "Start the summer", "Skip to autumn", "On to spring"] {
-    tab.click(label)
-  }
+  click_all(tab, ["Raise the tadpoles", "Start the summer", "Skip to autumn", "On to spring"])
 
   tab.reload()
   expect tab.attribute("Reeds 3", "transform") == "translate(480 134)"
@@ -37,10 +35,10 @@ test "the reeds stay where they were put from one year to the next" {
 
 test "a new pond is started only once that's confirmed" {
   tab = open_summer()
-  for label in ["New pond", "Cancel"] { tab.click(label) }
+  click_all(tab, ["New pond", "Cancel"])
   expect tab.is_visible("Summer, year 1")
 
-  for label in ["New pond", "Start over"] { tab.click(label) }
+  click_all(tab, ["New pond", "Start over"])
   expect tab.is_visible("Dusk, year 1") and tab.count(rows) == 7
   tab.reload()
   expect tab.is_visible("Dusk, year 1")
@@ -50,21 +48,17 @@ test "a second tab follows the first, so a clutch isn't raised twice" {
   first = open_summer()
   second = open_tab("/")
   second.click("Start the summer")
-  for label in ["Start the summer", "Skip to autumn"] { first.click(label) }
+  click_all(first, ["Start the summer", "Skip to autumn"])
   expect second.is_visible("Dusk, year 2") and second.count(rows) == 12
 }
 
 test "a save that can't be read gives a new pond" {
-  tab = open_blank_tab()
-  tab.store(:local, "pond", `{"year": "many"}`)
-  tab.visit("/")
+  tab = open_saved(`{"year": "many"}`)
   expect tab.is_visible("Dusk, year 1") and tab.count(rows) == 7
 }
 
 test "a year with no frogs is silent, and then wild spawn drifts in" {
-  tab = open_blank_tab()
-  tab.store(:local, "pond", `{"year": 4, "opening": {"spring": []}}`)
-  tab.visit("/")
+  tab = open_saved(`{"year": 4, "opening": {"spring": []}}`)
   expect tab.is_visible("No frogs came back this year.")
   tab.click("Wait for dawn")
   wait(1s)
@@ -88,7 +82,7 @@ test "no call is heard while a dialog hides the frogs" {
 test "the game goes on where nothing can be saved" {
   tab = open_summer()
   tab.set_storage_full(true)
-  for label in ["Start the summer", "Skip to autumn", "On to spring"] { tab.click(label) }
+  click_all(tab, ["Start the summer", "Skip to autumn", "On to spring"])
   expect tab.is_visible("Dusk, year 2") and tab.count(rows) == 12
 }
 
@@ -102,18 +96,18 @@ test "a double click on Skip ends just one season" {
 
 test "reeds that were moved at dawn are still there after a reload in the summer" {
   tab = open_tab("/")
-  for label in ["Begin the chorus", "Skip to dawn"] { tab.click(label) }
+  click_all(tab, ["Begin the chorus", "Skip to dawn"])
   tab.press_in("Reeds 3", "down")
   tab.click("Raise the tadpoles")
   tab.reload()
-  for label in ["Start the summer", "Skip to autumn", "On to spring"] { tab.click(label) }
+  click_all(tab, ["Start the summer", "Skip to autumn", "On to spring"])
   expect tab.attribute("Reeds 3", "transform") == "translate(480 134)"
 }
 
 test "moving reeds doesn't undo a season that couldn't be saved" {
   tab = open_summer()
   tab.set_storage_full(true)
-  for label in ["Start the summer", "Skip to autumn", "On to spring"] { tab.click(label) }
+  click_all(tab, ["Start the summer", "Skip to autumn", "On to spring"])
   tab.set_storage_full(each(true, false))
   for _ in 0..2 { tab.press_in("Reeds 3", "down") }
   wait(1s)
@@ -213,7 +207,8 @@ test "a save's stones are put back, with a notice, just if one is ashore or with
 test "a notice can be dismissed, and doesn't outlast the pond that it's about" {
   tab = open_saved(each(Text(cut_short), json.encode(fourth_year(piled))))
   expect notices(tab).size == 1
-  for label in each("OK", "Dismiss", "New pond, Start over").split_text(", ") { tab.click(label) }
+  ways: List<List<Str>> = [["OK"], ["Dismiss"], ["New pond", "Start over"]]
+  click_all(tab, ways[each(0..3)])
   wait(1s)
   expect notices(tab).is_empty()
 }
@@ -225,12 +220,13 @@ test "a first visit has no notice, and nor has any save that the page wrote" {
 
   // This pushes a stone against the shore.
   for _ in 0..6 { tab.press_in("Stone 3", "right") }
-  for presses in [
-    "Begin the chorus",
-    "Begin the chorus, Skip to dawn",
-    "Start the summer, Skip to autumn",
-  ] {
-    for label in presses.split_text(", ") { tab.click(label) }
+  visits: List<List<Str>> = [
+    ["Begin the chorus"],
+    ["Begin the chorus", "Skip to dawn"],
+    ["Start the summer", "Skip to autumn"],
+  ]
+  for presses in visits {
+    click_all(tab, presses)
     tab.reload()
     expect notices(tab).is_empty() and notices(other).is_empty()
   }
@@ -240,10 +236,7 @@ test "a first visit has no notice, and nor has any save that the page wrote" {
 }
 
 test "stones are put back, with a notice, even where that can't be saved" {
-  tab = open_blank_tab()
-  tab.store(:local, "pond", json.encode(fourth_year(piled)))
-  tab.set_storage_full(true)
-  tab.visit("/")
+  tab = open_saved(json.encode(fourth_year(piled)), is_storage_full: true)
   expect tab.is_visible("Dusk, year 4") and notices(tab) == [put_back]
   expect_layout(tab, fourth_year(first_stones).layout)
 }
@@ -263,7 +256,7 @@ test "an older summer's save loses nothing, has no notice, and brings Ivy and th
   six: List<Text> = ["Ivy", "Wren", "Hazel", "Fern", "Iris", "Poppy"]
   expect tab.texts(css(".whose")) == six
 
-  for label in ["Start the summer", "Skip to autumn", "On to spring"] { tab.click(label) }
+  click_all(tab, ["Start the summer", "Skip to autumn", "On to spring"])
   expect tab.is_visible("Dusk, year 5") and tab.texts(css(".tonight td button")) == six
   expect_layout(
     tab,

@@ -1,5 +1,5 @@
 import test_tabs { BrowserTab, css, open_tab }
-import ../helpers { SilentSpeaker, drag_on_pond, open_pond, water }
+import ../helpers { SilentSpeaker, click_all, drag_on_pond, open_pond, water }
 import ../rules/scenery { Scenery, perches }
 import ../sound/speaker { Speaker }
 
@@ -58,14 +58,14 @@ test "the arrow keys move a stone" {
 test "reeds that were held as the season changed aren't still held the next spring" {
   set_time_limit(120s)
   tab = open_pond()
-  for label in ["Begin the chorus", "Skip to dawn"] { tab.click(label) }
+  click_all(tab, ["Begin the chorus", "Skip to dawn"])
   tab.point_at(water, 480.0, 110.0)
   tab.pointer_down()
   tab.press_in("Raise the tadpoles", "enter")
   tab.point_at(water, 480.0, 650.0)
   tab.pointer_up()
 
-  for label in ["Start the summer", "Skip to autumn", "On to spring"] { tab.click(label) }
+  click_all(tab, ["Start the summer", "Skip to autumn", "On to spring"])
   tab.point_at(water, 600.0, 380.0)
   expect position(tab, "Reeds 3") == "translate(480 110)"
 }
@@ -80,7 +80,7 @@ test "however and whenever the pond is arranged, a reload finds it as it was lef
   tab = open_tab("/")
   tab.set_frame_rate(4)
   presses = ["Begin the chorus", "Pause", "Skip to dawn"][..each(0..=3)]
-  for label in presses { tab.click(label) }
+  click_all(tab, presses)
 
   at_first = arrangement(tab)
   if each(false, true) {
@@ -92,7 +92,7 @@ test "however and whenever the pond is arranged, a reload finds it as it was lef
   as_left = arrangement(tab)
   tab.reload()
   if presses.has("Skip to dawn") {
-    for label in ["Start the summer", "Skip to autumn", "On to spring"] { tab.click(label) }
+    click_all(tab, ["Start the summer", "Skip to autumn", "On to spring"])
   }
 
   expect as_left != at_first

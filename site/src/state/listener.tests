@@ -1,7 +1,5 @@
-import json
-import test_tabs { BrowserTab, css, open_blank_tab, wait }
-import ../helpers { SilentSpeaker, open_pond }
-import ../rules/checkpoint { Checkpoint }
+import test_tabs { BrowserTab, css, wait }
+import ../helpers { SilentSpeaker, click_all, open_pond, open_saved, spring_of }
 import ../rules/samples { frogs_of }
 import ../sound/mix { Mixed }
 
@@ -9,13 +7,7 @@ with test_tabs, Speaker = SilentSpeaker {}
 
 test "every call of a whole night is played, and has its ring" {
   set_time_limit(180s)
-  tab = open_blank_tab()
-  tab.store(:local, "pond", json.encode(Checkpoint {
-    opening: :spring(frogs_of([35, 48, 60, 88])),
-  }))
-
-  tab.visit("/")
-  tab.set_frame_rate(10)
+  tab = open_saved(spring_of(frogs_of([35, 48, 60, 88])))
   wait(8s)
   tab.click("Begin the chorus")
   wait(200ms)
@@ -106,9 +98,7 @@ test "if the sound never starts, the wait is two seconds" with Speaker = SlowSpe
   tab = open_pond()
   begin_chorus(tab)
   wait(500ms)
-  if each(false, true) {
-    for label in ["Pause", "Resume"] { tab.click(label) }
-  }
+  if each(false, true) { click_all(tab, ["Pause", "Resume"]) }
 
   wait(1490ms)
   expect_chord_within(tab, 20ms)
@@ -117,7 +107,7 @@ test "if the sound never starts, the wait is two seconds" with Speaker = SlowSpe
 test "a muted page doesn't wait, and Mute ends a wait" with Speaker = SlowSpeaker {} {
   tab = open_pond()
   tab.set_frame_rate(100)
-  for label in each(["Mute", "Begin the chorus"], ["Begin the chorus", "Mute"]) { tab.click(label) }
+  click_all(tab, each(["Mute", "Begin the chorus"], ["Begin the chorus", "Mute"]))
   wait(170ms)
   expect tab.is_visible("Night, year 1") and tab.count(css(".throat")) == 7
 }
@@ -146,7 +136,7 @@ test "Skip in the wait plays out the whole night" with Speaker = SlowSpeaker {} 
 
 test "a wait doesn't carry over to a new pond" with Speaker = SlowSpeaker {} {
   tab = open_pond()
-  for label in ["Begin the chorus", "New pond", "Start over"] { tab.click(label) }
+  click_all(tab, ["Begin the chorus", "New pond", "Start over"])
   wait(3s)
   expect tab.is_visible("Dusk, year 1")
   expect_nobody_has_called(tab)
