@@ -202,7 +202,8 @@ test "a press on a female shows her mind, unless a male, reeds or a stone is the
   expect tab.attribute(label, "transform") == "translate(420 260)" and mind(tab).is_empty()
 }
 
-// Gives every tab the same seed.
+// A page's own draws never reach this fake. But each tab's are made from a seed that's drawn from
+// the test's `Random` as the page loads, so this gives every tab the same luck.
 data SameLuck {}
 
 SameLuck is Random {
@@ -210,8 +211,8 @@ SameLuck is Random {
   fn bytes(self, n: Int) -> List<u8> { List.filled(n, u8(7)) }
 }
 
-test "looking at the females changes nothing in the night" with Random = SameLuck {} {
-  set_time_limit(120s)
+// Plays a first night in each of two browsers, and returns their screens at dawn.
+fn dawns_with_and_without_looking() -> (Text, Text) {
   (watched, ignored) = (open_tab("/"), open_tab("/", browser: "another"))
   for tab in [watched, ignored] { tab.set_frame_rate(10) }
   for tab in [watched, ignored] { tab.click("Begin the chorus") }
@@ -220,5 +221,17 @@ test "looking at the females changes nothing in the night" with Random = SameLuc
   watched.press_in("Female Ivy", "enter")
   wait(2s)
   for tab in [watched, ignored] { tab.click("Skip to dawn") }
-  expect watched.screen() == ignored.screen()
+  (watched.screen(), ignored.screen())
+}
+
+test "looking at the females changes nothing in the night" with Random = SameLuck {} {
+  set_time_limit(120s)
+  (watched, ignored) = dawns_with_and_without_looking()
+  expect watched == ignored
+}
+
+test "without the same luck, those two dawns do differ" {
+  set_time_limit(120s)
+  (watched, ignored) = dawns_with_and_without_looking()
+  expect watched != ignored
 }
