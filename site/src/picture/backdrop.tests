@@ -1,13 +1,6 @@
 import test_tabs { css, open_tab }
-import ../rules/daughters { first_six }
-import ../rules/call { Heard }
-import ../rules/female { Female }
 import ../rules/lineage
-import ../rules/male { Male }
-import ../rules/night { Night }
 import ../rules/nursery { Nursery, Refusal }
-import ../rules/samples { frogs_of }
-import ../rules/scenery { Scenery }
 
 // These follow the paths that are drawn, and know nothing of the rules' own idea of the water.
 data Dot { x: F64, y: F64 }
@@ -50,7 +43,9 @@ fn is_in_drawn_stream(place: Point) -> Bool {
   drawn_streams.any(dot => (dot.x - F64(place.x)).hypot(dot.y - F64(place.y)) <= 28.0)
 }
 
-fn is_in_drawn_water(place: Point) -> Bool { is_in_drawn_pond(place) or is_in_drawn_stream(place) }
+pub fn is_in_drawn_water(place: Point) -> Bool {
+  is_in_drawn_pond(place) or is_in_drawn_stream(place)
+}
 
 expect is_in_drawn_pond(pond.deepest) and is_in_drawn_stream(Point { x: 915, y: 515 })
 expect not is_in_drawn_water(Point { x: 930, y: 463 })
@@ -95,76 +90,6 @@ test "every place that the rules let a female be is drawn as water" {
     for y in 0..=point.height {
       place = Point { x, y }
       if pond.is_clear_of_bank(place) { expect is_in_drawn_water(place) }
-    }
-  }
-}
-
-fn watch_until_dawn(edit evening: Night, edit rng: random.Rng) {
-  evening.begin()
-  while evening.hour == :dark {
-    _ = evening.step(Scenery {}, edit rng)
-    for female in evening.females { expect is_in_drawn_water(female.swimmer.place) }
-  }
-}
-
-test "all six come up the stream to a lone male on pad 13 or 12, keep off the bank, and choose him" {
-  set_time_limit(120s)
-  var evening = Night(frogs_of([75]), first_six), rng = random.new(1)
-  evening.summon(0, each(12, 11))
-  for _ in 0..30 { _ = evening.step(Scenery {}, edit rng) }
-  watch_until_dawn(edit evening, edit rng)
-  expect evening.fathers().size == 6
-}
-
-test "no female leaves the water in twenty first nights" {
-  set_time_limit(120s)
-  var evening = Night(lineage.founders, first_six), rng = random.new(each(0..20))
-  watch_until_dawn(edit evening, edit rng)
-}
-
-// She swims for some beats toward a male at this place, or hears nobody if there's none. This
-// returns whether she came to rest.
-fn swim_for(edit female: Female, beats: Int, place: Point?) -> Bool {
-  males = [Male { number: 0, frog: lineage.founders[0], place: place else pond.deepest, energy: 0 }]
-  heard: List<Heard> = [Heard { call: males[0].call_at(0), loudness: 100, is_clear: true }]
-  var is_resting = false
-  for _ in 0..beats {
-    was = copy female.swimmer.place
-    female.interest = :listening
-    female.step(heard.filter(_ => place is not none), males)
-    expect is_in_drawn_water(female.swimmer.place)
-
-    // Every stroke is a whole one, except the one that brings her there.
-    stroke = was.distance(female.swimmer.place)
-    expect if is_resting { stroke == 0 } else { stroke <= 6 }
-    if stroke < 5 { is_resting = true }
-    if is_resting and place is none { expect female.swimmer.place.distance(pond.outlet) <= 28 }
-    if is_resting and place is not none { expect female.interest == :approaching(0, 1) }
-  }
-
-  is_resting
-}
-
-test "however often she turns, she keeps to the water and her pace, and gets there in the end" (
-  seed: u16,
-) {
-  set_time_limit(120s)
-  var rng = random.new(seed)
-  number = rng.below(6)
-  var female = Female { number, profile: first_six[number] }
-  for _ in 0..6 {
-    // Half of the males are at the water's edge, and some of those are still on the shore.
-    fraction = if rng.chance(0.5) { 0.85 + 0.15 * rng.float() } else { rng.float() }
-    place: Point? = if rng.chance(0.2) {
-      none
-    } else {
-      pond.toward_shore(tau * rng.float(), fraction)
-    }
-
-    if rng.chance(0.6) {
-      _ = swim_for(edit female, rng.below(20), place)
-    } else {
-      expect swim_for(edit female, 180, place)
     }
   }
 }

@@ -1,8 +1,9 @@
 import random
 import ./chorus { Chorus }
+import ./daughters { first_six }
 import ./lineage
 import ./night { Night }
-import ./samples { frogs_of }
+import ./samples { frogs_of, whole_night }
 import ./scenery { Scenery }
 import ./voice { Note }
 
@@ -172,4 +173,28 @@ test "as time passes and reeds come and go, she ranks each call by whether it wa
       if was.interest is not :chose(_) { expect female.ranking == female.rank(heard) }
     }
   }
+}
+
+test "with a male on each favorite, over three quarters of the females take theirs" {
+  set_time_limit(120s)
+  nights = List.filled_by(20, seed => whole_night([68, 40, 84, 48, 72, 28], u8(seed)))
+  matches = nights.sum(
+    night => night.females.count(
+      female => female.interest is :chose(male)
+        and night.chorus.males[male].frog.note() == female.profile.favorite
+    )
+  )
+  expect matches > 90
+}
+
+test "once she has chosen, reeds on her mate leave her ranking as it was" {
+  var night = Night(lineage.founders, first_six), rng = random.new(1)
+  night.begin()
+  while night.hour == :dark and night.mate_of(0) is none { _ = night.step(Scenery {}, edit rng) }
+
+  ranking = copy night.females[0].ranking
+  mate = copy night.chorus.males[ranking[0].male]
+  for _ in 0..32 { _ = night.step(Scenery { reeds: [mate.place; 5] }, edit rng) }
+  expect night.females[0].heard.all(made => made.caller != mate.number)
+  expect night.females[0].ranking == ranking and ranking.size == 3
 }

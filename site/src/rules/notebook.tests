@@ -1,4 +1,9 @@
-import ./samples { whole_night }
+import random
+import ./daughters { first_six }
+import ./female { Female }
+import ./night { replace_females }
+import ./samples { frogs_of, whole_night }
+import ./scenery { Scenery }
 
 test "a feat keeps the year in which it was first achieved" {
   var book = Notebook {}
@@ -32,4 +37,24 @@ test "a male on each favorite can earn \"Made for each other\", and a night with
   nights = List.filled_by(8, seed => whole_night([68, 40, 84, 48, 72, 28], u8(seed)))
   expect 0 < nights.count(evening => is_achieved(:matched, evening)) < 8
   expect not is_achieved(:matched, whole_night([], 1))
+}
+
+test "six who each choose a male born to their favorite are made for each other, puffed or not" {
+  // Each has a rival, and all are bold. Iris chooses the 72 mm male, the 68 mm one or nobody.
+  var night = Night(frogs_of([68, 40, 84, 48, 72, 28, 24, 80], is_bold: true), first_six)
+  var rng = random.new(1)
+  night.begin()
+  for _ in 0..40 { _ = night.step(Scenery {}, edit rng) }
+  expect night.chorus.males[..6].any(male => male.mood == :puffed)
+
+  iris: female.Interest = each(:chose(4), :chose(0), :approaching(4, 15), :listening)
+  replace_females(edit night, List.filled_by(6, number => Female {
+    number,
+    profile: first_six[number],
+    interest: if number == 4 { iris } else { :chose(number) },
+  }))
+
+  var book = Notebook {}
+  book.record(1, night)
+  expect book.feats.has(:matched) == (iris == :chose(4))
 }

@@ -1,10 +1,10 @@
 // Frogs and nights for the other tests to use.
-import random
+import random { Rng }
 import ./daughters { first_six }
 import ./frog { Frog, Traits }
 import ./night { Night }
 import ./point { Point }
-import ./scenery { Scenery }
+import ./scenery { PadNumber, Scenery }
 import ./voice { Millimeters }
 
 pub fn frogs_of(sizes: [Millimeters], is_bold: Bool = false) -> List<Frog> {
@@ -27,4 +27,16 @@ pub fn whole_night(sizes: [Millimeters], seed: u8, scenery: Scenery = Scenery {}
   night.begin()
   while night.hour == :dark { _ = night.step(scenery, edit rng) }
   night
+}
+
+// Males of these sizes, who have been called to these pads and have landed. It's still dusk.
+pub fn seated_on(seats: [(Millimeters, PadNumber)], edit rng: Rng) -> Night {
+  var night = Night(frogs_of(seats.map(seat => seat.0)), first_six)
+  for number, (_, pad) in seats { night.summon(number, pad) }
+  pass(edit night, 30, edit rng)
+  night
+}
+
+pub fn pass(edit night: Night, beats: Int, edit rng: Rng) {
+  for _ in 0..beats { _ = night.step(Scenery {}, edit rng) }
 }

@@ -1,6 +1,6 @@
+// The whole page as it's shipped, with its own speaker and no fakes. These run in Chromium.
 import test_tabs { css, open_tab, wait }
 
-// These have the page's own speaker, and run in Chromium.
 with test_tabs
 
 test "a year can be played on a phone's screen, with real sound" {
