@@ -1,5 +1,5 @@
 import test_tabs { becomes_true, css, wait }
-import ./helpers { SilentSpeaker, click_all, drag_on_pond, open_pond }
+import ./helpers { SilentSpeaker, click_all, drag_on_pond, is_listening_from, open_pond }
 
 with test_tabs, Speaker = SilentSpeaker {}
 
@@ -56,7 +56,7 @@ test "pressing a male shows his earshot and his rivals, until open water is pres
 
   // Gus is on the sixth pad, and Bruno, the only other deep voice, is on the eleventh.
   expect tab.attribute(css(".rivalry"), "d") == "M 410 490 L 670 310"
-  expect tab.attribute("Listen from lily pad 6", "aria-pressed") == "true"
+  expect is_listening_from(tab, 6)
 
   tab.click(css(".pond > rect"))
   expect tab.count(css(".earshot")) == 0

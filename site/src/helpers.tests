@@ -70,3 +70,15 @@ pub fn open_summer() -> BrowserTab {
   click_all(tab, ["Begin the chorus", "Skip to dawn", "Raise the tadpoles"])
   tab
 }
+
+// Where a stone or a clump of reeds is drawn.
+pub fn position(tab: BrowserTab, label: Str) -> Text? { tab.attribute(label, "transform") }
+
+pub fn is_listening_from(tab: BrowserTab, pad: Int) -> Bool {
+  tab.attribute("Listen from lily pad {pad}", "aria-pressed") == "true"
+}
+
+pub fn arrangement(tab: BrowserTab) -> List<Text?> {
+  stones = List.filled_by(3, i => position(tab, "Stone {i + 1}"))
+  stones + List.filled_by(5, i => position(tab, "Reeds {i + 1}"))
+}

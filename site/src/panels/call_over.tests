@@ -1,7 +1,7 @@
 import test_tabs { BrowserTab, becomes_true, css, wait }
 import ../helpers {
-  SilentSpeaker, click_all, coming, open_pond, open_saved, press_pond, rows, spring_of, tonight,
-  water,
+  SilentSpeaker, click_all, coming, is_listening_from, open_pond, open_saved, press_pond, rows,
+  spring_of, tonight, water,
 }
 import ../rules/frog { Frog }
 import ../rules/lineage { founders }
@@ -75,7 +75,7 @@ fn gus_on_his_way() -> BrowserTab {
   call_to(tab, 12)
   wait(1s)
   press_pond(tab, on_pad_4)
-  expect tab.attribute("Listen from lily pad 4", "aria-pressed") == "true"
+  expect is_listening_from(tab, 4)
   tab
 }
 
@@ -88,7 +88,7 @@ test "a press on pad 4 counts even if he hops under the pointer before it's let 
   tab.pointer_down()
   wait(500ms)
   tab.pointer_up()
-  expect tab.attribute("Listen from lily pad 4", "aria-pressed") == "true"
+  expect is_listening_from(tab, 4)
 }
 
 test "a first press on a hopping male only picks him, and so does another over open water" {

@@ -1,8 +1,8 @@
 import json
 import test_tabs { BrowserTab, becomes_true, css, open_tab, wait }
 import ../helpers {
-  SilentSpeaker, click_all, coming, drag_on_pond, open_pond, open_saved, press_pond, spring_of,
-  tonight,
+  SilentSpeaker, click_all, coming, drag_on_pond, is_listening_from, open_pond, open_saved,
+  press_pond, spring_of, tonight,
 }
 import ../rules/checkpoint { Checkpoint }
 import ../rules/samples { frogs_of, stones_upstream }
@@ -191,7 +191,7 @@ test "a press on a female shows her mind, unless a male, reeds or a stone is the
   // Ivy is at (728, 326), beside Bruno, whose foot is within her ring.
   press_pond(tab, (728.0, 326.0))
   expect mind(tab)[0] == "Ivy likes A3 best."
-  expect tab.attribute("Listen from lily pad 7", "aria-pressed") == "true"
+  expect is_listening_from(tab, 7)
   press_pond(tab, (699.0, 316.0))
   expect tab.texts(css(".name.selected")) == ["Bruno"]
 

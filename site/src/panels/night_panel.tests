@@ -124,3 +124,13 @@ test "each way for a night to end with no pairs has its own verdict" {
   expect tab.is_visible("No female found a mate.")
   for i, (_, advice) in nights { expect tab.has_text(css(".advice"), advice) == (i == chosen) }
 }
+
+test "the males can be sorted by name, either way, but the females can't be sorted" {
+  tab = open_pond()
+  by_name: List<Text> = ["Bruno", "Gus", "Moss", "Otis", "Pip", "Sedge", "Wick"]
+  tab.click("Male")
+  expect tab.texts(css(".roster td button")) == by_name
+  tab.click("Male")
+  expect tab.texts(css(".roster td button")) == by_name.reversed()
+  expect tab.count(css(".roster th button")) == 5 and tab.count(css(".tonight th button")) == 0
+}

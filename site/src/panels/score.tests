@@ -1,7 +1,7 @@
 import random
 import test_tabs { BrowserTab, css, wait }
 import ../helpers { SilentSpeaker, open_pond, open_saved, spring_of }
-import ../rules/frog { Frog }
+import ../rules/frog { Frog, Traits }
 import ../rules/samples { frogs_of }
 import ../sound/speaker { Speaker }
 import ../rules/night
@@ -135,4 +135,25 @@ test "on a phone, the score keeps its height, and its labels their size" {
   label = tab.bounding_box(css(".score text", text: "A2"))
   expect label.height >= 13.0 and label.x + label.width <= 382.0
   expect (label.y + label.height / 2.0).is_near(bottom.y + 3.0, 2.0)
+}
+
+test "pressing a name outlines just that male's marks, and pressing it again outlines none" {
+  tab = open_saved(spring_of([
+    Frog { id: 0, name: "Burl", traits: Traits {}, size: 88, emerged_on: 80 },
+    Frog { id: 1, name: "Nib", traits: Traits {}, size: 48, emerged_on: 30 },
+  ]))
+  wait(8s)
+  tab.click("Begin the chorus")
+  wait(2s)
+  tab.click("Pause")
+  expect tab.count(css(".mark")) == 3
+
+  (outlined, long) = (css(".mark.followed"), css(".mark.followed[width='54']"))
+  tab.click("Burl")
+  expect tab.count(outlined) == 1 and tab.count(long) == 1
+  tab.click("Nib")
+  expect tab.count(outlined) == 2 and tab.count(long) == 0 and tab.count(css(".earshot")) == 1
+  tab.click("Nib")
+  expect tab.count(outlined) == 0 and tab.count(css(".earshot")) == 0
+  expect tab.has_text(css(".advice"), "Females come from downstream.")
 }

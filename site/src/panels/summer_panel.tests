@@ -1,5 +1,5 @@
 import test_tabs { BrowserTab, becomes_true, css, wait }
-import ../helpers { SilentSpeaker, drag_on_pond, open_summer, press_pond, rows, water }
+import ../helpers { SilentSpeaker, click_all, drag_on_pond, open_summer, press_pond, rows, water }
 import ../sound/speaker { Speaker }
 
 with test_tabs, Speaker = SilentSpeaker {}
@@ -75,6 +75,12 @@ test "food goes only on water and only from the pouch, and dragging a tadpole dr
   expect tab.count(css(".pouch .full")) == 1
 }
 
+fn expect_excuse(tab: BrowserTab, place: (F64, F64), excuse: Str) {
+  expect becomes_true(5s, () => tab.count(css(".toast")) == 0)
+  press_pond(tab, place)
+  expect tab.is_visible(excuse) and tab.count(css(".toast")) == 1
+}
+
 test "a press on either stream says that it would carry the food off, and costs no pinch" {
   set_time_limit(120s)
   tab = open_summer()
@@ -83,9 +89,7 @@ test "a press on either stream says that it would carry the food off, and costs 
     (74.0, 111.0, "The stream would carry it off. Drop food in the pond."),
     (300.0, 20.0, "That's dry land. Drop food on the water."),
   ] {
-    expect becomes_true(5s, () => tab.count(css(".toast")) == 0)
-    press_pond(tab, (x, y))
-    expect tab.is_visible(excuse) and tab.count(css(".toast")) == 1
+    expect_excuse(tab, (x, y), excuse)
   }
 
   expect tab.count(css(".pouch .full")) == 5 and tab.count(css(".crumb")) == 0
@@ -113,4 +117,35 @@ test "the table follows each tadpole's growth, and one who's late has no note" {
   expect tab.texts(rows)[0] == "{name} 48 none 86% lost"
   expect tab.count(css(".bead")) == 11 and tab.count(css(".bead.grown")) == 11
   expect tab.texts(css(".late span")) == ["Lost to the frost:", name]
+}
+
+test "the place is refused before the empty pouch is, and autumn before either" {
+  set_time_limit(120s)
+  tab = open_summer()
+  stream = (915.0, 515.0)
+  land = (300.0, 20.0)
+  pool = (600.0, 380.0)
+  for _ in 0..5 { press_pond(tab, pool) }
+  expect_excuse(tab, stream, "The stream would carry it off. Drop food in the pond.")
+  expect_excuse(tab, land, "That's dry land. Drop food on the water.")
+  expect_excuse(tab, pool, "Your pouch is empty. It refills as the days pass.")
+
+  click_all(tab, ["Start the summer", "Skip to autumn"])
+  for place in [stream, land, pool] { expect_excuse(tab, place, "The summer is over.") }
+}
+
+test "an untouched twelve are all grown by day 80, and a frog on the bank can't be dragged" {
+  set_time_limit(120s)
+  tab = open_summer()
+  click_all(tab, ["Start the summer", "Skip to autumn"])
+  expect tab.is_visible("All grown by day 80")
+  expect tab.texts(rows).map(row => row.words().list()[1]).join(" ")
+    == "24 25 26 27 28 29 31 32 34 37 40 43"
+
+  wait(8s)
+  bank = nursery.spot_on_bank(0)
+  on_bank = css(".froglet[style*='{bank.x}px {bank.y}px']")
+  drag_on_pond(tab, (F64(bank.x), F64(bank.y)), (575.0, 305.0))
+  expect tab.count(on_bank) == 1
+  expect tab.texts(css(".portrait"))[0].ends_with("He left the water on day 34.")
 }

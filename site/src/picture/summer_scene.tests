@@ -10,10 +10,15 @@ import ../sound/speaker { Speaker }
 
 with test_tabs, Speaker = SilentSpeaker {}
 
-// A summer that hasn't been started. Pip lives at (400, 305), and Moss is far off.
-fn open_with_pip() -> BrowserTab {
+// A summer that hasn't been started, in which Pip is the first tadpole and Moss is far off.
+fn open_with_two() -> BrowserTab {
   eggs = ["Pip", "Moss"].map(name => Egg { name, traits: Traits {} })
-  tab = open_saved(json.encode(Checkpoint { opening: :summer(eggs) }))
+  open_saved(json.encode(Checkpoint { opening: :summer(eggs) }))
+}
+
+// The same, once Pip lives at (400, 305).
+fn open_with_pip() -> BrowserTab {
+  tab = open_with_two()
   drag_on_pond(tab, drawn_at(tab), (400.0, 305.0))
   tab
 }
@@ -143,4 +148,17 @@ test "whatever the press and wherever he has swum, only a drag or an arrow key c
     expect drawn_at(tab) == home
     tab.click("Resume")
   }
+}
+
+test "a tadpole who's dragged onto the bank, or nudged toward it, lives in the water beside it" {
+  set_time_limit(120s)
+  tab = open_with_two()
+  drag_on_pond(tab, (135.0, 305.0), (20.0, 305.0))
+  expect drawn_at(tab) == (86.0, 305.0) and tab.texts(rows)[0] == "Pip 20 D6 0% on time"
+  expect tab.has_text(css(".portrait"), "He lives in the warm shallows.")
+
+  tab.press_in("Tadpole Pip", "left")
+  expect drawn_at(tab) == (86.0, 305.0)
+  tab.press("right")
+  expect drawn_at(tab) == (110.0, 305.0)
 }

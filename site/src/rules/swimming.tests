@@ -4,14 +4,15 @@ import random
 import ../picture/backdrop { is_in_drawn_water }
 import ./call { Heard }
 import ./daughters { first_six }
-import ./female { Female }
+import ./female { Female, Interest }
 import ./lineage
 import ./male { Male }
 import ./night { Night }
 import ./point { Point }
 import ./pond
-import ./samples { frogs_of, whole_night }
-import ./scenery { Scenery }
+import ./samples { frogs_of, seated_on, whole_night }
+import ./scenery { PadNumber, Scenery }
+import ./voice { Millimeters }
 
 fn watch_until_dawn(edit evening: Night, edit rng: random.Rng) {
   evening.begin()
@@ -88,4 +89,19 @@ test "females who pair with a male at the water's edge stay in the water" {
   night = whole_night([90], u8(each(0..4)), scenery: Scenery { stones: shore })
   expect night.fathers().size == 6
   expect night.females.all(female => pond.is_in_pond(female.swimmer.place))
+}
+
+fn places_at_dawn(size: Millimeters, pad: PadNumber, interest: Interest) -> List<(Int, Int)> {
+  var rng = random.new(1), night = seated_on([(size, pad)], edit rng)
+  watch_until_dawn(edit night, edit rng)
+  expect night.females.all(one => one.interest == interest)
+  night.females.map(one => (Int(one.swimmer.place.x), Int(one.swimmer.place.y)))
+}
+
+test "each of the six has her own place round her mate, and her own place to wait" {
+  set_time_limit(120s)
+  expect places_at_dawn(90, 6, :chose(0))
+    == [(548, 361), (432, 361), (518, 398), (462, 398), (541, 313), (439, 313)]
+  expect places_at_dawn(20, 0, :listening)
+    == [(863, 455), (850, 479), (823, 469), (807, 459), (817, 434), (843, 428)]
 }

@@ -1,11 +1,10 @@
-import test_tabs { BrowserTab, css, open_tab }
-import ../helpers { SilentSpeaker, click_all, drag_on_pond, open_pond, water }
-import ../rules/scenery { Scenery, perches }
+import test_tabs { css, open_tab }
+import ../helpers {
+  SilentSpeaker, arrangement, click_all, drag_on_pond, open_pond, position, water,
+}
 import ../sound/speaker { Speaker }
 
 with test_tabs, Speaker = SilentSpeaker {}
-
-fn position(tab: BrowserTab, label: Str) -> Text? { tab.attribute(label, "transform") }
 
 test "reeds follow the pointer from where they were picked up, until they're let go" {
   set_time_limit(120s)
@@ -70,11 +69,6 @@ test "reeds that were held as the season changed aren't still held the next spri
   expect position(tab, "Reeds 3") == "translate(480 110)"
 }
 
-fn arrangement(tab: BrowserTab) -> List<Text?> {
-  stones = List.filled_by(3, i => position(tab, "Stone {i + 1}"))
-  stones + List.filled_by(5, i => position(tab, "Reeds {i + 1}"))
-}
-
 test "however and whenever the pond is arranged, a reload finds it as it was left" {
   set_time_limit(180s)
   tab = open_tab("/")
@@ -118,31 +112,4 @@ test "the arrow keys take a stone past the lily pads to the outlet" {
 
   // The second press downward has to clear the pad at (825, 305).
   expect position(tab, "Stone 3") == "translate(823 397)"
-}
-
-test "reeds that were dropped on Gus can be dragged off him again" {
-  set_time_limit(120s)
-  tab = open_pond()
-  drag_on_pond(tab, (695.0, 510.0), (410.0, 490.0))
-  drag_on_pond(tab, (410.0, 490.0), (420.0, 260.0))
-  expect position(tab, "Reeds 5") == "translate(420 260)"
-
-  // He's in front of the reeds, so the press reached him too.
-  expect tab.texts(css(".name.selected")) == ["Gus"]
-  expect tab.attribute("Listen from lily pad 6", "aria-pressed") == "true"
-}
-
-test "a clump can be dragged from each male to the next, on a pad or a stone, and nothing else moves" {
-  set_time_limit(180s)
-  (tab, off_center) = (open_pond(), each(0, 20))
-  at_first = arrangement(tab)
-  var held_at = (695.0 + F64(off_center), 510.0)
-  for perch in perches {
-    place = Scenery {}.place_of(perch)
-    drag_on_pond(tab, held_at, (F64(place.x), F64(place.y)))
-    held_at = (F64(place.x), F64(place.y))
-    expect position(tab, "Reeds 5") == "translate({place.x - off_center} {place.y})"
-  }
-
-  expect arrangement(tab)[..7] == at_first[..7]
 }
