@@ -1,6 +1,6 @@
 // The chorus and its audience, as they're drawn on the pond.
 import math { tau }
-import ../rules/call { Call }
+import ../rules/call
 import ../rules/chorus { Chorus }
 import ../rules/female { Female }
 import ../rules/male { Male }
@@ -9,6 +9,7 @@ import ../rules/point { Point }
 import ../state/game
 import ../state/hand
 import ../state/listener
+import ../state/press
 import ../state/selection
 import ./animals { SittingFrog, SwimmingFemale }
 import ./shapes { hue_of, outline, translate }
@@ -42,7 +43,7 @@ pub view FemaleButtons(night: Night) {
       tabindex="0"
       aria-label="Female {female.profile.name}"
       aria-pressed={selection.female == female.number}
-      on.pointerdown={selection.select_female(female.number)}
+      on.pointerdown={press.on_female(female.number)}
       on.keydown.enter={selection.select_female(female.number)}
       on.keydown.space.prevent={selection.select_female(female.number)}
     />
@@ -110,29 +111,13 @@ view Visitor(female: Female) {
 }
 
 view Singer(male: Male) {
-  // A male covers most of his perch, so a press on him does what a press on that would.
-  fn press(event: PointerEvent) {
-    // Once he's been pressed, he doesn't keep the player from a pad that he's hopping over.
-    if not male.is_seated and selection.id == male.frog.id { hand.pass_to_pad(event) }
-
-    selection.select(male.frog.id)
-    if not male.is_seated { return }
-    perch = male.perch else return
-    match perch {
-      :pad(number) => listener.listen_from(number)
-      :stone(number) => hand.pick_up(:stone(number), event)
-    }
-
-    // He covers any reeds that he's in too, and those lie over his stone.
-    topmost = game.layout.reeds.find_last_where(clump => call.is_in_clump(male.place, clump))
-    if topmost is some(number) { hand.pick_up(:reeds(number), event) }
-  }
-
+  // A stone or reeds can be dragged through him, so he captures the pointer with an empty
+  // `on.pointermove`, as a `Handle` does.
   <g
     class="singer"
     class.hopping={not male.is_seated}
     style.translate="{male.place.x}px {male.place.y}px"
-    on.pointerdown={press(event)}
+    on.pointerdown={press.on_male(male, event)}
     on.pointermove={}
   >
     <g class="body"><SittingFrog frog={male.frog} mood={male.mood} song={male.last_call}/></g>

@@ -4,10 +4,11 @@ import ../rules/nursery { pouch_size }
 import ../rules/point
 import ../rules/scenery { PadNumber, pad_count, pads }
 import ../state/game
-import ../state/hand { Handle }
+import ../state/hand
 import ../state/listener
-import ../state/selection
+import ../state/press
 import ./backdrop { Backdrop }
+import ./handle { Handle }
 import ./night_scene { FemaleButtons, NightLife, NightWater }
 import ./props { LilyPad, Reeds, Stone }
 import ./shapes { translate }
@@ -19,16 +20,16 @@ pub view Stage() {
     :summer(brood) => if brood.is_over() { "autumn" } else { "summer" }
   }
 
-  // An element that heard both presses and moves would capture the pointer, and take the clicks
-  // from the things inside it. So the moves go to this box, which is the same size as the <svg>.
-  <div class="stage sky-{@sky}" on.pointermove={hand.drag(event)}>
+  <div class="stage sky-{@sky}">
     <Backdrop/>
+    // If this heard presses as well as moves, it would capture the pointer, and take the clicks
+    // from the things inside it.
     <svg
       class="pond"
       viewBox="0 0 {point.width} {point.height}"
       role="group"
       aria-label="The pond"
-      on.pointerdown={hand.press(event)}
+      on.pointermove={hand.drag(event)}
       on.pointerup={hand.let_go(event)}
       on.pointercancel={hand.let_go(event)}
     >
@@ -49,7 +50,7 @@ view SpringScene(evening: Night) {
     fill="transparent"
     width={point.width}
     height={point.height}
-    on.pointerdown={selection.clear()}
+    on.pointerdown={press.on_night_water()}
   />
   <NightWater night={evening}/>
   for number in 0..pad_count { <ListeningPad number={number}/> }
@@ -90,6 +91,7 @@ view StonesAndReeds() {
 }
 
 // This takes a press as it begins, since a male who hopped under the pointer would spoil the click.
+// A screen reader sends only the click.
 view ListeningPad(number: PadNumber) {
   <g
     class="pad"
@@ -98,7 +100,7 @@ view ListeningPad(number: PadNumber) {
     tabindex="0"
     aria-label="Listen from lily pad {number + 1}"
     aria-pressed={listener.pad == number}
-    on.pointerdown={if event.button == 0 { listener.listen_from(number) }}
+    on.pointerdown={press.on_pad(number, event)}
     on.click={listener.listen_from(number)}
     on.keydown.enter={listener.listen_from(number)}
     on.keydown.space.prevent={listener.listen_from(number)}

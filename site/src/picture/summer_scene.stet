@@ -6,9 +6,11 @@ import ../rules/pond { Zone }
 import ../rules/scenery { pads }
 import ../rules/tadpole { Tadpole }
 import ../state/game
-import ../state/hand { Handle }
+import ../state/hand
+import ../state/press
 import ../state/selection
 import ./animals { SittingFrog, SwimmingTadpole }
+import ./handle { Handle }
 import ./props { LilyPad, Reeds, Stone }
 import ./shapes { translate }
 
@@ -17,7 +19,7 @@ pub view SummerScene(brood: Nursery) {
     class="feeder"
     width={point.width}
     height={point.height}
-    on.pointerdown={if event.button == 0 { game.feed(hand.place_under(event)) }}
+    on.pointerdown={press.on_summer_water(event)}
   />
   <g class="scenery-only">
     <Props/>
@@ -74,7 +76,6 @@ view Wriggler(young: Tadpole, is_lost: Bool) {
     class.gliding={hand.held != :tadpole(young.id)}
     class.lost={is_lost}
     style.translate="{@place.x}px {@place.y}px"
-    on.pointerdown={selection.select(young.id)}
     on.focusin={selection.select(young.id)}
     on.keydown.enter={game.feed(young.home)}
   >
@@ -98,7 +99,7 @@ view Froglet(grown: Frog, place: Point) {
   <g
     class="froglet gliding"
     style.translate="{place.x}px {place.y}px"
-    on.pointerdown={selection.select(grown.id)}
+    on.pointerdown={press.on_froglet(grown.id)}
   >
     <SittingFrog frog={grown}/>
     <text class="name" class.selected={selection.id == grown.id} y="28">{grown.name}</text>

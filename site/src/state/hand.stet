@@ -1,6 +1,6 @@
 // Moving things about the pond, by dragging or with the arrow keys.
+import page
 import ../rules/point { Direction, Point }
-import ../rules/scenery
 import ./game { Piece }
 import ./listener
 
@@ -10,43 +10,28 @@ const longest_slip = 8.0
 
 // `pressed_at` is in screen pixels. `offset` goes from the pointer to the piece, so that a piece
 // doesn't jump when it's picked up.
-data Grip {
-  piece: Piece,
-  pointer: Int,
-  pressed_at: (F64, F64),
-  is_drag: Bool,
-  offset: (Int, Int) = (0, 0),
-}
+data Grip { piece: Piece, pointer: Int, pressed_at: (F64, F64), is_drag: Bool, offset: (Int, Int) }
 
 var grip: Grip? = none
 pub live held = @grip?.piece
 
-pub fn pick_up(piece: Piece, event: PointerEvent) {
-  if event.button != 0 { return }
-  pressed_at = (event.client_x, event.client_y)
-  @grip = Grip { piece, pointer: event.id, pressed_at, is_drag: piece is not :tadpole(_) }
-}
-
-var is_passed_on = false
-
-// Lets the press that's just begun go through to any lily pad under the pointer.
-pub fn pass_to_pad(event: PointerEvent) { @is_passed_on = event.button == 0 }
-
-// This and the functions below take an event of the pond's <svg>, which may be drawn at any size.
+// Where the pointer is in the picture, which may be drawn at any size. This goes by the window's
+// coordinates, so the event can be that of any drawing in the pond.
 pub fn place_under(event: PointerEvent) -> Point {
-  scale = F64(point.width) / event.width
-  Point.nearest(event.x * scale, event.y * scale)
+  frame = page.rect("svg.pond") else panic("the pond is always drawn")
+  scale = F64(point.width) / frame.width
+  Point.nearest((event.client_x - frame.x) * scale, (event.client_y - frame.y) * scale)
 }
 
-pub fn press(event: PointerEvent) {
-  if @is_passed_on and scenery.pad_at(place_under(event)) is some(pad) { listener.listen_from(pad) }
-  @is_passed_on = false
-
-  if edit @grip is some(grip)
-      and grip.pointer == event.id
-      and game.place_of(grip.piece) is some(place) {
-    pointer = place_under(event)
-    grip.offset = (place.x - pointer.x, place.y - pointer.y)
+pub fn pick_up(piece: Piece, event: PointerEvent) {
+  place = game.place_of(piece) else return
+  pointer = place_under(event)
+  @grip = Grip {
+    piece,
+    pointer: event.id,
+    pressed_at: (event.client_x, event.client_y),
+    is_drag: piece is not :tadpole(_),
+    offset: (place.x - pointer.x, place.y - pointer.y),
   }
 }
 
@@ -87,7 +72,7 @@ task save_once_put_down {
   game.save_layout()
 }
 
-fn nudge(piece: Piece, event: KeyEvent) {
+pub fn nudge(piece: Piece, event: KeyEvent) {
   way: Direction = match event.key {
     "ArrowLeft" => :left
     "ArrowRight" => :right
@@ -104,21 +89,4 @@ fn nudge(piece: Piece, event: KeyEvent) {
       game.move(piece, brood.tadpoles[id].home.nudged(way))
     }
   }
-}
-
-// Makes a drawing movable. The piece hears a press first, and then the <svg> round it does.
-pub view Handle(piece: Piece, children: view(), ...g) {
-  <g
-    ...
-    class="handle"
-    class.held={@held == piece}
-    role="button"
-    tabindex="0"
-    aria-description="Drag it, or move it with the arrow keys"
-    on.pointerdown={pick_up(piece, event)}
-    on.pointermove={}
-    on.keydown={nudge(piece, event)}
-  >
-    children()
-  </g>
 }
