@@ -1,25 +1,11 @@
 // A female, who comes up the stream and chooses a male by ear alone.
 import ./call { Call, Heard }
-import ./daughters { Profile, female_count }
+import ./daughters { Profile }
 import ./male { Male }
 import ./point { Point, Swimmer }
 import ./pond
+import ./swimming
 import ./voice { beats_per_bar }
-
-const downstream = Point { x: 960, y: 545 }
-const stroke = 6
-
-pub proof fn she_arrives_in_the_water() { claim pond.is_clear_of_bank(downstream) }
-
-// While she hears nobody, each has her own place to wait, in the water round the outlet.
-const waiting_spots: [Point; female_count] = [
-  Point { x: 863, y: 455 },
-  Point { x: 850, y: 479 },
-  Point { x: 823, y: 469 },
-  Point { x: 807, y: 459 },
-  Point { x: 817, y: 434 },
-  Point { x: 843, y: 428 },
-]
 
 // She makes up her mind once she's spent a bar beside the male that she likes best.
 pub type Interest = listening | approaching(male: Int, beats_beside: Int) | chose(male: Int)
@@ -34,7 +20,7 @@ pub data Rating { male: Int, percent: Int, is_sung_over: Bool, is_puffed: Bool }
 pub data Female {
   key number: Int,
   profile: Profile,
-  swimmer: Swimmer = Swimmer { place: downstream, heading: 215 },
+  swimmer: Swimmer = Swimmer { place: swimming.downstream, heading: 215 },
   interest: Interest = :listening,
   heard: List<Call> = [],
   sung_over: List<Call> = [],
@@ -147,40 +133,6 @@ fn Female.rank(self, heard: [Heard]) -> List<Rating> {
   males[..min(3, males.size)].map(male => @rate(male, heard))
 }
 
-// Each female stops on a different side of a male, so that they don't hide one another. If the bank
-// leaves no room on hers, she goes to the far side, behind any others.
-fn Female.spot_beside(self, male: Male) -> Point {
-  degrees = [15.0, 165.0, 62.0, 118.0, -32.0, 212.0]
-  side = degrees[@number % degrees.size].to_radians()
-  near = male.place.along(side, 60.0)
-  if pond.afloat(near) == near { near } else { pond.afloat(male.place.along(side, -105.0)) }
-}
-
-// A stroke goes straight for the goal, unless the bank is in the way. Then it turns aside as little
-// as it can, and so she follows the stream round to its mouth.
-fn stroke_toward(goal: Point, from: Point) -> Point {
-  claim pond.is_clear_of_bank(result)
-
-  straight = from.toward(goal, stroke)
-  if pond.is_clear_of_bank(straight) { return straight }
-
-  for degrees in 10..=180 by 10 {
-    for turn in [degrees, -degrees] {
-      aside = from.along(from.angle_to(goal) + F64(turn).to_radians(), F64(stroke))
-      if pond.is_clear_of_bank(aside) { return aside }
-    }
-  }
-
-  panic("no water is too narrow to turn round in")
-}
-
-// She faces her goal while the way is straight, since a rounded stroke would make her wobble.
-fn Female.swim(edit self, goal: Point) {
-  next = stroke_toward(goal, @swimmer.place)
-  @swimmer.face(if next == @swimmer.place.toward(goal, stroke) { goal } else { next })
-  @swimmer.place = next
-}
-
 pub spec fn Female.makes_for_her_first(self) -> Bool {
   match @interest {
     :listening => @ranking.is_empty()
@@ -226,12 +178,12 @@ pub fn Female.step(edit self, heard: [Heard], males: [Male]) {
   @ranking = @rank(heard)
   picked = @ranking.first()?.male else {
     @interest = :listening
-    @swim(waiting_spots[@number])
+    swimming.take_stroke(edit @swimmer, swimming.waiting_spots[@number])
     return
   }
 
-  goal = @spot_beside(males[picked])
-  @swim(goal)
+  goal = swimming.spot_beside(males[picked].place, @number)
+  swimming.take_stroke(edit @swimmer, goal)
   if @swimmer.place != goal {
     @interest = :approaching(picked, 0)
     return

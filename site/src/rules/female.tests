@@ -36,49 +36,6 @@ test "her taste falls by 3 for each key from her favorite, on either side, and s
   expect tastes == [2, 2, 3, 6, 9, 12, 9, 6, 3, 2, 2]
 }
 
-// Her body is drawn 22 wide, and a far place may be pushed some way along the shore.
-test "wherever a male sits, the six have places of their own in the water beside him" {
-  set_time_limit(120s)
-  for x in 0..=point.width by 8 {
-    for y in 0..=point.height by 8 {
-      male = Male {
-        number: 0,
-        frog: lineage.founders[0],
-        place: pond.afloat(Point { x, y }),
-        energy: 0,
-      }
-
-      spots = List.filled_by(
-        6,
-        number => Female { number, profile: daughters.first_six[number] }.spot_beside(male),
-      )
-      for i, spot in spots {
-        expect pond.is_in_pond(spot.toward(pond.deepest, -10))
-          and 50 <= spot.distance(male.place) <= 120
-        expect spots[..i].all(other => other.distance(spot) >= 22)
-      }
-    }
-  }
-}
-
-// So she can't go back and forth in a bay, or in a corner where the stream meets the pond.
-test "from anywhere along the bank, a stroke brings her closer to wherever she could be going" {
-  set_time_limit(120s)
-  goals = List.filled_by(40, i => pond.toward_shore(F64(9 * i).to_radians(), 0.93)) + waiting_spots
-  for x in 0..=point.width by 3 {
-    for y in 0..=point.height by 3 {
-      from = Point { x, y }
-      if pond.afloat(from) == from or not pond.is_clear_of_bank(from) { continue }
-      for goal in goals {
-        next = stroke_toward(goal, from)
-        expect next == goal
-          or (next.x - goal.x).pow(2) + (next.y - goal.y).pow(2)
-            < (x - goal.x).pow(2) + (y - goal.y).pow(2)
-      }
-    }
-  }
-}
-
 const ivy = Female { number: 0, profile: daughters.first_six[0] }
 const wild_males = Chorus(lineage.founders).males
 

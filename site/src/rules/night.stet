@@ -3,12 +3,13 @@ import random { Rng }
 import ./call { Call }
 import ./chorus { Chorus }
 import ./daughters { Six, female_count }
-import ./female { Female, she_arrives_in_the_water }
+import ./female { Female }
 import ./frog { Frog }
 import ./male { Male }
 import ./pond
 import ./promises
 import ./scenery { PadNumber, Scenery }
+import ./swimming { she_arrives_in_the_water }
 import ./voice { beats_per_bar }
 
 pub const night_beats = 32 * beats_per_bar

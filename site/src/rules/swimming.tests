@@ -1,4 +1,3 @@
-// The females' way through the water, judged by the water that's drawn.
 import math { tau }
 import random
 import ../picture/backdrop { is_in_drawn_water }
@@ -8,8 +7,6 @@ import ./female { Female, Interest }
 import ./lineage
 import ./male { Male }
 import ./night { Night }
-import ./point { Point }
-import ./pond
 import ./samples { frogs_of, seated_on, whole_night }
 import ./scenery { PadNumber, Scenery }
 import ./voice { Millimeters }
@@ -50,9 +47,9 @@ fn swim_for(edit female: Female, beats: Int, place: Point?) -> Bool {
     expect is_in_drawn_water(female.swimmer.place)
 
     // Every stroke is a whole one, except the one that brings her there.
-    stroke = was.distance(female.swimmer.place)
-    expect if is_resting { stroke == 0 } else { stroke <= 6 }
-    if stroke < 5 { is_resting = true }
+    length = was.distance(female.swimmer.place)
+    expect if is_resting { length == 0 } else { length <= 6 }
+    if length < 5 { is_resting = true }
     if is_resting and place is none { expect female.swimmer.place.distance(pond.outlet) <= 28 }
     if is_resting and place is not none { expect female.interest == :approaching(0, 1) }
   }
@@ -104,4 +101,37 @@ test "each of the six has her own place round her mate, and her own place to wai
     == [(548, 361), (432, 361), (518, 398), (462, 398), (541, 313), (439, 313)]
   expect places_at_dawn(20, 0, :listening)
     == [(863, 455), (850, 479), (823, 469), (807, 459), (817, 434), (843, 428)]
+}
+
+// Her body is drawn 22 wide, and a far place may be pushed some way along the shore.
+test "wherever a male sits, the six have places of their own in the water beside him" {
+  set_time_limit(120s)
+  for x in 0..=point.width by 8 {
+    for y in 0..=point.height by 8 {
+      male = pond.afloat(Point { x, y })
+      spots = List.filled_by(6, number => spot_beside(male, number))
+      for i, spot in spots {
+        expect pond.is_in_pond(spot.toward(pond.deepest, -10)) and 50 <= spot.distance(male) <= 120
+        expect spots[..i].all(other => other.distance(spot) >= 22)
+      }
+    }
+  }
+}
+
+// So she can't go back and forth in a bay, or in a corner where the stream meets the pond.
+test "from anywhere along the bank, a stroke brings her closer to wherever she could be going" {
+  set_time_limit(120s)
+  goals = List.filled_by(40, i => pond.toward_shore(F64(9 * i).to_radians(), 0.93)) + waiting_spots
+  for x in 0..=point.width by 3 {
+    for y in 0..=point.height by 3 {
+      from = Point { x, y }
+      if pond.afloat(from) == from or not pond.is_clear_of_bank(from) { continue }
+      for goal in goals {
+        next = stroke_toward(goal, from).to
+        expect next == goal
+          or (next.x - goal.x).pow(2) + (next.y - goal.y).pow(2)
+            < (x - goal.x).pow(2) + (y - goal.y).pow(2)
+      }
+    }
+  }
 }
