@@ -2,8 +2,8 @@
 import fields
 import extra/data_table { column }
 import ../rules/daughters { Profile, Six, female_count }
-import ../rules/female { Rating }
 import ../rules/night { Night }
+import ../rules/ranking { Rating }
 import ../rules/voice { Note }
 import ../state/selection
 import ./cells { NameCell, NoteCell }

@@ -96,7 +96,7 @@ pub fn latest_of_each(calls: [Call]) -> List<Call> {
   Map.of(calls, call => (call.caller, call)).values()
 }
 
-// A call as it sounds from one place.
+// A call as it sounds from one place. It's clear unless it clashes with another that's heard there.
 pub data Heard { call: Call, loudness: Int, is_clear: Bool }
 
 pub fn heard_from(place: Point, calls: [Call], reeds: [Point]) -> List<Heard> {

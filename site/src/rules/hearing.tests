@@ -1,8 +1,8 @@
-// Which calls a female hears, and which of them she counts as sung over.
 import random { Rng }
 import ./daughters { first_six }
+import ./female { Female }
 import ./night { Night, replace_females }
-import ./point { Point }
+import ./ranking { rank }
 import ./samples { frogs_of, pass, seated_on }
 import ./scenery { Scenery, pads }
 
@@ -39,7 +39,7 @@ test "reeds on a female keep her from hearing a call" {
   var rng = random.new(1), night = boomer_until(48, Scenery {}, edit rng), scenery = Scenery {}
   for number in 0..2 { scenery.reeds[number] = night.females[0].swimmer.place }
   _ = night.step(scenery, edit rng)
-  expect night.females[0].heard.is_empty() and night.females[0].interest == :listening
+  expect night.females[0].memory.calls.is_empty() and night.females[0].interest == :listening
 }
 
 test "Ivy counts a call as sung over for its whole bar, though she forgets the other call first" {
@@ -52,14 +52,14 @@ test "Ivy counts a call as sung over for its whole bar, though she forgets the o
   females[0].swimmer.place = Point { x: 860, y: 400 }
   replace_females(edit night, females)
   pass(edit night, 4, edit rng)
-  latest = night.females[0].heard.map(made => (made.caller, made.start))
+  latest = night.females[0].memory.calls.map(made => (made.caller, made.start))
   expect latest.has((2, 73)) and latest.has((0, 76))
 
   for beat in 76..=91 {
     expect night.chorus.now == beat + 1 and night.chorus.males[0].last_call?.start == 76
     rated = night.females[0].ranking.first_where(one => one.male == 0)
     expect rated?.is_sung_over != false
-    expect night.females[0].sung_over.any(made => made.caller == 0 and made.start == 76)
+    expect night.females[0].memory.sung_over.any(made => made.caller == 0 and made.start == 76)
     if beat == 89 {
       expect rated is not none and night.females[0].ranking[0].male != 0
     }
@@ -91,4 +91,53 @@ test "reeds that cut off one of two clashing calls don't clear the other, but hi
   }
 
   expect ivys_verdicts(edit night, pads[12], edit rng) == [(1, false)]
+}
+
+// A slow model of her hearing, which never forgets a call or that it was sung over.
+data Diary { reached: List<Call> = [], spoiled: Set<(Int, Int)> = Set() }
+
+fn Diary.note(
+  edit self,
+  now: Int,
+  begun: [Call],
+  place: Point,
+  reeds: [Point],
+) -> List<Impression> {
+  @reached += begun.filter(made => made.is_audible(place, reeds))
+  current = @reached.filter(made => now - made.start < 16 and made.is_audible(place, reeds))
+  for made in current {
+    if current.any(other => made.clashes_with(other)) { @spoiled.add((made.caller, made.start)) }
+  }
+
+  current.map(made => Impression {
+    call: made,
+    loudness: made.loudness(place, reeds),
+    is_sung_over: @spoiled.has((made.caller, made.start)),
+  })
+}
+
+test "as time passes and reeds come and go, she ranks each call by whether it was ever sung over" (
+  is_bold: Bool,
+  seed: u8,
+) {
+  set_time_limit(120s)
+  var rng = random.new(seed), scenery = Scenery {}, diaries = List.filled(6, Diary {})
+  frogs = frogs_of(List.filled_by(rng.between(2, 8), _ => rng.between(44, 76)), is_bold: is_bold)
+  var evening = Night(frogs, first_six)
+  evening.begin()
+  for now in 0..160 {
+    if rng.chance(0.3) {
+      scenery.move_reeds(rng.below(5), Point { x: rng.between(500, 900), y: rng.between(150, 500) })
+    }
+
+    before = copy evening.females
+    begun = evening.step(scenery, edit rng)
+    for number, female in evening.females {
+      was = before.get(number) else Female { number, profile: female.profile }
+      impressions = diaries[number].note(now, begun, was.swimmer.place, scenery.reeds)
+      if was.interest is not :chose(_) {
+        expect female.ranking == rank(impressions, female.profile.favorite)
+      }
+    }
+  }
 }

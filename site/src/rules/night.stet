@@ -27,7 +27,7 @@ pub type Night {
 }
   claim every female in @females {
     if female.interest is :approaching(male, _) {
-      any made in female.heard { made.caller == male }
+      any made in female.memory.calls { made.caller == male }
     }
   }
 
@@ -116,8 +116,8 @@ pub fn Night.step(edit self, scenery: Scenery, edit rng: Rng) -> List<Call> {
   // A female has heard a call only if it reached her, where she was, on its first beat.
   claim every number, listener in @females {
     was = (old @females).get(number) else Female { number, profile: listener.profile }
-    every made in listener.heard {
-      was.heard.has(made)
+    every made in listener.memory.calls {
+      was.memory.calls.has(made)
         or (result.has(made) and made.is_audible(was.swimmer.place, scenery.reeds))
     }
   }
@@ -126,7 +126,7 @@ pub fn Night.step(edit self, scenery: Scenery, edit rng: Rng) -> List<Call> {
   claim every number, listener in @females {
     if listener.interest is :approaching(male, _) | :chose(male) {
       (old @females).get(number)?.interest == :chose(male)
-        or any made in listener.heard { made.caller == male }
+        or any made in listener.memory.calls { made.caller == male }
     }
   }
 
@@ -140,8 +140,8 @@ pub fn Night.step(edit self, scenery: Scenery, edit rng: Rng) -> List<Call> {
 
   // A call that she has counted as sung over stays so for as long as she remembers it.
   claim every number, was in old @females {
-    every made in was.sung_over {
-      @females[number].sung_over.has(made) or not @females[number].heard.has(made)
+    every made in was.memory.sung_over {
+      @females[number].memory.sung_over.has(made) or not @females[number].memory.calls.has(made)
     }
   }
 
@@ -173,7 +173,7 @@ pub fn Night.step(edit self, scenery: Scenery, edit rng: Rng) -> List<Call> {
         or @females[number].ranks_by_ear(arrived[number].swimmer.place, scenery.reeds)
     }
 
-    female.pass_beat(now, begun, scenery.reeds, @chorus.males)
+    female.step(now, begun, scenery.reeds, @chorus.males)
   }
 
   if @chorus.now >= night_beats { @hour = :dawn }

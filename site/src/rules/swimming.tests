@@ -1,9 +1,10 @@
 import math { tau }
 import random
 import ../picture/backdrop { is_in_drawn_water }
-import ./call { Heard }
+import ./call
 import ./daughters { first_six }
 import ./female { Female, Interest }
+import ./hearing { Impression }
 import ./lineage
 import ./male { Male }
 import ./night { Night }
@@ -38,12 +39,12 @@ test "no female leaves the water in twenty first nights" {
 // returns whether she came to rest.
 fn swim_for(edit female: Female, beats: Int, place: Point?) -> Bool {
   males = [Male { number: 0, frog: lineage.founders[0], place: place else pond.deepest, energy: 0 }]
-  heard: List<Heard> = [Heard { call: males[0].call_at(0), loudness: 100, is_clear: true }]
+  impressions = [Impression { call: males[0].call_at(0), loudness: 100, is_sung_over: false }]
   var is_resting = false
   for _ in 0..beats {
     was = copy female.swimmer.place
     female.interest = :listening
-    female.step(heard.filter(_ => place is not none), males)
+    female.court(impressions.filter(_ => place is not none), males)
     expect is_in_drawn_water(female.swimmer.place)
 
     // Every stroke is a whole one, except the one that brings her there.
