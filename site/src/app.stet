@@ -19,7 +19,7 @@ with Speaker = WebSpeaker {}
 claim never uses Speaker.play except [listener.hear_calls, listener.hear_bites]
 claim never uses listener.hear_calls except [game.pass_beat]
 claim never uses Night.step except [game.pass_beat, game.skip]
-claim never uses Chorus.summon except [game.call_over]
+claim never uses Chorus.summon except [game.summon]
 claim never uses Nursery.carry except [hand.drag, hand.nudge]
 claim before game.start_over() { dialog.confirm returned true }
 

@@ -8,10 +8,10 @@ import ../rules/night { Night, night_beats }
 import ../rules/voice { Note }
 import ../state/game
 import ../state/selection
-import ./call_over { CallOver }
 import ./cells { Gauge, NameCell, NoteCell }
 import ./controls { Controls }
 import ./females { Mind, NextSpring, Tonight }
+import ./summons { SummonButton }
 
 pub view NightPanel(evening: Night) {
   live title = match evening.hour {
@@ -29,7 +29,7 @@ pub view NightPanel(evening: Night) {
     <div class="remarks">
       if evening.chorus.males.first_where(male => selection.id == male.frog.id) is some(male) {
         // The button comes first, so that it stays put as the words about him change.
-        if evening.hour != :dawn { <CallOver evening={evening} male={male}/> }
+        if evening.hour != :dawn { <SummonButton evening={evening} male={male}/> }
         <Portrait evening={evening} male={male}/>
       } else if selection.female is some(number) {
         <Mind evening={evening} number={number}/>

@@ -33,7 +33,7 @@ pub type Chorus {
     }
   }
 
-  // Nor will they once those who've been called over have set off.
+  // Nor will they once those who've been summoned have set off.
   claim every later in 0..@males.size {
     every earlier in 0..later {
       @males[later].destination() is none
@@ -130,21 +130,21 @@ pub proof fn unheard_males_only_take_perches(
   )
 }
 
-// Why a male can't be called to a pad.
+// Why a male can't be summoned to a pad.
 pub type Obstacle = already_there | on_his_way | taken(by_male: Int)
 
 pub fn Chorus.obstacle(self, number: Int, pad: PadNumber) -> Obstacle? {
-  claim (result is none) == promises.can_be_called(self, number, pad)
+  claim (result is none) == promises.can_be_summoned(self, number, pad)
 
   if @males[number].place == pads[pad] { return :already_there }
   holder = try @males.find_where(male => male.destination() == :pad(pad))
   if holder == number { :on_his_way } else { :taken(holder) }
 }
 
-// Calls a male over to a pad, unless there's an obstacle. He stays as he is until the next beat.
+// Summons a male to a pad, unless there's an obstacle. He stays as he is until the next beat.
 pub fn Chorus.summon(edit self, number: Int, pad: PadNumber) {
-  claim if promises.can_be_called(old self, number, pad) {
-    promises.is_only_called(old self, self, number, pad)
+  claim if promises.can_be_summoned(old self, number, pad) {
+    promises.is_only_summoned(old self, self, number, pad)
   } else {
     self == old self
   }
@@ -152,13 +152,13 @@ pub fn Chorus.summon(edit self, number: Int, pad: PadNumber) {
   if @obstacle(number, pad) is none { @males[number].summons = pad }
 }
 
-// Those who've been called over set off, one more male chooses his first spot, and those who have
+// Those who've been summoned set off, one more male chooses his first spot, and those who have
 // one take a hop toward it. A male who has left his perch doesn't queue for the next, or one that
 // he can't hear could keep him waiting.
 pub fn Chorus.take_places(edit self, scenery: Scenery, edit rng: Rng) {
   claim promises.is_only_moved(old self, self)
 
-  // A male keeps the perch that he has or was called to, and is seated just if he has reached it.
+  // A male keeps the perch that he has or was summoned to, and is seated just if he has reached it.
   claim every male in @males { male.summons is none }
   claim every number, was in old @males {
     if was.destination() is some(perch) {
@@ -180,18 +180,19 @@ pub fn Chorus.take_places(edit self, scenery: Scenery, edit rng: Rng) {
 
   for edit male in @males { (male.perch, male.summons) = (male.destination(), none) }
 
-  spec called = @males
-  prove every number, male in called {
+  spec set_off = @males
+  prove every number, male in set_off {
     was = (old @males)[number]
     male == Male { ..was, perch: was.destination(), summons: none }
   }
 
   newcomer = @males.find_where(male => male.perch is none and not male.has_left_perch())
   for number in 0..@males.size {
-    invariant @males.size == called.size
+    invariant @males.size == set_off.size
     invariant every other, male in @males {
-      male == Male { ..called[other], perch: male.perch }
-        and (male.perch == called[other].perch or (other < number and called[other].perch is none))
+      male == Male { ..set_off[other], perch: male.perch }
+        and (male.perch == set_off[other].perch
+          or (other < number and set_off[other].perch is none))
     }
 
     if number == newcomer or @males[number].has_left_perch() {

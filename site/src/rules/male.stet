@@ -17,7 +17,7 @@ pub type Whim = Int where 0 <= it < 10_000
 
 // He calls on the beat of his period that's numbered `cue`. Everyone begins on the same one.
 // `heard` has the calls of the last bar that reached him as they began, and `clashes` counts his
-// own that he heard a rival sing over. `summons` is a pad that the player has called him to, and
+// own that he heard a rival sing over. `summons` is a pad that the player has sent him to, and
 // that he'll set off for on the next beat.
 pub data Male {
   key number: Int,
@@ -164,7 +164,7 @@ fn Male.answer(self, now: Int, rivals: [Call], whim: Whim) -> Answer {
   noise = List.filled_by(@frog.voice().period, cue => @noise_at(cue, latest))
 
   // With no clear gap anywhere in the bar, he may give up this spot and look for another. One who
-  // was called over while he sang has no spot to judge until he lands.
+  // was summoned while he sang has no spot to judge until he lands.
   if @is_seated and not noise.has(0) and percent < 12 { return :leave }
   :shift(quietest(noise, pick))
 }

@@ -69,8 +69,8 @@ pub fn Night.ride_stones(edit self, scenery: Scenery) {
 
 pub fn Night.summon(edit self, number: Int, pad: PadNumber) {
   claim @females == old @females and @expected == old @expected and @hour == old @hour
-  claim if @hour != :dawn and promises.can_be_called(old @chorus, number, pad) {
-    promises.is_only_called(old @chorus, @chorus, number, pad)
+  claim if @hour != :dawn and promises.can_be_summoned(old @chorus, number, pad) {
+    promises.is_only_summoned(old @chorus, @chorus, number, pad)
   } else {
     @chorus == old @chorus
   }

@@ -1,6 +1,10 @@
-// What has to be true of a beat, given the chorus before and after it and the calls that began on
-// it. `Chorus.step` and `Night.step` both claim all of these, so nothing is lost on the way to the
-// page.
+// What has to be true of a change to the chorus: a beat, a summons or a moved stone. Each promise
+// is given the chorus before and after, and any calls that began. The methods of `Chorus` claim
+// those that they keep, and those of `Night` claim them again, so that none is lost on the way to
+// the page. Only `Night.step` claims `trips_go_on`, since it both moves the males and has them
+// sing.
+//
+// A call is always a frog's. When the player presses "Call him over", that's a summons.
 import ./call { Call }
 import ./chorus { Chorus }
 import ./male { Male }
@@ -90,7 +94,7 @@ spec fn goal_of(male: Male) -> Perch? {
 }
 
 // Unless he hears a rival, a male keeps his beat and his perch, and doesn't puff himself up. If the
-// player has called him over, it's that pad that he keeps.
+// player has summoned him, it's that pad that he keeps.
 pub spec fn only_rivals_are_answered(before: Chorus, after: Chorus, reeds: [Point]) -> Bool {
   every number, male in after.males {
     was = before.males[number]
@@ -154,16 +158,16 @@ pub spec fn stones_are_ridden(before: Chorus, after: Chorus, scenery: Scenery) -
   }
 }
 
-// A male can be called to a pad unless he's on it, or he or another has it or has been called to
-// it.
-pub spec fn can_be_called(chorus: Chorus, number: Int, pad: PadNumber) -> Bool {
+// A male can be summoned to a pad unless he's on it, or he or another has it or has been summoned
+// to it.
+pub spec fn can_be_summoned(chorus: Chorus, number: Int, pad: PadNumber) -> Bool {
   chorus.males[number].place != pads[pad] and every male in chorus.males {
     if male.summons is none { male.perch != :pad(pad) } else { male.summons != pad }
   }
 }
 
-// He has been called to this pad, and nothing else has changed about him or anyone.
-pub spec fn is_only_called(before: Chorus, after: Chorus, number: Int, pad: PadNumber) -> Bool {
+// He has been summoned to this pad, and nothing else has changed about him or anyone.
+pub spec fn is_only_summoned(before: Chorus, after: Chorus, number: Int, pad: PadNumber) -> Bool {
   after.now == before.now
     and after.calls == before.calls
     and after.males.size == before.males.size
@@ -172,8 +176,8 @@ pub spec fn is_only_called(before: Chorus, after: Chorus, number: Int, pad: PadN
     }
 }
 
-// A male who's short of his perch, or of the pad that he was last called to, takes a hop toward it
-// and still has it. He makes no call and spends nothing, whatever he hears.
+// A male who's short of his perch, or of the pad that he was last summoned to, takes a hop toward
+// it and still has it. He makes no call and spends nothing, whatever he hears.
 pub spec fn trips_go_on(before: Chorus, after: Chorus, begun: [Call], scenery: Scenery) -> Bool {
   every number, male in after.males {
     was = before.males[number]

@@ -29,7 +29,7 @@ pub fn whole_night(sizes: [Millimeters], seed: u8, scenery: Scenery = Scenery {}
   night
 }
 
-// Males of these sizes, who have been called to these pads and have landed. It's still dusk.
+// Males of these sizes, who have been summoned to these pads and have landed. It's still dusk.
 pub fn seated_on(seats: [(Millimeters, PadNumber)], edit rng: Rng) -> Night {
   var night = Night(frogs_of(seats.map(seat => seat.0)), first_six)
   for number, (_, pad) in seats { night.summon(number, pad) }

@@ -1,4 +1,4 @@
-// Calling a male over to a lily pad, through whole nights.
+// Summoning a male to a lily pad, through whole nights.
 import random
 import ./daughters { first_six }
 import ./frog { Frog }

@@ -252,8 +252,8 @@ pub fn skip() {
   finish_season()
 }
 
-// Calls a male over to the pad that the player is listening from at this moment.
-pub fn call_over(number: Int) {
+// Summons a male to the pad that the player is listening from at this moment.
+pub fn summon(number: Int) {
   if edit @season is :spring(evening) { evening.summon(number, listener.pad) }
 }
 

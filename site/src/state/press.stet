@@ -38,7 +38,7 @@ pub fn on_male(male: Male, event: PointerEvent) {
     if male.perch is some(:pad(number)) { listener.listen_from(number) }
     if piece_under(male) is some(piece) { on_piece(piece, event) }
   } else if was_selected and scenery.pad_at(hand.place_under(event)) is some(number) {
-    // He's hopping over this pad, which the player may want to call him to.
+    // He's hopping over this pad, which the player may want to summon him to.
     on_pad(number, event)
   }
 }

@@ -1,15 +1,15 @@
-// The button that calls a male to the player's pad, and what it would do or why it can't.
+// The button that summons a male to the player's pad, and what it would do or why it can't.
 import ../rules/male { Male }
 import ../rules/night { Night }
 import ../state/game
 import ../state/listener
 
-pub view CallOver(evening: Night, male: Male) {
+pub view SummonButton(evening: Night, male: Male) {
   live obstacle = evening.chorus.obstacle(male.number, listener.pad)
   live pad = "lily pad {listener.pad + 1}"
 
-  <div class="call-over">
-    <button disabled={@obstacle is not none} on.click={game.call_over(male.number)}>
+  <div class="summons">
+    <button disabled={@obstacle is not none} on.click={game.summon(male.number)}>
       "Call him over"
     </button>
     <p class="muted" role="status">

@@ -12,7 +12,7 @@ import ../sound/speaker { Speaker }
 with test_tabs, Speaker = SilentSpeaker {}
 
 const button = "Call him over"
-const hint = css(".call-over p")
+const hint = css(".summons p")
 
 fn wild(name: Str) -> Frog {
   founders.first_where(one => one.name == name) else panic("no {name}")
@@ -21,7 +21,7 @@ fn wild(name: Str) -> Frog {
 // Pads are numbered from 1 in these tests, as they are on the page.
 fn listen_from(tab: BrowserTab, pad: Int) { tab.click("Listen from lily pad {pad}") }
 
-fn call_to(tab: BrowserTab, pad: Int) {
+fn summon_to(tab: BrowserTab, pad: Int) {
   listen_from(tab, pad)
   tab.click(button)
 }
@@ -36,7 +36,7 @@ fn is_on(tab: BrowserTab, name: Str, pad: Int) -> Bool { is_at(tab, name, pads[p
 fn alone_on(pad: Int, frog: Frog) -> BrowserTab {
   tab = open_saved(spring_of([frog]))
   tab.click(frog.name)
-  call_to(tab, pad)
+  summon_to(tab, pad)
   wait(5s)
   tab.click("Begin the chorus")
   wait(300ms)
@@ -72,7 +72,7 @@ const on_pad_4 = (335.0, 330.0)
 // A second into that trip, the player is listening from pad 4.
 fn gus_on_his_way() -> BrowserTab {
   tab = alone_on(1, wild("Gus"))
-  call_to(tab, 12)
+  summon_to(tab, 12)
   wait(1s)
   press_pond(tab, on_pad_4)
   expect is_listening_from(tab, 4)
@@ -82,7 +82,7 @@ fn gus_on_his_way() -> BrowserTab {
 test "a press on pad 4 counts even if he hops under the pointer before it's let go" {
   set_time_limit(120s)
   tab = alone_on(1, wild("Gus"))
-  call_to(tab, 12)
+  summon_to(tab, 12)
   wait(500ms)
   tab.point_at(water, on_pad_4.0, on_pad_4.1)
   tab.pointer_down()
@@ -94,7 +94,7 @@ test "a press on pad 4 counts even if he hops under the pointer before it's let 
 test "a first press on a hopping male only picks him, and so does another over open water" {
   set_time_limit(120s)
   tab = alone_on(1, wild("Gus"))
-  call_to(tab, 12)
+  summon_to(tab, 12)
   tab.click("Gus")
   wait(1s)
   press_pond(tab, on_pad_4)
@@ -134,8 +134,8 @@ test "after a skip he's on the pad that he was called to, and dawn has no button
 test "a male who's called in a pause goes there even if the night is skipped, and never resumed" {
   tab = alone_on(1, wild("Gus"))
   tab.click("Pause")
-  call_to(tab, 4)
-  call_to(tab, 12)
+  summon_to(tab, 4)
+  summon_to(tab, 12)
   listen_from(tab, 7)
   tab.click("Skip to dawn")
   expect is_on(tab, "Gus", 12)
@@ -148,7 +148,7 @@ test "Wick keeps his stone until the night is resumed, and then leaves it and it
   wait(300ms)
   tab.click("Pause")
   glow = tab.attribute(css(".earshot"), "d")
-  call_to(tab, 7)
+  summon_to(tab, 7)
   wait(5s)
   expect tab.texts(hint) == ["He'll go to lily pad 7 when you resume."] and tab.is_disabled(button)
   expect is_at(tab, "Wick", Scenery {}.stones[2]) and tab.count(css(".hopping")) == 0
@@ -205,7 +205,7 @@ test "Ivy stays where she is when her Bruno is called away, and he's still her d
   tab.click("Ivy")
   (place, mind) = (tab.attribute("Female Ivy", "style"), tab.texts(css(".mind")))
   tab.click("Bruno")
-  call_to(tab, 1)
+  summon_to(tab, 1)
   wait(8s)
   tab.click("Ivy")
   expect is_on(tab, "Bruno", 1) and tab.texts(css(".mind")) == mind
@@ -223,7 +223,7 @@ test "a pad that Bruno has is refused, with the reason, until he's called away" 
   expect tab.texts(hint) == ["Bruno has taken lily pad 11. Press a free one."]
 
   tab.click("Bruno")
-  call_to(tab, 1)
+  summon_to(tab, 1)
   tab.click("Gus")
   expect tab.is_disabled(button)
   tab.press_in("Listen from lily pad 11", "enter")
@@ -245,7 +245,7 @@ test "a mouse or a finger presses a male, a pad and the button, and the tables d
   for target in [
     css(".name", text: "Otis"),
     css(".pad[aria-label$=' 12']"),
-    css(".call-over button"),
+    css(".summons button"),
   ] {
     if is_phone { tab.tap(target) } else { tab.click(target) }
     expect tab.bounding_box(css(".tonight")) == table
