@@ -3,11 +3,11 @@ import ../picture/shapes { hue_of }
 import ../rules/voice { Note }
 import ../state/selection
 
-pub view NameCell(name: Str, is_followed: Bool, on.follow) {
+pub view NameCell(name: Str, is_selected: Bool, on.select) {
   <button
     class="plain"
-    aria-pressed={is_followed}
-    on.click={if is_followed { selection.clear() } else { on.follow() }}
+    aria-pressed={is_selected}
+    on.click={if is_selected { selection.clear() } else { on.select() }}
   >
     {name}
   </button>

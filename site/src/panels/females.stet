@@ -51,8 +51,8 @@ pub view Tonight(evening: Night) {
       match field {
         "name" => <NameCell
           name={row.name}
-          is_followed={selection.female == row.number}
-          on.follow={selection.select_female(row.number)}
+          is_selected={selection.female_number == row.number}
+          on.select={selection.select_female(row.number)}
         />
         "favorite" => <NoteCell note={row.favorite}/>
         else => "{row.remark}"

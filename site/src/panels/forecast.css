@@ -4,7 +4,7 @@
 .key + text { fill: hsl(var(--hue) 85% 78%); font-size: min(13px, 3.4cqi); text-anchor: middle; }
 .bead { fill: var(--panel); stroke: hsl(var(--hue) 85% 68%); stroke-width: 2; transition: translate 0.5s; }
 .bead.grown { fill: hsl(var(--hue) 85% 68%); stroke: var(--panel); }
-.bead.followed { stroke: white; stroke-width: 3; }
+.bead.selected { stroke: white; stroke-width: 3; }
 
 /* There's a column for each key. A name covers a few, and drops to a lower row if they're taken. */
 ul { --span: 4; display: grid; grid-template-columns: repeat(18, minmax(0, 1fr)); grid-auto-flow: dense; margin: 0.15rem 0 0; padding: 0; }
@@ -19,7 +19,7 @@ ul { --span: 4; display: grid; grid-template-columns: repeat(18, minmax(0, 1fr))
 .remarks { display: flex; flex-wrap: wrap; justify-content: space-between; column-gap: 1rem; }
 p { margin: 0.2rem 0 0; color: #c5d2d8; font-size: 0.85rem; }
 .late { display: flex; flex-wrap: wrap; gap: 0 0.6rem; }
-.stray.followed { color: white; font-weight: 600; }
+.stray.selected { color: white; font-weight: 600; }
 
 .stray::before {
   content: "";

@@ -78,7 +78,7 @@ view Bead(young: Tadpole, note: Note, height: Int) {
   <circle
     class="bead"
     class.grown={young.is_frog()}
-    class.followed={selection.id == young.id}
+    class.selected={selection.male_id == young.id}
     r="7"
     style.translate="{x_of(note)}% {70 - height}px"
     style.--hue={hue_of(note)}
@@ -109,7 +109,7 @@ view Latecomers(late: [Tadpole], are_lost: Bool) {
       if are_lost { "Lost to the frost:" } else { "The frost would catch:" }
     </span>
     for young in late key young.id {
-      <span class="stray" class.followed={selection.id == young.id}>{young.egg.name}</span>
+      <span class="stray" class.selected={selection.male_id == young.id}>{young.egg.name}</span>
     }
   </p>
 }

@@ -52,13 +52,13 @@ test "a bead follows a move at once, before the start or in a pause, and then a 
   expect promised(tab) == "3 ribbiters, 8 peepers." and tab.count(css(".bead")) == 11
 
   drag_on_pond(tab, (575.0, 305.0), (400.0, 305.0))
-  expect key_at(tab, ".bead.followed") == "D5" and tab.texts(rows)[0] == "{name} 20 D5 0% on time"
+  expect key_at(tab, ".bead.selected") == "D5" and tab.texts(rows)[0] == "{name} 20 D5 0% on time"
   expect promised(tab) == "4 ribbiters, 8 peepers." and tab.count(css(".late")) == 0
 
   tab.press_in("Tadpole {name}", "enter")
   tab.click(css(".primary"))
   wait(1s)
-  expect key_at(tab, ".bead.followed") == "C5"
+  expect key_at(tab, ".bead.selected") == "C5"
 }
 
 // Each female's name, and the key that her mark points to.

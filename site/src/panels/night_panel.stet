@@ -27,11 +27,11 @@ pub view NightPanel(evening: Night) {
     labels={labels_for(evening)}
   >
     <div class="remarks">
-      if evening.chorus.males.first_where(male => selection.id == male.frog.id) is some(male) {
+      if evening.chorus.males.first_where(male => selection.male_id == male.frog.id) is some(male) {
         // The button comes first, so that it stays put as the words about him change.
         if evening.hour != :dawn { <SummonButton evening={evening} male={male}/> }
         <Portrait evening={evening} male={male}/>
-      } else if selection.female is some(number) {
+      } else if selection.female_number is some(number) {
         <Mind evening={evening} number={number}/>
       } else {
         <Advice evening={evening}/>
@@ -153,8 +153,8 @@ view Roster(evening: Night) {
       match field {
         "name" => <NameCell
           name={row.name}
-          is_followed={selection.id == row.id}
-          on.follow={selection.select(row.id)}
+          is_selected={selection.male_id == row.id}
+          on.select={selection.select_male(row.id)}
         />
         "note" => <NoteCell note={row.note}/>
         "energy" => <Gauge percent={row.energy}/>

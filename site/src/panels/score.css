@@ -5,7 +5,7 @@
 .roll { transition: translate var(--beat) linear; }
 .mark { fill: hsl(var(--hue) 85% 68%); }
 .mark.clashing { fill: var(--clash); }
-.mark.followed { stroke: white; stroke-width: 2; vector-effect: non-scaling-stroke; }
+.mark.selected { stroke: white; stroke-width: 2; vector-effect: non-scaling-stroke; }
 
 .legend::before {
   content: "";

@@ -77,7 +77,7 @@ pub view Score(chorus: Chorus) {
             <Mark
               heard={one}
               y={@compass.y_of(one.call.note)}
-              is_selected={selection.id == chorus.males[one.call.caller].frog.id}
+              is_selected={selection.male_id == chorus.males[one.call.caller].frog.id}
             />
           }
         </g>
@@ -91,7 +91,7 @@ view Mark(heard: Heard, y: Int, is_selected: Bool) {
   <rect
     class="mark"
     class.clashing={not heard.is_clear}
-    class.followed={is_selected}
+    class.selected={is_selected}
     x={heard.call.start * beat_width}
     y={y - 3}
     width={heard.call.voice.beats * beat_width - 2}

@@ -148,7 +148,7 @@ test "pressing a name outlines just that male's marks, and pressing it again out
   tab.click("Pause")
   expect tab.count(css(".mark")) == 3
 
-  (outlined, long) = (css(".mark.followed"), css(".mark.followed[width='54']"))
+  (outlined, long) = (css(".mark.selected"), css(".mark.selected[width='54']"))
   tab.click("Burl")
   expect tab.count(outlined) == 1 and tab.count(long) == 1
   tab.click("Nib")

@@ -28,7 +28,7 @@ pub view SummerPanel(brood: Nursery) {
     if brood.is_over() { <Harvest brood={brood}/> } else { <Advice/> }
   </Controls>
   <Roster brood={brood}/>
-  if brood.tadpoles.first_where(young => selection.id == young.id) is some(young) {
+  if brood.tadpoles.first_where(young => selection.male_id == young.id) is some(young) {
     <Portrait brood={brood} young={young}/>
   }
   if game.coming is some(six) { <NextSpring six={six}/> }
@@ -117,8 +117,8 @@ view Roster(brood: Nursery) {
       match field {
         "name" => <NameCell
           name={row.name}
-          is_followed={selection.id == row.id}
-          on.follow={selection.select(row.id)}
+          is_selected={selection.male_id == row.id}
+          on.select={selection.select_male(row.id)}
         />
         "note" => if row.note is some(note) {
           <NoteCell note={note}/>

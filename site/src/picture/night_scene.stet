@@ -20,7 +20,7 @@ const ripple_beats = 10
 pub view NightWater(night: Night) {
   <g class="scenery-only">
     for male in night.chorus.males {
-      if selection.id == male.frog.id { <Earshot male={male} chorus={night.chorus}/> }
+      if selection.male_id == male.frog.id { <Earshot male={male} chorus={night.chorus}/> }
     }
     <Ripples chorus={night.chorus}/>
     for female in night.females {
@@ -42,7 +42,7 @@ pub view FemaleButtons(night: Night) {
       role="button"
       tabindex="0"
       aria-label="Female {female.profile.name}"
-      aria-pressed={selection.female == female.number}
+      aria-pressed={selection.female_number == female.number}
       on.pointerdown={press.on_female(female.number)}
       on.keydown.enter={selection.select_female(female.number)}
       on.keydown.space.prevent={selection.select_female(female.number)}
@@ -104,7 +104,7 @@ view Visitor(female: Female) {
     if female.interest is :chose(_) {
       <path class="heart" d="M 0 -16 c -15 -10 -7 -21 0 -13 c 7 -8 15 3 0 13"/>
     }
-    <text class="name" class.selected={selection.female == female.number} y="32">
+    <text class="name" class.selected={selection.female_number == female.number} y="32">
       {female.profile.name}
     </text>
   </g>
@@ -121,7 +121,9 @@ view Singer(male: Male) {
     on.pointermove={}
   >
     <g class="body"><SittingFrog frog={male.frog} mood={male.mood} song={male.last_call}/></g>
-    <text class="name" class.selected={selection.id == male.frog.id} y="35">{male.frog.name}</text>
+    <text class="name" class.selected={selection.male_id == male.frog.id} y="35">
+      {male.frog.name}
+    </text>
     if male.mood == :resting { <text class="snore" x="22" y="-34">"z z"</text> }
   </g>
 }

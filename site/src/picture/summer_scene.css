@@ -5,7 +5,7 @@
 .crumb, .hunger circle { fill: #ffc94d; stroke: #8a5a14; }
 .hunger { fill: #fffe; }
 .reach { fill: transparent; }
-.reach.followed { stroke: #fff9; stroke-width: 1.5; }
+.reach.selected { stroke: #fff9; stroke-width: 1.5; }
 .gliding { transition: translate var(--beat) linear; }
 .lost { opacity: 0.35; }
 .froglet { cursor: pointer; }

@@ -76,14 +76,14 @@ view Wriggler(young: Tadpole, is_lost: Bool) {
     class.gliding={hand.held != :tadpole(young.id)}
     class.lost={is_lost}
     style.translate="{@place.x}px {@place.y}px"
-    on.focusin={selection.select(young.id)}
+    on.focusin={selection.select_male(young.id)}
     on.keydown.enter={game.feed(young.home)}
   >
     <Handle piece={:tadpole(young.id)} aria-label="Tadpole {young.egg.name}">
-      <circle class="reach" class.followed={selection.id == young.id} r="30"/>
+      <circle class="reach" class.selected={selection.male_id == young.id} r="30"/>
       <SwimmingTadpole young={young}/>
     </Handle>
-    <text class="name scenery-only" class.selected={selection.id == young.id} y="34">
+    <text class="name scenery-only" class.selected={selection.male_id == young.id} y="34">
       {young.egg.name}
     </text>
     if young.is_hungry() and not is_lost {
@@ -102,6 +102,6 @@ view Froglet(grown: Frog, place: Point) {
     on.pointerdown={press.on_froglet(grown.id)}
   >
     <SittingFrog frog={grown}/>
-    <text class="name" class.selected={selection.id == grown.id} y="28">{grown.name}</text>
+    <text class="name" class.selected={selection.male_id == grown.id} y="28">{grown.name}</text>
   </g>
 }

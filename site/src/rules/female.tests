@@ -5,7 +5,6 @@ import ./lineage
 import ./night { Night }
 import ./samples { whole_night }
 import ./scenery { Scenery }
-import ./voice
 
 const ivy = Female { number: 0, profile: daughters.first_six[0] }
 const wild_males = Chorus(lineage.founders).males

@@ -1,7 +1,6 @@
 import math { tau }
 import random
 import ../picture/backdrop { is_in_drawn_water }
-import ./call
 import ./daughters { first_six }
 import ./female { Female, Interest }
 import ./hearing { Impression }

@@ -192,7 +192,7 @@ fn finish_season() {
   @saved.set(@latest)
   @progress = :over
 
-  // A chosen male's portrait would take the verdict's place.
+  // A selected male's portrait would take the verdict's place.
   selection.clear()
 }
 

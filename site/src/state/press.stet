@@ -22,18 +22,18 @@ pub fn on_pad(number: PadNumber, event: PointerEvent) {
 }
 
 pub fn on_piece(piece: Piece, event: PointerEvent) {
-  if piece is :tadpole(id) { selection.select(id) }
+  if piece is :tadpole(id) { selection.select_male(id) }
   if is_main_button(event) { hand.pick_up(piece, event) }
 }
 
 pub fn on_female(number: Int) { selection.select_female(number) }
 
-pub fn on_froglet(id: Int) { selection.select(id) }
+pub fn on_froglet(id: Int) { selection.select_male(id) }
 
 // A press selects a male, and also reaches what he covers.
 pub fn on_male(male: Male, event: PointerEvent) {
-  was_selected = selection.id == male.frog.id
-  selection.select(male.frog.id)
+  was_selected = selection.male_id == male.frog.id
+  selection.select_male(male.frog.id)
   if male.is_seated {
     if male.perch is some(:pad(number)) { listener.listen_from(number) }
     if piece_under(male) is some(piece) { on_piece(piece, event) }

@@ -1,13 +1,14 @@
-// The animal that the player is following. A frog has the id that he had as a tadpole, and a female
-// is known by her place in the order of arrival.
+// The one animal that the player has selected. Every tadpole is a male, and keeps his id as a frog.
+// A female is known by her place in the order of arrival.
 type Animal = male(id: Int) | female(number: Int)
 
-var followed: Animal? = none
-pub live id: Int? = if @followed is some(:male(own)) { own } else { none }
-pub live female: Int? = if @followed is some(:female(number)) { number } else { none }
+var selected: Animal? = none
+pub live male_id: Int? = if @selected is some(:male(id)) { id } else { none }
+pub live female_number: Int? = if @selected is some(:female(number)) { number } else { none }
 
-pub fn select(animal: Int) { @followed = :male(animal) }
+// He may be a frog or a tadpole.
+pub fn select_male(id: Int) { @selected = :male(id) }
 
-pub fn select_female(number: Int) { @followed = :female(number) }
+pub fn select_female(number: Int) { @selected = :female(number) }
 
-pub fn clear() { @followed = none }
+pub fn clear() { @selected = none }
