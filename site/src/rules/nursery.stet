@@ -195,11 +195,11 @@ pub fn Nursery.step(edit self, edit rng: Rng) -> List<Tadpole> {
 
 // A frog makes for the bank, and a hungry tadpole for food. Returns whether he took a bite.
 fn swim(edit tadpole: Tadpole, edit food: [Food], edit rng: Rng) -> Bool {
-  claim tadpole.id == old tadpole.id and tadpole.frog() == old tadpole.frog()
   claim tadpole == Tadpole { ..old tadpole, swimmer: tadpole.swimmer, belly: tadpole.belly }
-  claim if result { tadpole.belly > 1 } else { tadpole.belly == old tadpole.belly }
   claim if result {
     tadpole.belly > old tadpole.belly + 1 and not food.is_empty()
+  } else {
+    tadpole.belly == old tadpole.belly
   }
 
   if tadpole.is_frog() {
