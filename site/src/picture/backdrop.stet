@@ -18,14 +18,19 @@ fn contour(fraction: F64) -> Text {
 
 data Plant { place: Point, scale: F64, turn: Int }
 
-// Scatters plants over the bank, clear of the stream, and at least `margin` from the water.
+// Nothing grows near these, which keeps the plants out of the streams. They're typed by hand, and
+// not taken from `pond.streams`, because the plants can't stay where they are without them: one
+// place that's kept or dropped differently changes the luck of every plant after it.
+const clearings =
+  [(0, 60), (60, 90), (110, 150), (880, 490), (950, 545)].map(((x, y)) => Point { x, y })
+
+// Scatters plants over the bank, outside the clearings, and at least `margin` from the water.
 fn scatter(seed: Int, tries: Int, margin: Int) -> List<Plant> {
   var rng = random.new(seed), plants = List<Plant>()
-  brook = [(0, 60), (60, 90), (110, 150), (880, 490), (950, 545)].map(((x, y)) => Point { x, y })
   for _ in 0..tries {
     place = Point { x: rng.below(point.width), y: rng.below(point.height) }
     if pond.is_in_pond(place.toward(pond.deepest, margin)) { continue }
-    if brook.any(bend => bend.distance(place) < 50 + margin / 2) { continue }
+    if clearings.any(middle => middle.distance(place) < 50 + margin / 2) { continue }
     plants.push(Plant { place, scale: 0.7 + 0.7 * rng.float(), turn: rng.below(360) })
   }
 

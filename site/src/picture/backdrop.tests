@@ -93,3 +93,10 @@ test "every place that the rules let a female be is drawn as water" {
     }
   }
 }
+
+test "the clearings keep every plant out of the streams" with test_tabs {
+  tab = open_tab("/")
+  plants = scatter(1, 420, 8) + scatter(2, 170, 58) + scatter(3, 90, 16)
+  expect tab.count(css(".tuft, .fern, .flower")) == plants.size
+  expect not plants.any(plant => is_in_drawn_water(plant.place))
+}

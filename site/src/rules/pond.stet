@@ -1,5 +1,10 @@
 // The shape of the pond and its streams, and the depth of its water. The picture is drawn from
 // here.
+//
+// The water has three edges. From the outermost in, they are:
+// - `is_in_pond`, the shore itself, for dropping food, judging a saved stone and placing plants.
+// - `is_clear_of_bank`, for a female as she swims. Only this one takes in the streams.
+// - `is_afloat`, for tadpoles, stones and reeds, and for where a female stops beside a male.
 import ./point { Point }
 
 // As a percentage of the deepest water.
@@ -20,8 +25,14 @@ pub const outlet = Point { x: 835, y: 455 }
 const slope_top = 0.92
 const slope_foot = 0.24
 
-// Swimmers and stones stay within this fraction, so that none of them is drawn on the bank.
-const swimming_limit = 0.93
+// What's afloat is within this fraction of the way, so that none of it is drawn on the bank.
+const afloat_limit = 0.93
+
+// A female may swim further out than that, as she follows the bank to or from the stream.
+const female_limit = 0.97
+
+// How far a female swims in a beat, which is also how far she keeps from a stream's bank.
+pub const stroke = 6
 
 // How far it is from the deepest point to the shore, which is an ellipse with a few bays in it.
 fn shore_distance(angle: F64) -> F64 {
@@ -101,14 +112,19 @@ pub fn is_in_stream(place: Point) -> Bool { is_near_midstream(place, F64(stream_
 
 // Whether a place is in the pond or a stream, with a stroke or so to spare.
 pub fn is_clear_of_bank(place: Point) -> Bool {
-  fraction_to_shore(place) <= 0.97 or is_near_midstream(place, F64(stream_width) / 2.0 - 6.0)
+  fraction_to_shore(place) <= female_limit
+    or is_near_midstream(place, F64(stream_width) / 2.0 - F64(stroke))
 }
 
-// The same place if it's in open water, and otherwise the open water beside it.
+// The same place if it's far enough from the shore, and otherwise the water beside it that is.
 pub fn afloat(place: Point) -> Point {
-  if fraction_to_shore(place) <= swimming_limit { return place }
-  toward_shore(deepest.angle_to(place), swimming_limit)
+  if fraction_to_shore(place) <= afloat_limit { return place }
+  toward_shore(deepest.angle_to(place), afloat_limit)
 }
+
+// Whether something that's put here stays here. Comparing with `afloat_limit` wouldn't do, since
+// some places just beyond that limit are rounded back to themselves.
+pub fn is_afloat(place: Point) -> Bool { afloat(place) == place }
 
 expect depth_at(deepest) == 100 and zone_at(deepest) == :deep
 
@@ -116,6 +132,12 @@ expect zone_at(Point { x: 280, y: 305 }) == :shelf
   and zone_at(Point { x: 120, y: 305 }) == :shallows
 
 expect is_in_pond(outlet) and not is_in_pond(Point { x: 20, y: 20 })
+
+test "a place that's only a rounding beyond the limit is afloat, and the next one out isn't" {
+  edge = Point { x: 886, y: 305 }
+  expect fraction_to_shore(edge) > afloat_limit and is_afloat(edge)
+  expect not is_afloat(edge.shifted(1, 0))
+}
 
 test "any place at all can be brought into the water" (place: Point) {
   expect is_in_pond(afloat(place))

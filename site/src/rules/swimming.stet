@@ -1,9 +1,7 @@
 // Where a female swims to, and her way there round the bank.
 import ./daughters { female_count }
 import ./point { Point, Swimmer }
-import ./pond
-
-const stroke = 6
+import ./pond { stroke }
 
 // She comes into the picture here.
 pub const downstream = Point { x: 960, y: 545 }
@@ -26,7 +24,7 @@ pub fn spot_beside(male: Point, number: Int) -> Point {
   degrees = [15.0, 165.0, 62.0, 118.0, -32.0, 212.0]
   side = degrees[number % degrees.size].to_radians()
   near = male.along(side, 60.0)
-  if pond.afloat(near) == near { near } else { pond.afloat(male.along(side, -105.0)) }
+  if pond.is_afloat(near) { near } else { pond.afloat(male.along(side, -105.0)) }
 }
 
 data Stroke { to: Point, facing: Point }

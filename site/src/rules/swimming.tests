@@ -125,7 +125,7 @@ test "from anywhere along the bank, a stroke brings her closer to wherever she c
   for x in 0..=point.width by 3 {
     for y in 0..=point.height by 3 {
       from = Point { x, y }
-      if pond.afloat(from) == from or not pond.is_clear_of_bank(from) { continue }
+      if pond.is_afloat(from) or not pond.is_clear_of_bank(from) { continue }
       for goal in goals {
         next = stroke_toward(goal, from).to
         expect next == goal
