@@ -4,6 +4,7 @@ import widgets/dialog
 import ../rules/notebook { Feat }
 import ../state/game
 import ../state/listener
+import ../state/save
 import ./notebook_dialog { NotebookDialog }
 
 action ask_to_start_over() {
@@ -31,10 +32,10 @@ pub view Toolbar() {
 
   <button class="ghost small" on.click={open_notebook()}>
     <Icon name={icons.notebook_pen}/>
-    "Notebook {game.book.feats.size}/{Feat.all.size}"
+    "Notebook {save.book.feats.size}/{Feat.all.size}"
   </button>
   if @is_reading {
-    <NotebookDialog book={game.book} on.close={@is_reading = false}/>
+    <NotebookDialog book={save.book} on.close={@is_reading = false}/>
   }
   <button class="ghost small" on.click={listener.toggle_sound()}>
     <Icon name={if listener.is_muted { icons.volume_x } else { icons.volume_2 }}/>

@@ -1,6 +1,5 @@
 // The game in progress, and the clock that moves it on.
 import random
-import storage
 import widgets/toasts
 import ../rules/checkpoint { Checkpoint }
 import ../rules/daughters { Six }
@@ -11,7 +10,9 @@ import ../rules/point { Point }
 import ../rules/scenery { ReedNumber, Scenery, StoneNumber }
 import ../rules/voice { beat_ms }
 import ../sound/speaker { Speaker }
+import ./damage
 import ./listener
+import ./save
 import ./selection
 
 // A year is a spring night, and then the summer in which its spawn grows up.
@@ -37,37 +38,14 @@ fn Season.is_over(self) -> Bool {
 // Something that the player can move.
 pub type Piece = reeds(ReedNumber) | stone(StoneNumber) | tadpole(id: Int)
 
-table Damage      | notice: Str {
-  unreadable      | "Your saved pond couldn't be read, so this is a new pond."
-  misplaced_stone | "Your saved pond had a stone out of place, so all three stones were put back."
-}
-
-live saved = storage.slot("pond", Checkpoint {}, on.outside_change: follow_other_tab())
-
-live damage: Damage? = if @saved.is_unreadable {
-  :unreadable
-} else if not @saved.value.layout.are_stones_in_place() {
-  :misplaced_stone
-} else {
-  none
-}
-
-// The player is told of this until they dismiss it or begin, even once it's been saved over.
-var reported: Damage? = @damage
-
-// The start of this season, or of the next once this one is over. The game goes by this copy, so
-// that it can be played where nothing can be saved.
-var latest: Checkpoint = @saved.value.mended()
-
-pub live book = @latest.book
-pub var year: Int = @latest.year
-pub var season = season_from(@latest)
+pub var year: Int = save.latest.year
+pub var season = season_from(save.latest)
 pub var progress = Progress.ready
-pub var layout: Scenery = @latest.layout
+pub var layout: Scenery = save.latest.layout
 
 // Next spring's females, once they're settled. With no males, that's a beat after dawn breaks.
 pub live coming: Six? = if @season is :summer(_) or @progress == :over {
-  @latest.females
+  save.latest.females
 } else {
   none
 }
@@ -78,22 +56,6 @@ const longest_wait_for_sound = 2s
 
 // When the player asked for this season to begin.
 var asked_at = Clock.monotonic()
-
-task report_damage {
-  restart on @reported
-
-  found = @reported else return
-
-  // Only a toast with a button goes when its task does.
-  _ = await toasts.show_with_button(found.notice, "OK", kind: :warning, duration: 0s)
-  @reported = none
-}
-
-task mend_save {
-  run while @damage == :misplaced_stone
-
-  @saved.change(it => it = it.mended())
-}
 
 // The beats follow the frames, so a hidden tab, in which no frog can be seen, falls silent.
 task keep_time {
@@ -153,7 +115,7 @@ pub fn go_on() {
     :ready | :paused => {
       if @progress == :ready {
         @asked_at = Clock.monotonic()
-        @reported = none
+        damage.dismiss()
       }
 
       @progress = :running
@@ -171,25 +133,26 @@ pub fn pause() {
 }
 
 fn finish_season() {
+  var next = copy save.latest
   match @season {
     :spring(evening) => {
-      @latest.opening = :summer(lineage.spawn(evening.fathers(), edit @rng))
-      @latest.females = evening.next_females(edit @rng)
-      @latest.book.record(@year, evening)
-      for feat, achieved_in in @latest.book.feats {
+      next.opening = :summer(lineage.spawn(evening.fathers(), edit @rng))
+      next.females = evening.next_females(edit @rng)
+      next.book.record(@year, evening)
+      for feat, achieved_in in next.book.feats {
         if achieved_in == @year {
           toasts.show("New in your notebook: {feat.title}", kind: :success)
         }
       }
     }
     :summer(brood) => {
-      @latest.opening = :spring(brood.frogs())
-      @latest.year += 1
+      next.opening = :spring(brood.frogs())
+      next.year += 1
     }
   }
 
-  @latest.layout = @layout
-  @saved.set(@latest)
+  next.layout = @layout
+  save.keep(next)
   @progress = :over
 
   // A selected male's portrait would take the verdict's place.
@@ -197,8 +160,8 @@ fn finish_season() {
 }
 
 fn open_season() {
-  @year = @latest.year
-  @season = season_from(@latest)
+  @year = save.latest.year
+  @season = season_from(save.latest)
   @progress = :ready
   selection.clear()
 
@@ -206,37 +169,21 @@ fn open_season() {
   Speaker.hush()
 }
 
-fn restore(start: Checkpoint) {
-  @latest = start
-  @layout = start.layout
-  @reported = none
+// Gives up the game in progress for the one that was last saved.
+pub fn restore() {
+  @layout = save.latest.layout
+  damage.dismiss()
   open_season()
 }
 
-// This tab's season goes on if the other one has only moved reeds or stones.
-fn follow_other_tab() {
-  theirs = @saved.value.mended()
-  @latest.layout = theirs.layout
-  if @latest == theirs {
-    @layout = @latest.layout
-    ride_stones()
-  } else {
-    restore(theirs)
-  }
-
-  if @damage is not none { @reported = @damage }
-}
-
-pub fn save_layout() {
-  if @layout == @latest.layout { return }
-  arranged = @layout
-  @latest.layout = arranged
-  @saved.change(it => it.layout = arranged)
-}
-
 pub fn start_over() {
-  restore(Checkpoint {})
-  @saved.set(@latest)
+  save.keep(Checkpoint {})
+  restore()
+}
+
+pub fn arrange(layout: Scenery) {
+  @layout = layout
+  ride_stones()
 }
 
 // Plays out the rest of the season at once, in silence.

@@ -3,6 +3,7 @@ import page
 import ../rules/point { Direction, Point }
 import ./game { Piece }
 import ./listener
+import ./save
 
 // A tadpole swims away from his home, so even the least drag could give him a very different one. A
 // press on him isn't a drag until it has gone further than this many screen pixels.
@@ -69,7 +70,7 @@ task save_once_put_down {
   run while @grip is none
   restart on game.layout
 
-  game.save_layout()
+  save.keep_layout(game.layout)
 }
 
 pub fn nudge(piece: Piece, event: KeyEvent) {

@@ -1,7 +1,5 @@
-import test_tabs { css, open_tab }
-import ../helpers {
-  SilentSpeaker, arrangement, click_all, drag_on_pond, open_pond, position, water,
-}
+import test_tabs { css }
+import ../helpers { SilentSpeaker, click_all, drag_on_pond, open_pond, position, water }
 import ../sound/speaker { Speaker }
 
 with test_tabs, Speaker = SilentSpeaker {}
@@ -67,43 +65,6 @@ test "reeds that were held as the season changed aren't still held the next spri
   click_all(tab, ["Start the summer", "Skip to autumn", "On to spring"])
   tab.point_at(water, 600.0, 380.0)
   expect position(tab, "Reeds 3") == "translate(480 110)"
-}
-
-test "however and whenever the pond is arranged, a reload finds it as it was left" {
-  set_time_limit(180s)
-  tab = open_tab("/")
-  tab.set_frame_rate(4)
-  presses = ["Begin the chorus", "Pause", "Skip to dawn"][..each(0..=3)]
-  click_all(tab, presses)
-
-  at_first = arrangement(tab)
-  if each(false, true) {
-    tab.press_in("Reeds 3", "down")
-  } else {
-    drag_on_pond(tab, (775.0, 215.0), (420.0, 270.0))
-  }
-
-  as_left = arrangement(tab)
-  tab.reload()
-  if presses.has("Skip to dawn") {
-    click_all(tab, ["Start the summer", "Skip to autumn", "On to spring"])
-  }
-
-  expect as_left != at_first
-  expect arrangement(tab) == as_left
-}
-
-test "two tabs share what each of them moves, and neither loses its night" {
-  (first, second) = (open_pond(), open_pond())
-  for tab in [first, second] { tab.click("Begin the chorus") }
-  first.press_in("Stone 3", "left")
-  second.press_in("Reeds 3", "down")
-  for tab in [first, second] {
-    expect position(tab, "Stone 3") == "translate(751 205)"
-    expect position(tab, "Reeds 3") == "translate(480 134)"
-    expect tab.count(css(".singer[style*='751px 205px']")) == 1
-    expect tab.is_visible("Night, year 1")
-  }
 }
 
 test "the arrow keys take a stone past the lily pads to the outlet" {
