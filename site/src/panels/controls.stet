@@ -1,12 +1,13 @@
 // The card at the top of each season's panel, with the buttons that move time on.
 import ../state/game
+import ../state/season
 
 pub data Labels { begin: Text, skip: Text, next: Text }
 
 // The main button stays in place through every stage, so that it keeps the keyboard's focus.
 pub view Controls(title: Str, detail: Str, percent_done: Int, labels: Labels, children: view()) {
   <section class="box controls">
-    <header><h2>"{title}, year {game.year}"</h2><span class="detail">{detail}</span></header>
+    <header><h2>"{title}, year {season.year}"</h2><span class="detail">{detail}</span></header>
     <progress aria-label="Time gone" max="100" value={percent_done}></progress>
     <div class="buttons">
       // The second half of a double click would land on what the button has just become.

@@ -7,6 +7,7 @@ import ../rules/male { Male }
 import ../rules/night { Night, night_beats }
 import ../rules/voice { Note }
 import ../state/game
+import ../state/layout
 import ../state/selection
 import ./cells { Gauge, NameCell, NoteCell }
 import ./controls { Controls }
@@ -102,7 +103,7 @@ view Verdict(evening: Night) {
 }
 
 view Portrait(evening: Night, male: Male) {
-  live rivals = evening.chorus.rivals_of(male, game.layout.reeds).map(rival => rival.frog.name)
+  live rivals = evening.chorus.rivals_of(male, layout.current.reeds).map(rival => rival.frog.name)
   live mood = match male.mood {
     :puffed => "He's puffed up: louder and a step deeper, at three times the cost."
     :resting => "He's worn out, and is getting his breath back."

@@ -5,6 +5,7 @@ import ../rules/chorus { Chorus, scored_beats }
 import ../rules/voice { Note }
 import ../sound/mix
 import ../state/game
+import ../state/layout
 import ../state/listener
 import ../state/selection
 
@@ -52,7 +53,7 @@ fn summary(heard: [Heard], chorus: Chorus) -> Text {
 }
 
 pub view Score(chorus: Chorus) {
-  live heard = chorus.marks(listener.ear, game.layout.reeds)
+  live heard = chorus.marks(listener.ear, layout.current.reeds)
   live compass = compass_of(chorus)
 
   <figure class="strip">

@@ -3,13 +3,14 @@ import ../rules/male { Male }
 import ../rules/night { Night }
 import ../state/game
 import ../state/listener
+import ../state/season
 
 pub view SummonButton(evening: Night, male: Male) {
   live obstacle = evening.chorus.obstacle(male.number, listener.pad)
   live pad = "lily pad {listener.pad + 1}"
 
   <div class="summons">
-    <button disabled={@obstacle is not none} on.click={game.summon(male.number)}>
+    <button disabled={@obstacle is not none} on.click={season.summon(male.number)}>
       "Call him over"
     </button>
     <p class="muted" role="status">

@@ -1,6 +1,5 @@
 // Makes a drawing movable, by dragging or with the arrow keys.
-import ../state/game { Piece }
-import ../state/hand
+import ../state/hand { Piece }
 import ../state/press
 
 pub view Handle(piece: Piece, children: view(), ...g) {

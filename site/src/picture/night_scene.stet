@@ -8,6 +8,7 @@ import ../rules/night { Night }
 import ../rules/point { Point }
 import ../state/game
 import ../state/hand
+import ../state/layout
 import ../state/listener
 import ../state/press
 import ../state/selection
@@ -70,11 +71,12 @@ fn line(from: Point, to: Point) -> Text { "M {from.x} {from.y} L {to.x} {to.y}" 
 // How far a male's voice carries, with a line to each rival that he hears.
 view Earshot(male: Male, chorus: Chorus) {
   live song = male.call_at(0)
-  live edge =
-    outline(List.filled_by(180, ray => @song.last_heard(tau * F64(ray) / 180.0, game.layout.reeds)))
+  live edge = outline(
+    List.filled_by(180, ray => @song.last_heard(tau * F64(ray) / 180.0, layout.current.reeds))
+  )
 
   <path class="earshot" d={@edge} style.--hue={hue_of(male.note())}/>
-  for rival in chorus.rivals_of(male, game.layout.reeds) {
+  for rival in chorus.rivals_of(male, layout.current.reeds) {
     <path class="rivalry" d={line(male.place, rival.place)}/>
   }
 }

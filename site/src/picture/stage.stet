@@ -5,8 +5,10 @@ import ../rules/point
 import ../rules/scenery { PadNumber, pad_count, pads }
 import ../state/game
 import ../state/hand
+import ../state/layout
 import ../state/listener
 import ../state/press
+import ../state/season
 import ./backdrop { Backdrop }
 import ./handle { Handle }
 import ./night_scene { FemaleButtons, NightLife, NightWater }
@@ -15,7 +17,7 @@ import ./shapes { translate }
 import ./summer_scene { SummerScene }
 
 pub view Stage() {
-  live sky: Literal = match game.season {
+  live sky: Literal = match season.current {
     :spring(evening) => evening.hour.name
     :summer(brood) => if brood.is_over() { "autumn" } else { "summer" }
   }
@@ -33,12 +35,12 @@ pub view Stage() {
       on.pointerup={hand.let_go(event)}
       on.pointercancel={hand.let_go(event)}
     >
-      match game.season {
+      match season.current {
         :spring(evening) => <SpringScene evening={evening}/>
         :summer(brood) => <SummerScene brood={brood}/>
       }
     </svg>
-    match game.season {
+    match season.current {
       :spring(evening) => if evening.hour != :dawn { <Fireflies/> }
       :summer(brood) => if not brood.is_over() { <Pouch pinches={brood.pinches}/> }
     }
@@ -78,12 +80,12 @@ view Fireflies() {
 }
 
 view StonesAndReeds() {
-  for number, place in game.layout.stones key number {
+  for number, place in layout.current.stones key number {
     <Handle piece={:stone(number)} aria-label="Stone {number + 1}" transform={translate(place)}>
       <Stone/>
     </Handle>
   }
-  for number, place in game.layout.reeds key number {
+  for number, place in layout.current.reeds key number {
     <Handle piece={:reeds(number)} aria-label="Reeds {number + 1}" transform={translate(place)}>
       <Reeds number={number}/>
     </Handle>

@@ -7,6 +7,7 @@ import ../rules/scenery { pads }
 import ../rules/tadpole { Tadpole }
 import ../state/game
 import ../state/hand
+import ../state/layout
 import ../state/press
 import ../state/selection
 import ./animals { SittingFrog, SwimmingTadpole }
@@ -46,10 +47,10 @@ view Props() {
   for number, place in pads key number {
     <g transform="{translate(place)} scale(0.5)"><LilyPad number={number}/></g>
   }
-  for number, place in game.layout.stones key number {
+  for number, place in layout.current.stones key number {
     <g transform="{translate(place)} scale(0.7)"><Stone/></g>
   }
-  for number, place in game.layout.reeds key number {
+  for number, place in layout.current.reeds key number {
     <g transform="{translate(place)} scale(0.6)"><Reeds number={number}/></g>
   }
 }
@@ -77,7 +78,7 @@ view Wriggler(young: Tadpole, is_lost: Bool) {
     class.lost={is_lost}
     style.translate="{@place.x}px {@place.y}px"
     on.focusin={selection.select_male(young.id)}
-    on.keydown.enter={game.feed(young.home)}
+    on.keydown.enter={hand.feed(young.home)}
   >
     <Handle piece={:tadpole(young.id)} aria-label="Tadpole {young.egg.name}">
       <circle class="reach" class.selected={selection.male_id == young.id} r="30"/>

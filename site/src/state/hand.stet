@@ -1,9 +1,17 @@
-// Moving things about the pond, by dragging or with the arrow keys.
+// The player's hand, which drops food, and moves things by dragging or with the arrow keys.
 import page
+import widgets/toasts
+import ../rules/nursery { Refusal }
 import ../rules/point { Direction, Point }
-import ./game { Piece }
+import ../rules/scenery { ReedNumber, StoneNumber }
+import ./game
+import ./layout
 import ./listener
 import ./save
+import ./season
+
+// Something that the player can move.
+pub type Piece = reeds(ReedNumber) | stone(StoneNumber) | tadpole(id: Int)
 
 // A tadpole swims away from his home, so even the least drag could give him a very different one. A
 // press on him isn't a drag until it has gone further than this many screen pixels.
@@ -24,8 +32,28 @@ pub fn place_under(event: PointerEvent) -> Point {
   Point.nearest((event.client_x - frame.x) * scale, (event.client_y - frame.y) * scale)
 }
 
+fn place_of(piece: Piece) -> Point? {
+  match piece {
+    :reeds(number) => layout.current.reeds[number]
+    :stone(number) => layout.current.stones[number]
+    :tadpole(id) => if season.current is :summer(brood) {
+      brood.tadpoles[id].swimmer.place
+    } else {
+      none
+    }
+  }
+}
+
+fn move(piece: Piece, to: Point) {
+  match piece {
+    :reeds(number) => layout.move_reeds(number, to)
+    :stone(number) => layout.move_stone(number, to)
+    :tadpole(id) => season.carry(id, to)
+  }
+}
+
 pub fn pick_up(piece: Piece, event: PointerEvent) {
-  place = game.place_of(piece) else return
+  place = place_of(piece) else return
   pointer = place_under(event)
   @grip = Grip {
     piece,
@@ -41,7 +69,7 @@ pub fn drag(event: PointerEvent) {
     slip = (event.client_x - grip.pressed_at.0).hypot(event.client_y - grip.pressed_at.1)
     if slip > longest_slip { grip.is_drag = true }
     if grip.is_drag {
-      game.move(grip.piece, place_under(event).shifted(grip.offset.0, grip.offset.1))
+      move(grip.piece, place_under(event).shifted(grip.offset.0, grip.offset.1))
     }
   }
 }
@@ -68,9 +96,9 @@ task let_go_for_new_season {
 // Saving all through a drag could overwrite what another tab saves at that moment.
 task save_once_put_down {
   run while @grip is none
-  restart on game.layout
+  restart on layout.current
 
-  save.keep_layout(game.layout)
+  save.keep_layout(layout.current)
 }
 
 pub fn nudge(piece: Piece, event: KeyEvent) {
@@ -84,10 +112,21 @@ pub fn nudge(piece: Piece, event: KeyEvent) {
 
   event.prevent_default()
   match piece {
-    :reeds(number) => game.move(piece, game.layout.reeds[number].nudged(way))
-    :stone(number) => game.move(piece, game.layout.next_stop(number, way))
-    :tadpole(id) => if game.season is :summer(brood) {
-      game.move(piece, brood.tadpoles[id].home.nudged(way))
+    :reeds(number) => move(piece, layout.current.reeds[number].nudged(way))
+    :stone(number) => move(piece, layout.current.next_stop(number, way))
+    :tadpole(id) => if season.current is :summer(brood) {
+      move(piece, brood.tadpoles[id].home.nudged(way))
     }
   }
+}
+
+table excuse(refusal: Refusal) -> Str {
+  :empty_pouch => "Your pouch is empty. It refills as the days pass."
+  :dry_land    => "That's dry land. Drop food on the water."
+  :stream      => "The stream would carry it off. Drop food in the pond."
+  :frozen      => "The summer is over."
+}
+
+pub fn feed(place: Point) {
+  season.feed(place) catch refusal { toasts.show(excuse(refusal), duration: 2500ms) }
 }

@@ -1,4 +1,5 @@
-// Following what another tab saves.
+// Following what another tab saves. The save calls this, so it only reaches `season` and `layout`
+// through `game`. Importing them here would start them before the save had been read.
 import ../rules/checkpoint { Checkpoint }
 import ./damage
 import ./game
@@ -10,7 +11,7 @@ pub fn follow() {
   save.read_again()
   theirs = save.latest
   if theirs == Checkpoint { ..ours, layout: theirs.layout } {
-    game.arrange(theirs.layout)
+    game.restore_layout()
   } else {
     game.restore()
   }

@@ -3,8 +3,8 @@
 import ../rules/call
 import ../rules/male { Male }
 import ../rules/scenery { PadNumber }
-import ./game { Piece }
-import ./hand
+import ./hand { Piece }
+import ./layout
 import ./listener
 import ./selection
 
@@ -14,7 +14,7 @@ fn is_main_button(event: PointerEvent) -> Bool { event.button == 0 }
 pub fn on_night_water() { selection.clear() }
 
 pub fn on_summer_water(event: PointerEvent) {
-  if is_main_button(event) { game.feed(hand.place_under(event)) }
+  if is_main_button(event) { hand.feed(hand.place_under(event)) }
 }
 
 pub fn on_pad(number: PadNumber, event: PointerEvent) {
@@ -46,7 +46,7 @@ pub fn on_male(male: Male, event: PointerEvent) {
 // The topmost piece that a seated male covers. Reeds lie over stones, and later clumps over
 // earlier.
 fn piece_under(male: Male) -> Piece? {
-  clump = game.layout.reeds.find_last_where(place => call.is_in_clump(male.place, place))
+  clump = layout.current.reeds.find_last_where(place => call.is_in_clump(male.place, place))
   if clump is some(number) { return :reeds(number) }
   if male.perch is some(:stone(number)) { :stone(number) } else { none }
 }
