@@ -1,5 +1,5 @@
 import test_tabs { becomes_true, css, wait }
-import ./helpers { SilentSpeaker, click_all, drag_on_pond, is_listening_from, open_pond }
+import ./helpers { SilentSpeaker, click_all, drag_on_pond, is_listening_from, open_pond, position }
 
 with test_tabs, Speaker = SilentSpeaker {}
 
@@ -96,7 +96,7 @@ test "reeds that are dropped on Gus change his sound, his glow, his rivals and t
   tab.press_in("Listen from lily pad 11", "enter")
   click_all(tab, ["Gus", "Begin the chorus"])
   wait(300ms)
-  expect tab.attribute("Reeds 5", "transform") == "translate(410 490)"
+  expect position(tab, "Reeds 5") == "translate(410 490)"
   expect tab.texts(css(".rivals")) == ["He hears no rival."]
   expect tab.has_text(css(".summary"), "You hear 6 of 7 males")
 

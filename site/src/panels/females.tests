@@ -2,7 +2,7 @@ import json
 import test_tabs { BrowserTab, becomes_true, css, open_tab, wait }
 import ../helpers {
   SilentSpeaker, click_all, coming, drag_on_pond, is_listening_from, open_pond, open_saved,
-  press_pond, spring_of, tonight,
+  position, press_pond, spring_of, tonight,
 }
 import ../rules/checkpoint { Checkpoint }
 import ../rules/samples { frogs_of, stones_upstream }
@@ -197,9 +197,9 @@ test "a press on a female shows her mind, unless a male, reeds or a stone is the
 
   (label, start) = each(("Reeds 5", (695.0, 510.0)), ("Stone 3", (775.0, 205.0)))
   drag_on_pond(tab, start, (740.0, 326.0))
-  expect tab.attribute(label, "transform") == "translate(740 326)"
+  expect position(tab, label) == "translate(740 326)"
   drag_on_pond(tab, (728.0, 340.0), (408.0, 274.0))
-  expect tab.attribute(label, "transform") == "translate(420 260)" and mind(tab).is_empty()
+  expect position(tab, label) == "translate(420 260)" and mind(tab).is_empty()
 }
 
 // A page's own draws never reach this fake. But each tab's are made from a seed that's drawn from

@@ -4,7 +4,6 @@ import ../rules/call { Heard }
 import ../rules/chorus { Chorus, scored_beats }
 import ../rules/voice { Note }
 import ../sound/mix
-import ../state/game
 import ../state/layout
 import ../state/listener
 import ../state/selection

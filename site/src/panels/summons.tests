@@ -1,7 +1,7 @@
 import test_tabs { BrowserTab, becomes_true, css, wait }
 import ../helpers {
-  SilentSpeaker, click_all, coming, is_listening_from, open_pond, open_saved, press_pond, rows,
-  spring_of, tonight, water,
+  SilentSpeaker, click_all, coming, is_listening_from, open_pond, open_saved, position, press_pond,
+  rows, spring_of, tonight, water,
 }
 import ../rules/frog { Frog }
 import ../rules/lineage { founders }
@@ -161,12 +161,12 @@ test "Wick keeps his stone until the night is resumed, and then leaves it and it
 
   tab.click("Resume")
   wait(5s)
-  expect is_on(tab, "Wick", 7) and tab.attribute("Stone 3", "transform") == "translate(751 205)"
+  expect is_on(tab, "Wick", 7) and position(tab, "Stone 3") == "translate(751 205)"
   expect tab.count(css(".ripple[rx='95']")) == tab.count(css(".ripple")) > 0
 
   tab.press_in("Stone 3", "left")
   wait(1s)
-  expect is_on(tab, "Wick", 7) and tab.attribute("Stone 3", "transform") == "translate(727 205)"
+  expect is_on(tab, "Wick", 7) and position(tab, "Stone 3") == "translate(727 205)"
 }
 
 fn press_with_keys(tab: BrowserTab, label: Str, key: Str) {

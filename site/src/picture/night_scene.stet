@@ -1,15 +1,11 @@
 // The chorus and its audience, as they're drawn on the pond.
 import math { tau }
-import ../rules/call
 import ../rules/chorus { Chorus }
 import ../rules/female { Female }
 import ../rules/male { Male }
 import ../rules/night { Night }
 import ../rules/point { Point }
-import ../state/game
-import ../state/hand
 import ../state/layout
-import ../state/listener
 import ../state/press
 import ../state/selection
 import ./animals { SittingFrog, SwimmingFemale }

@@ -3,7 +3,6 @@ import ../rules/night { Night }
 import ../rules/nursery { pouch_size }
 import ../rules/point
 import ../rules/scenery { PadNumber, pad_count, pads }
-import ../state/game
 import ../state/hand
 import ../state/layout
 import ../state/listener

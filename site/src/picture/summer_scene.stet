@@ -5,7 +5,6 @@ import ../rules/point { Point }
 import ../rules/pond { Zone }
 import ../rules/scenery { pads }
 import ../rules/tadpole { Tadpole }
-import ../state/game
 import ../state/hand
 import ../state/layout
 import ../state/press

@@ -1,6 +1,6 @@
 import json
 import test_tabs { BrowserTab, css, open_tab, wait }
-import ../helpers { SilentSpeaker, click_all, open_saved, rows }
+import ../helpers { SilentSpeaker, click_all, open_saved, position, rows }
 import ../rules/checkpoint { Checkpoint }
 import ../rules/notebook { Champion }
 import ../rules/point { Point }
@@ -21,11 +21,11 @@ fn notices(tab: BrowserTab) -> List<Text> {
 
 fn expect_layout(tab: BrowserTab, expected: Scenery) {
   for i, place in expected.stones {
-    expect tab.attribute("Stone {i + 1}", "transform") == "translate({place.x} {place.y})"
+    expect position(tab, "Stone {i + 1}") == "translate({place.x} {place.y})"
   }
 
   for i, place in expected.reeds {
-    expect tab.attribute("Reeds {i + 1}", "transform") == "translate({place.x} {place.y})"
+    expect position(tab, "Reeds {i + 1}") == "translate({place.x} {place.y})"
   }
 }
 
@@ -132,7 +132,7 @@ test "a first visit has no notice, and nor has any save that the page wrote" {
   }
 
   expect tab.is_visible("Dusk, year 2")
-  expect tab.attribute("Stone 3", "transform") != "translate(775 205)"
+  expect position(tab, "Stone 3") != "translate(775 205)"
 }
 
 test "stones are put back, with a notice, even where that can't be saved" {

@@ -6,7 +6,6 @@ import ../rules/point { Direction, Point }
 import ../rules/scenery { ReedNumber, StoneNumber }
 import ./game
 import ./layout
-import ./listener
 import ./save
 import ./season
 

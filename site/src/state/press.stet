@@ -35,6 +35,7 @@ pub fn on_male(male: Male, event: PointerEvent) {
   was_selected = selection.male_id == male.frog.id
   selection.select_male(male.frog.id)
   if male.is_seated {
+    // Unlike a press on the pad itself, this takes any button, as selecting him does.
     if male.perch is some(:pad(number)) { listener.listen_from(number) }
     if piece_under(male) is some(piece) { on_piece(piece, event) }
   } else if was_selected and scenery.pad_at(hand.place_under(event)) is some(number) {

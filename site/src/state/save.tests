@@ -1,5 +1,7 @@
 import test_tabs { css, open_tab, wait }
-import ../helpers { SilentSpeaker, arrangement, click_all, drag_on_pond, open_summer, rows }
+import ../helpers {
+  SilentSpeaker, arrangement, click_all, drag_on_pond, open_summer, position, rows,
+}
 import ../sound/speaker { Speaker }
 
 with test_tabs, Speaker = SilentSpeaker {}
@@ -27,7 +29,7 @@ test "the reeds stay where they were put from one year to the next" {
   click_all(tab, ["Raise the tadpoles", "Start the summer", "Skip to autumn", "On to spring"])
 
   tab.reload()
-  expect tab.attribute("Reeds 3", "transform") == "translate(480 134)"
+  expect position(tab, "Reeds 3") == "translate(480 134)"
 }
 
 test "the game goes on where nothing can be saved" {
@@ -44,7 +46,7 @@ test "reeds that were moved at dawn are still there after a reload in the summer
   tab.click("Raise the tadpoles")
   tab.reload()
   click_all(tab, ["Start the summer", "Skip to autumn", "On to spring"])
-  expect tab.attribute("Reeds 3", "transform") == "translate(480 134)"
+  expect position(tab, "Reeds 3") == "translate(480 134)"
 }
 
 test "moving reeds doesn't undo a season that couldn't be saved" {
@@ -55,7 +57,7 @@ test "moving reeds doesn't undo a season that couldn't be saved" {
   for _ in 0..2 { tab.press_in("Reeds 3", "down") }
   wait(1s)
   expect tab.is_visible("Dusk, year 2")
-  expect tab.attribute("Reeds 3", "transform") == "translate(480 158)"
+  expect position(tab, "Reeds 3") == "translate(480 158)"
 }
 
 test "however and whenever the pond is arranged, a reload finds it as it was left" {
