@@ -1,5 +1,7 @@
 import test_tabs { becomes_true, css, wait }
-import ./helpers { SilentSpeaker, click_all, drag_on_pond, is_listening_from, open_pond, position }
+import ./helpers {
+  SilentSpeaker, click_all, drag_on_pond, is_listening_from, open_pond, position, press_pond, rows,
+}
 
 with test_tabs, Speaker = SilentSpeaker {}
 
@@ -106,4 +108,31 @@ test "reeds that are dropped on Gus change his sound, his glow, his rivals and t
   // He has 185 of his reach left, on every side.
   scale = tab.bounding_box(css("svg.pond")).width / 960.0
   expect (tab.bounding_box(css(".earshot")).width / scale).is_near(370.0, 4.0)
+}
+
+test "the first year plays as README.md tells it, with three kinds of luck" {
+  set_time_limit(180s)
+
+  // Each load of the page has new luck.
+  tab = open_pond()
+  for _ in 0..each(0..3) { tab.reload() }
+  click_all(tab, ["Begin the chorus", "Gus", "Ivy", "Skip to dawn", "Raise the tadpoles"])
+  expect tab.texts(css(".summary"))
+    == ["Next spring, if they're left alone: 3 ribbiters, 9 peepers."]
+
+  leftmost = tab.bounding_boxes(css(".reach")).min_by(box => box.x)
+  expect leftmost == tab.bounding_boxes(css(".reach"))[0] and tab.texts(rows)[0].contains(" C6 ")
+  press_pond(tab, (135.0, 305.0))
+  for _ in 0..11 { tab.press("right") }
+  expect tab.texts(rows)[0].contains(" D5 ")
+
+  tab.press("enter")
+  tab.click("Start the summer")
+  wait(1s)
+  expect tab.texts(rows)[0].contains(" C5 ")
+
+  tab.click("Skip to autumn")
+  expect tab.texts(css(".verdict")) == ["12 frogs will sing next spring."]
+  tab.click("On to spring")
+  expect tab.is_visible("Dusk, year 2") and tab.count(rows) == 12
 }
